@@ -1,0 +1,62 @@
+// The ground, which keeps every grain that falls on it, in order. It has no edges.
+import shading { Vec2, vec2 }
+import ./materials { Material }
+
+pub const cell_km = 6
+
+// A square of the ground. Columns count eastward from the middle of the map, and rows southward.
+pub data Cell { column: Int, row: Int }
+
+pub fn Cell.at(place: Vec2) -> Cell {
+  Cell {
+    column: (place.x / cell_km).floor().to_int_clamped(),
+    row: (place.y / cell_km).floor().to_int_clamped(),
+  }
+}
+
+pub fn Cell.center(self) -> Vec2 { (vec2(F32(@column), F32(@row)) + 0.5) * cell_km }
+
+// A grain that has landed. Millions are kept, so its vent and its material share one number.
+pub type Deposit = Int where it >= 0
+
+const material_count = Material.all.size
+
+pub fn deposit_of(vent: Size, material: Material) -> Deposit {
+  claim vent_of(result) == vent and material_of(result) == material
+
+  vent * material_count + Int(material)
+}
+
+pub fn vent_of(deposit: Deposit) -> Int { deposit / material_count }
+
+pub fn material_of(deposit: Deposit) -> Material { Material.all[deposit % material_count] }
+
+pub type Ground { piles: Map<Cell, List<Deposit>> = Map() }
+
+pub fn Ground.new() -> Ground { Ground {} }
+
+// All that has fallen on a cell, from the bottom up.
+pub fn Ground.pile(self, cell: Cell) -> [Deposit] {
+  pile = @piles.get(cell) else return []
+  pile
+}
+
+// How many such grains there are on the whole moon.
+pub fn Ground.count(self, deposit: Deposit) -> Int {
+  @piles.values().sum(pile => pile.count(other => other == deposit))
+}
+
+pub fn Ground.weight_on(self, cell: Cell) -> Int {
+  @pile(cell).sum(deposit => material_of(deposit).weight)
+}
+
+// This is the only way to change the ground, so nothing is ever removed or reordered.
+pub fn Ground.receive(edit self, cell: Cell, deposit: Deposit) {
+  claim @pile(cell) == old @pile(cell) + [deposit]
+  claim every other: Cell { other == cell or @pile(other) == (old self).pile(other) }
+  claim every kind: Deposit {
+    @count(kind) == (old self).count(kind) + (if kind == deposit { 1 } else { 0 })
+  }
+
+  @piles.get_or_insert(cell, []).push(deposit)
+}
