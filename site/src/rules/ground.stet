@@ -42,7 +42,7 @@ pub fn Ground.pile(self, cell: Cell) -> [Deposit] {
 }
 
 // How many such grains there are on the whole moon.
-pub fn Ground.count(self, deposit: Deposit) -> Int {
+pub spec fn Ground.count(self, deposit: Deposit) -> Int {
   @piles.values().sum(pile => pile.count(other => other == deposit))
 }
 
@@ -50,10 +50,18 @@ pub fn Ground.weight_on(self, cell: Cell) -> Int {
   @pile(cell).sum(deposit => material_of(deposit).weight)
 }
 
+// Each pile still begins with all that it had, in the same order, and so is no lighter.
+pub spec fn Ground.has_kept(self, earlier: Ground) -> Bool {
+  every cell: Cell {
+    @pile(cell).starts_with(earlier.pile(cell)) and @weight_on(cell) >= earlier.weight_on(cell)
+  }
+}
+
 // This is the only way to change the ground, so nothing is ever removed or reordered.
 pub fn Ground.receive(edit self, cell: Cell, deposit: Deposit) {
   claim @pile(cell) == old @pile(cell) + [deposit]
   claim every other: Cell { other == cell or @pile(other) == (old self).pile(other) }
+  claim @has_kept(old self)
   claim every kind: Deposit {
     @count(kind) == (old self).count(kind) + (if kind == deposit { 1 } else { 0 })
   }

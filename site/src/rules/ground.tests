@@ -19,5 +19,5 @@ test "a pile keeps its grains in order, and weighs what they do" {
   expect ground.pile(here).map(vent_of) == [7, 0, 2]
   expect ground.weight_on(here) == 12 + 1 + 2
   expect ground.weight_on(Cell { column: 0, row: 0 }) == 0
-  expect ground.count(deposit_of(7, :grit)) == 2
+  claim ground.count(deposit_of(7, :grit)) == 2
 }

@@ -2,13 +2,13 @@
 
 // `weight` is that of one grain, and `supply` is how many grains lie below each new vent.
 pub table Material | label: Str      | weight: Int | supply: Int {
-  red_sulfur       | "Red sulfur"    | 2           | 50_000
-  yellow_sulfur    | "Yellow sulfur" | 2           | 50_000
-  frost            | "Frost"         | 1           | 50_000
-  grit             | "Grit"          | 12          | 15_000
+  red_sulfur       | "Red sulfur"    | 2           | 100_000
+  yellow_sulfur    | "Yellow sulfur" | 2           | 100_000
+  frost            | "Frost"         | 1           | 100_000
+  grit             | "Grit"          | 12          | 30_000
 }
 
-// A number of grains of each material.
+// A number of grains of each material, or in a mixture, a number of parts.
 pub data Tally { red_sulfur: Int = 0, yellow_sulfur: Int = 0, frost: Int = 0, grit: Int = 0 }
 
 pub fn Tally.by(amount: pure fn(Material) -> Int) -> Tally {
@@ -42,6 +42,8 @@ pub fn Tally.total(self) -> Int { @red_sulfur + @yellow_sulfur + @frost + @grit 
 
 // The material of the grain at `position`, if the grains were laid in a row.
 pub fn Tally.material_at(self, position: Int) -> Material? {
+  claim if position >= 0 and result is some(material) { @get(material) > 0 }
+
   var passed = 0
   for material in Material.all {
     passed += @get(material)

@@ -1,0 +1,71 @@
+// The vents and the ground together. Other modules can change a Moon only through these methods,
+// so its claims hold whatever the page does.
+import random { Rng }
+import ./ground { Cell, Ground, deposit_of }
+import ./materials { Material }
+import ./vent { Recipe, Vent }
+
+// When the vents want to throw more grains a second than this, they all slow down alike.
+const most_flow: F32 = 6000
+
+// A vent's number is its position in `vents`, and none is ever removed.
+pub type Moon { pub readonly vents: List<Vent> = [], pub readonly land: Ground }
+  // Each vent's supply is what's below it, what's in flight, and what's really on the ground.
+  claim every number in 0..@vents.size {
+    every material: Material {
+      @vents[number].below.get(material)
+          + @vents[number].flying(material)
+          + @land.count(deposit_of(number, material))
+        == material.supply
+    }
+  }
+  // Nothing on the ground came from a vent that doesn't exist.
+  claim every number: Size {
+    every material: Material {
+      number < @vents.size or @land.count(deposit_of(number, material)) == 0
+    }
+  }
+  // No vent is sealed unless the grains that lie on it outweigh its pressure.
+  claim every vent in @vents {
+    if vent.is_sealed { @land.weight_on(vent.cell) > vent.pressure() }
+  }
+
+pub fn Moon.new() -> Moon { Moon { land: Ground() } }
+
+// Returns the new vent's number.
+pub fn Moon.open(edit self, cell: Cell, recipe: Recipe) -> Size {
+  @vents.push(Vent(cell, recipe))
+  @vents.size - 1
+}
+
+pub fn Moon.steer(edit self, number: Size, recipe: Recipe) { @vents[number].steer(recipe) }
+
+pub fn Moon.step(edit self, seconds: F32, edit rng: Rng) {
+  // The ground keeps every fall.
+  claim @land.has_kept(old @land)
+
+  throttle = @throttle()
+  for number in 0..@vents.size {
+    // Rounding by lot keeps the flow right on average, however small it is.
+    due = flow(@vents[number]) * throttle * seconds + F32(rng.float())
+    @step_vent(number, due.to_int_clamped(), seconds, edit rng)
+  }
+}
+
+fn Moon.step_vent(edit self, number: Size, throws: Int, seconds: F32, edit rng: Rng) {
+  edit vent = @vents[number]
+  vent.fly(number, edit @land, seconds, edit rng)
+  vent.throw(throws, edit rng)
+  vent.seal_if_buried(@land)
+}
+
+// In grains a second. A fast vent has a wider ring to cover, so it throws more.
+fn flow(vent: Vent) -> F32 {
+  if vent.is_erupting() { F32(vent.recipe.aim.speed).powi(2) * 0.0014 } else { 0 }
+}
+
+fn Moon.throttle(self) -> F32 {
+  var wanted: F32 = 0
+  for vent in @vents { wanted += flow(vent) }
+  most_flow / max(wanted, most_flow)
+}

@@ -1,0 +1,93 @@
+import ./flight { Aim }
+import ./materials { Tally }
+
+const middle = Cell { column: 0, row: 0 }
+const frosty = Recipe { aim: Aim { speed: 600 }, mixture: Tally { frost: 1 } }
+const gritty = Recipe { aim: Aim { speed: 500 }, mixture: Tally { grit: 1 } }
+
+fn run(edit moon: Moon, seconds: Int) {
+  var rng = random.new(seconds)
+  for _ in 0..seconds * 5 { moon.step(0.2, edit rng) }
+}
+
+test "a vent throws its materials in the proportions of its mixture" {
+  var moon = Moon()
+  _ = moon.open(middle, Recipe {
+    aim: Aim { speed: 1000 },
+    mixture: Tally { red_sulfur: 3, frost: 1 },
+  })
+
+  run(edit moon, 2)
+
+  vent = moon.vents[0]
+  expect 2000 < vent.flying(:red_sulfur) < 2200 and 600 < vent.flying(:frost) < 800
+  expect vent.flying(:yellow_sulfur) == 0 and vent.flying(:grit) == 0
+}
+
+test "a vent seals at the very step when its grit outweighs its pressure, and throws no more" {
+  var moon = Moon(), rng = random.new(1)
+  _ = moon.open(middle, gritty)
+  expect moon.vents[0].pressure() == 2200
+  for _ in 0..200 {
+    moon.step(0.1, edit rng)
+    expect moon.vents[0].is_sealed == (moon.land.weight_on(middle) > moon.vents[0].pressure())
+  }
+
+  expect moon.vents[0].is_sealed
+  moon.steer(0, frosty)
+  run(edit moon, 2)
+  expect moon.vents[0].grains.is_empty() and moon.vents[0].recipe == gritty
+}
+
+test "a neighbor's grit can bury a vent that would have stayed open" {
+  has_neighbor = each(false, true)
+  var moon = Moon()
+  _ = moon.open(middle, frosty)
+  if has_neighbor {
+    _ = moon.open(
+      Cell { column: -6, row: 0 },
+      Recipe { ..gritty, aim: Aim { speed: 1000, tilt: 30 } },
+    )
+  }
+
+  run(edit moon, 30)
+  expect moon.vents[0].is_sealed == has_neighbor
+}
+
+test "a vent that runs dry isn't sealed, and a new mixture wakes it" {
+  var moon = Moon()
+  _ = moon.open(middle, Recipe { ..frosty, aim: Aim { speed: 1200 } })
+  run(edit moon, 65)
+  expect moon.vents[0].landed == Tally { frost: 100_000 }
+  expect not moon.vents[0].is_erupting() and not moon.vents[0].is_sealed
+
+  moon.steer(0, gritty)
+  expect moon.vents[0].is_erupting()
+}
+
+test "many vents share a limited flow" {
+  var moon = Moon()
+  for column in 0..40 { _ = moon.open(Cell { column, row: 0 }, frosty) }
+  run(edit moon, 1)
+  expect moon.vents.all(vent => 145 <= vent.grains.size <= 155)
+}
+
+test "the books balance, whatever vents are opened" (plans: [(i8, Aim, [u8; 4]); 2]) {
+  var moon = Moon(), rng = random.new(1)
+  for plan in plans {
+    (column, aim, parts) = plan
+    _ = moon.open(
+      Cell { column, row: 0 },
+      Recipe { aim, mixture: Tally.by(material => parts[Int(material)]) },
+    )
+    for _ in 0..3 { moon.step(0.7, edit rng) }
+  }
+
+  for number, vent in moon.vents {
+    for material in Material.all {
+      on_ground = vent.landed.get(material)
+      claim moon.land.count(deposit_of(number, material)) == on_ground
+      expect vent.below.get(material) + vent.flying(material) + on_ground == material.supply
+    }
+  }
+}

@@ -1,0 +1,117 @@
+// One vent, which erupts once: from when it's opened until it's sealed.
+import random { Rng }
+import shading { Vec2 }
+import ./flight { Aim, Flight }
+import ./ground { Cell, Ground, deposit_of }
+import ./materials { Material, Tally }
+import ./plume { Grain }
+
+// This many grains below a vent hold up one unit of weight.
+const grains_per_pressure = 150
+
+// What a person chooses for a vent.
+pub data Recipe { aim: Aim, mixture: Tally }
+
+pub type Vent {
+  pub readonly cell: Cell,
+  pub readonly recipe: Recipe,
+  pub readonly below: Tally,
+  pub readonly grains: List<Grain> = [],
+  pub readonly landed: Tally = Tally {},
+  pub readonly is_sealed: Bool = false,
+  pub readonly age: F32 = 0,
+}
+  claim every material: Material {
+    @below.get(material) + plume.count(@grains, material) + @landed.get(material) == material.supply
+  }
+  // A vent never throws what it doesn't have.
+  claim every material: Material { @below.get(material) >= 0 }
+
+pub fn Vent.new(cell: Cell, recipe: Recipe) -> Vent {
+  Vent { cell, recipe, below: Tally.by(material => material.supply) }
+}
+
+pub fn Vent.place(self) -> Vec2 { @cell.center() }
+
+pub fn Vent.flying(self, material: Material) -> Int { plume.count(@grains, material) }
+
+// The weight that it can hold up, which falls as its supply runs down.
+pub fn Vent.pressure(self) -> Int { @below.total() / grains_per_pressure }
+
+// Its mixture, without the materials that have run out.
+fn Vent.available(self) -> Tally {
+  Tally.by(material => if @below.get(material) > 0 { @recipe.mixture.get(material) } else { 0 })
+}
+
+pub fn Vent.is_erupting(self) -> Bool { not @is_sealed and @available().total() > 0 }
+
+pub fn Vent.steer(edit self, recipe: Recipe) {
+  if not @is_sealed { @recipe = recipe }
+}
+
+// Launches that many grains, or as many as it can. Each one's material is drawn from the mixture.
+pub fn Vent.throw(edit self, count: Int, edit rng: Rng) {
+  claim identical(self, Vent { ..old self, below: @below, grains: @grains })
+  claim if @is_sealed { @below == old @below }
+
+  for _ in 0..count {
+    if not @is_erupting() { return }
+    mixture = @available()
+    material =
+      mixture.material_at(rng.below(mixture.total())) else panic("the lot is in the mixture")
+    @below.add(material, -1)
+    @grains.push(Grain { material, flight: Flight(material, @recipe.aim, @age, edit rng) })
+  }
+}
+
+// Moves its grains, and lays those that come down on the ground, marked with the vent's `number`.
+pub fn Vent.fly(edit self, number: Size, edit land: Ground, seconds: F32, edit rng: Rng) {
+  claim @cell == old @cell and @below == old @below and @is_sealed == old @is_sealed
+  claim land.has_kept(old land)
+  claim has_gained(land, old land, number, @landed, old @landed)
+
+  @age += seconds
+  if @grains.is_empty() { return }
+
+  plume.fly(edit @grains, @recipe.aim.ceiling(), seconds, edit rng)
+  fallen = plume.take_landed(edit @grains)
+  lay(fallen, @cell.center(), number, edit land, edit @landed)
+}
+
+fn lay(fallen: [Grain], origin: Vec2, number: Size, edit land: Ground, edit landed: Tally) {
+  claim every material: Material {
+    landed.get(material) == (old landed).get(material) + plume.count(fallen, material)
+  }
+
+  claim land.has_kept(old land)
+  claim has_gained(land, old land, number, landed, old landed)
+
+  for grain in fallen {
+    invariant has_gained(land, old land, number, landed, old landed)
+
+    land.receive(Cell.at(origin + grain.flight.offset()), deposit_of(number, grain.material))
+    landed.add(grain.material, 1)
+  }
+}
+
+// The ground has gained just what one vent's tally has, and nothing of any other vent's.
+spec fn has_gained(
+  land: Ground,
+  old_land: Ground,
+  number: Size,
+  tally: Tally,
+  old_tally: Tally,
+) -> Bool {
+  every vent: Size {
+    every material: Material {
+      land.count(deposit_of(vent, material)) - old_land.count(deposit_of(vent, material))
+        == (if vent == number { tally.get(material) - old_tally.get(material) } else { 0 })
+    }
+  }
+}
+
+pub fn Vent.seal_if_buried(edit self, land: Ground) {
+  claim @is_sealed == (old @is_sealed or land.weight_on(@cell) > @pressure())
+
+  if not @is_sealed and land.weight_on(@cell) > @pressure() { @is_sealed = true }
+}
