@@ -3,6 +3,7 @@ import browser
 import gpu
 import graphics
 import ./scene/scene { Scene }
+import ./world { World }
 
 var screen: HTMLCanvasElement? = none
 var has_gpu: Bool? = none
@@ -24,11 +25,16 @@ task play {
   run while @has_gpu == true and @screen is some(canvas)
 
   graphics.resize_to_display(canvas)
-  var scene = Scene(canvas)
+  var scene = Scene(canvas), world = World(Random.below(1 << 30))
+  var last_frame = await Window.next_frame()
   loop {
-    _ = await Window.next_frame()
+    now = await Window.next_frame()
+
+    // A hidden tab gets no frames, so the gap is limited.
+    world.step(F32(min((now - last_frame) / 1000.0, 0.1)))
+    last_frame = now
     graphics.resize_to_display(canvas)
-    scene.draw(canvas)
+    scene.draw(canvas, world)
   }
 }
 

@@ -55,7 +55,7 @@ pub fn Moon.step(edit self, seconds: F32, edit rng: Rng) {
 fn Moon.step_vent(edit self, number: Size, throws: Int, seconds: F32, edit rng: Rng) {
   edit vent = @vents[number]
   vent.fly(number, edit @land, seconds, edit rng)
-  vent.throw(throws, edit rng)
+  vent.throw(throws, seconds, edit rng)
   vent.seal_if_buried(@land)
 }
 

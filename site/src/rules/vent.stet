@@ -49,8 +49,9 @@ pub fn Vent.steer(edit self, recipe: Recipe) {
   if not @is_sealed { @recipe = recipe }
 }
 
-// Launches that many grains, or as many as it can. Each one's material is drawn from the mixture.
-pub fn Vent.throw(edit self, count: Int, edit rng: Rng) {
+// Launches that many grains, or as many as it can, spread over the `seconds` that have just passed.
+// Each one's material is drawn by lot from the mixture.
+pub fn Vent.throw(edit self, count: Int, seconds: F32, edit rng: Rng) {
   claim identical(self, Vent { ..old self, below: @below, grains: @grains })
   claim if @is_sealed { @below == old @below }
 
@@ -59,8 +60,10 @@ pub fn Vent.throw(edit self, count: Int, edit rng: Rng) {
     mixture = @available()
     material =
       mixture.material_at(rng.below(mixture.total())) else panic("the lot is in the mixture")
+    var path = Flight(material, @recipe.aim, @age, edit rng)
+    path.advance(seconds * F32(rng.float()))
     @below.add(material, -1)
-    @grains.push(Grain { material, flight: Flight(material, @recipe.aim, @age, edit rng) })
+    @grains.push(Grain { material, flight: path })
   }
 }
 

@@ -1,8 +1,10 @@
 // Draws each frame.
 import browser
 import graphics { Frame, Texture }
-import shading { Rgb, Vec2, black, smoothstep }
+import shading { Rgb, Vec2, black, smoothstep, transparent }
+import ../world { World }
 import ./bedrock
+import ./specks
 import ./stage { Stage }
 import ./terrain
 
@@ -16,14 +18,37 @@ pub fn Scene.new(canvas: HTMLCanvasElement) -> Scene {
 
 fn detail_for(canvas: HTMLCanvasElement) -> Int { ((canvas.height + 150) / 450).clamp(1, 3) }
 
-pub fn Scene.draw(edit self, canvas: HTMLCanvasElement) {
+pub fn Scene.draw(edit self, canvas: HTMLCanvasElement, world: World) {
   if detail_for(canvas) > @detail { self = Scene(canvas) }
 
-  frame = Frame.new(canvas)
+  var frame = Frame.new(canvas)
   stage = Stage(F32(frame.width), F32(frame.height))
+  flying = specks.gather(world.moon.vents)
+
+  // Mist is soft, so a small picture of it is enough.
+  mist = frame.render_to_texture(
+    frame.width.ceil_div(3),
+    frame.height.ceil_div(3),
+    transparent,
+    (edit pass) => {
+      pass.camera = stage.camera()
+      specks.draw_mist(edit pass, flying, stage)
+    },
+  )
+
   frame.render_to_screen(black, (edit pass) => {
     pass.camera = stage.camera()
-    pass.fill(pixel => backdrop(pixel.position_2d(), stage, @rock))
+    pass.fill(pixel => {
+      (point, haze) = (pixel.position_2d(), mist.sample(pixel.uv))
+      behind = backdrop(point, stage, @rock)
+      if point.y > stage.map_top() {
+        specks.mist_over_map(behind, haze)
+      } else {
+        specks.mist_over_sky(behind, haze)
+      }
+    })
+
+    specks.draw(edit pass, flying, stage)
   })
 }
 

@@ -1,0 +1,39 @@
+// Helpers for the tests that look at the picture.
+import shading { Rgb, rgb }
+import test_tabs { BrowserTab, css, open_blank_tab, wait }
+
+// The canvas is 600 by 500 pixels, so a pixel is 3 km. The sky takes the top 210 rows, the horizon
+// is at row 148, and the middle of the map is at (300, 355).
+pub fn open_io() -> BrowserTab {
+  tab = open_blank_tab()
+  tab.add_gpu()
+  tab.resize(600, 500)
+  tab.set_frame_rate(10)
+  tab.set_gpu_drawing(false)
+  tab.visit("/")
+  draw(tab)
+  tab
+}
+
+// Drawing in software is slow, so it's only on for the frames that a test looks at.
+pub fn draw(tab: BrowserTab) {
+  tab.set_gpu_drawing(true)
+  wait(200ms)
+}
+
+pub fn skip(tab: BrowserTab, time: Duration) {
+  tab.set_gpu_drawing(false)
+  wait(time)
+  draw(tab)
+}
+
+// Each channel runs from 0 to 255.
+pub fn pixel(tab: BrowserTab, x: Int, y: Int) -> Rgb {
+  seen = tab.color_at(css("canvas"), F64(x), F64(y))
+  rgb(F32(seen.r), F32(seen.g), F32(seen.b))
+}
+
+// The mean of a few pixels, since plumes and deposits are grainy.
+pub fn patch(tab: BrowserTab, x: Int, y: Int) -> Rgb {
+  (pixel(tab, x - 2, y - 1) + pixel(tab, x + 2, y - 1) + pixel(tab, x, y + 2)) / 3
+}

@@ -1,0 +1,13 @@
+// What each material looks like.
+import shading { Rgb, rgb }
+import ../rules/materials { Material }
+
+// Fine frost scatters blue light, as smoke does, so it's bluer aloft than on the ground.
+pub table aloft(material: Material) -> Rgb {
+  :red_sulfur    => rgb(1, 0.2, 0.06)
+  :yellow_sulfur => rgb(1, 0.72, 0.1)
+  :frost         => rgb(0.26, 0.55, 1)
+  :grit          => rgb(0.05, 0.04, 0.035)
+}
+
+pub const lava = rgb(1, 0.27, 0.03)
