@@ -1,5 +1,5 @@
 import test_tabs { open_tab }
-import ./looking { open_io, patch }
+import ./looking { is_dark, is_red, is_white, is_yellow, open_io, patch }
 
 with test_tabs
 
@@ -7,16 +7,26 @@ test "a browser with no GPU is told why there's no picture" {
   expect open_tab("/").is_visible("This page needs WebGPU.")
 }
 
-test "the first picture has Io in both views, under a red plume and a blue one" {
+test "the first picture has plumes against space, and the rings that they've painted" {
   set_time_limit(120s)
   tab = open_io()
-  for land in [patch(tab, 560, 176), patch(tab, 560, 470)] {
-    expect land.r > 70 and land.r > land.b + 20
+  for land in [patch(tab, 570, 176), patch(tab, 560, 470)] {
+    expect land.r > 60 and land.r > land.b + 20
   }
 
-  (red_canopy, blue_canopy, space) =
-    (patch(tab, 250, 78), patch(tab, 425, 106), patch(tab, 340, 20))
+  (red_canopy, blue_canopy) = (patch(tab, 230, 80), patch(tab, 455, 106))
   expect red_canopy.r > 150 and red_canopy.r > red_canopy.b + 40
   expect blue_canopy.b > 150 and blue_canopy.b > blue_canopy.r + 40
-  expect space.r < 40 and space.b < 40
+  expect is_dark(patch(tab, 340, 20))
+
+  expect is_red(patch(tab, 75, 355)) and not is_red(patch(tab, 40, 355))
+  expect is_yellow(patch(tab, 363, 485))
+  expect is_white(patch(tab, 529, 315))
+  expect is_dark(patch(tab, 355, 415))
+
+  // The red ring is the newer, so it shows where it crosses the yellow one.
+  expect patch(tab, 326, 385).g < patch(tab, 363, 485).g - 60
+
+  // The edge-on view shows the same grit.
+  expect is_dark(patch(tab, 352, 164))
 }

@@ -37,3 +37,11 @@ pub fn pixel(tab: BrowserTab, x: Int, y: Int) -> Rgb {
 pub fn patch(tab: BrowserTab, x: Int, y: Int) -> Rgb {
   (pixel(tab, x - 2, y - 1) + pixel(tab, x + 2, y - 1) + pixel(tab, x, y + 2)) / 3
 }
+
+pub fn is_dark(color: Rgb) -> Bool { color.r < 40 and color.g < 40 and color.b < 40 }
+
+pub fn is_red(color: Rgb) -> Bool { color.r > 150 and color.r > color.g + 60 }
+
+pub fn is_yellow(color: Rgb) -> Bool { color.r > 200 and color.g > 160 and color.b < 100 }
+
+pub fn is_white(color: Rgb) -> Bool { color.r > 150 and color.g > 150 and color.b > 140 }

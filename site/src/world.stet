@@ -6,24 +6,38 @@ import ./rules/ground { Cell }
 import ./rules/materials { Tally }
 import ./rules/moon { Moon }
 import ./rules/vent { Recipe }
+import ./scene/paint { Paint }
 
-pub type World { pub readonly moon: Moon, rng: Rng }
+pub type World { pub readonly moon: Moon, pub readonly paint: Paint, rng: Rng }
 
+// It has a short past, so that the first picture has rings that overlap and plumes at full height.
 pub fn World.new(seed: Int) -> World {
-  var world = World { moon: Moon(), rng: random.new(seed) }
-  _ = world.moon.open(Cell.at(vec2(-250, 10)), Recipe {
-    aim: Aim { speed: 1130 },
-    mixture: Tally { red_sulfur: 80, frost: 20, grit: 5 },
+  var world = World { moon: Moon(), paint: Paint(), rng: random.new(seed) }
+  _ = world.moon.open(Cell.at(vec2(190, 160)), Recipe {
+    aim: Aim { speed: 1050 },
+    mixture: Tally { yellow_sulfur: 100, grit: 30 },
   })
 
-  _ = world.moon.open(Cell.at(vec2(330, -90)), Recipe {
-    aim: Aim { speed: 780 },
-    mixture: Tally { yellow_sulfur: 25, frost: 80, grit: 4 },
+  world.run_for(30)
+  _ = world.moon.open(Cell.at(vec2(-290, 0)), Recipe {
+    aim: Aim { speed: 1100 },
+    mixture: Tally { red_sulfur: 85, frost: 15, grit: 10 },
   })
 
-  // The first picture should have plumes that are already full grown.
-  for _ in 0..100 { world.step(0.15) }
+  _ = world.moon.open(Cell.at(vec2(420, -120)), Recipe {
+    aim: Aim { speed: 800 },
+    mixture: Tally { yellow_sulfur: 15, frost: 80, grit: 3 },
+  })
+
+  world.run_for(30)
   world
 }
 
-pub fn World.step(edit self, seconds: F32) { @moon.step(seconds, edit @rng) }
+fn World.run_for(edit self, seconds: Int) {
+  for _ in 0..seconds * 5 { @step(0.2) }
+}
+
+pub fn World.step(edit self, seconds: F32) {
+  dusted = @moon.step(seconds, edit @rng)
+  @paint.refresh(dusted, @moon.land)
+}

@@ -65,7 +65,7 @@ fn launch_speck(aim: Aim, pace: F32, time: F32, edit rng: Rng) -> Flight {
   if rng.chance(0.65) { return launch(aim, pace + scatter * 0.03, outward, around) }
 
   strand = F32(rng.below(strand_count))
-  wander = vec2(strand * 7.3, time * 0.07)
+  wander = vec2(strand * 7.3, time * 0.12)
   launch(
     aim,
     pace + scatter * 0.004,

@@ -40,23 +40,28 @@ pub fn Moon.open(edit self, cell: Cell, recipe: Recipe) -> Size {
 
 pub fn Moon.steer(edit self, number: Size, recipe: Recipe) { @vents[number].steer(recipe) }
 
-pub fn Moon.step(edit self, seconds: F32, edit rng: Rng) {
+// Returns the cells on which something fell.
+pub fn Moon.step(edit self, seconds: F32, edit rng: Rng) -> List<Cell> {
   // The ground keeps every fall.
   claim @land.has_kept(old @land)
 
   throttle = @throttle()
+  var dusted = List<Cell>()
   for number in 0..@vents.size {
     // Rounding by lot keeps the flow right on average, however small it is.
     due = flow(@vents[number]) * throttle * seconds + F32(rng.float())
-    @step_vent(number, due.to_int_clamped(), seconds, edit rng)
+    dusted.append(@step_vent(number, due.to_int_clamped(), seconds, edit rng))
   }
+
+  dusted
 }
 
-fn Moon.step_vent(edit self, number: Size, throws: Int, seconds: F32, edit rng: Rng) {
+fn Moon.step_vent(edit self, number: Size, throws: Int, seconds: F32, edit rng: Rng) -> List<Cell> {
   edit vent = @vents[number]
-  vent.fly(number, edit @land, seconds, edit rng)
+  dusted = vent.fly(number, edit @land, seconds, edit rng)
   vent.throw(throws, seconds, edit rng)
   vent.seal_if_buried(@land)
+  dusted
 }
 
 // In grains a second. A fast vent has a wider ring to cover, so it throws more.

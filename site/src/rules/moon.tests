@@ -7,7 +7,7 @@ const gritty = Recipe { aim: Aim { speed: 500 }, mixture: Tally { grit: 1 } }
 
 fn run(edit moon: Moon, seconds: Int) {
   var rng = random.new(seconds)
-  for _ in 0..seconds * 5 { moon.step(0.2, edit rng) }
+  for _ in 0..seconds * 5 { _ = moon.step(0.2, edit rng) }
 }
 
 test "a vent throws its materials in the proportions of its mixture" {
@@ -29,7 +29,7 @@ test "a vent seals at the very step when its grit outweighs its pressure, and th
   _ = moon.open(middle, gritty)
   expect moon.vents[0].pressure() == 2200
   for _ in 0..200 {
-    moon.step(0.1, edit rng)
+    _ = moon.step(0.1, edit rng)
     expect moon.vents[0].is_sealed == (moon.land.weight_on(middle) > moon.vents[0].pressure())
   }
 
@@ -80,7 +80,7 @@ test "the books balance, whatever vents are opened" (plans: [(i8, Aim, [u8; 4]);
       Cell { column, row: 0 },
       Recipe { aim, mixture: Tally.by(material => parts[Int(material)]) },
     )
-    for _ in 0..3 { moon.step(0.7, edit rng) }
+    for _ in 0..3 { _ = moon.step(0.7, edit rng) }
   }
 
   for number, vent in moon.vents {

@@ -68,20 +68,33 @@ pub fn Vent.throw(edit self, count: Int, seconds: F32, edit rng: Rng) {
 }
 
 // Moves its grains, and lays those that come down on the ground, marked with the vent's `number`.
-pub fn Vent.fly(edit self, number: Size, edit land: Ground, seconds: F32, edit rng: Rng) {
+// Returns the cells where they fell.
+pub fn Vent.fly(
+  edit self,
+  number: Size,
+  edit land: Ground,
+  seconds: F32,
+  edit rng: Rng,
+) -> List<Cell> {
   claim @cell == old @cell and @below == old @below and @is_sealed == old @is_sealed
   claim land.has_kept(old land)
   claim has_gained(land, old land, number, @landed, old @landed)
 
   @age += seconds
-  if @grains.is_empty() { return }
+  if @grains.is_empty() { return [] }
 
   plume.fly(edit @grains, @recipe.aim.ceiling(), seconds, edit rng)
   fallen = plume.take_landed(edit @grains)
   lay(fallen, @cell.center(), number, edit land, edit @landed)
 }
 
-fn lay(fallen: [Grain], origin: Vec2, number: Size, edit land: Ground, edit landed: Tally) {
+fn lay(
+  fallen: [Grain],
+  origin: Vec2,
+  number: Size,
+  edit land: Ground,
+  edit landed: Tally,
+) -> List<Cell> {
   claim every material: Material {
     landed.get(material) == (old landed).get(material) + plume.count(fallen, material)
   }
@@ -89,12 +102,17 @@ fn lay(fallen: [Grain], origin: Vec2, number: Size, edit land: Ground, edit land
   claim land.has_kept(old land)
   claim has_gained(land, old land, number, landed, old landed)
 
+  var cells = List<Cell>()
   for grain in fallen {
     invariant has_gained(land, old land, number, landed, old landed)
 
-    land.receive(Cell.at(origin + grain.flight.offset()), deposit_of(number, grain.material))
+    cell = Cell.at(origin + grain.flight.offset())
+    land.receive(cell, deposit_of(number, grain.material))
     landed.add(grain.material, 1)
+    cells.push(cell)
   }
+
+  cells
 }
 
 // The ground has gained just what one vent's tally has, and nothing of any other vent's.

@@ -3,10 +3,10 @@ import graphics { Texture }
 import shading { Rgb, Rgba, Vec2, floor, noise, random, rgb, smoothstep, vec2 }
 import ./stage { region_height, region_width }
 
-const ochre = rgb(0.3, 0.2, 0.055)
-const olive = rgb(0.15, 0.135, 0.045)
-const rust = rgb(0.23, 0.085, 0.025)
-const straw = rgb(0.46, 0.38, 0.16)
+const ochre = rgb(0.215, 0.135, 0.04)
+const olive = rgb(0.145, 0.105, 0.036)
+const rust = rgb(0.17, 0.078, 0.026)
+const straw = rgb(0.28, 0.2, 0.07)
 const basalt = rgb(0.018, 0.015, 0.014)
 
 // At most one old crater lies in each square that's this many kilometers wide.

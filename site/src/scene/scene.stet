@@ -24,6 +24,7 @@ pub fn Scene.draw(edit self, canvas: HTMLCanvasElement, world: World) {
   var frame = Frame.new(canvas)
   stage = Stage(F32(frame.width), F32(frame.height))
   flying = specks.gather(world.moon.vents)
+  deposits = world.paint.texture()
 
   // Mist is soft, so a small picture of it is enough.
   mist = frame.render_to_texture(
@@ -40,7 +41,7 @@ pub fn Scene.draw(edit self, canvas: HTMLCanvasElement, world: World) {
     pass.camera = stage.camera()
     pass.fill(pixel => {
       (point, haze) = (pixel.position_2d(), mist.sample(pixel.uv))
-      behind = backdrop(point, stage, @rock)
+      behind = backdrop(point, stage, @rock, deposits)
       if point.y > stage.map_top() {
         specks.mist_over_map(behind, haze)
       } else {
@@ -52,11 +53,11 @@ pub fn Scene.draw(edit self, canvas: HTMLCanvasElement, world: World) {
   })
 }
 
-fn backdrop(point: Vec2, stage: Stage, rock: Texture) -> Rgb {
-  if point.y > stage.map_top() { return terrain.color_at(point, rock) }
+fn backdrop(point: Vec2, stage: Stage, rock: Texture, deposits: Texture) -> Rgb {
+  if point.y > stage.map_top() { return terrain.color_at(point, rock, deposits) }
 
   depth = point.y - stage.horizon(point.x)
-  land = terrain.color_at(stage.place_seen_at(point), rock)
+  land = terrain.color_at(stage.place_seen_at(point), rock, deposits)
 
   // The near ground fades into night, which parts the two views and lets low plumes stand out.
   land * (smoothstep(170, -30, depth).powi(2) * smoothstep(-stage.pixel, stage.pixel, depth))

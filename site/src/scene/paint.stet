@@ -1,0 +1,52 @@
+// A picture of the deposits, with a pixel for each cell of the region that can be seen.
+import graphics { Sampler, Texture }
+import shading { Rgba, transparent }
+import ../rules/ground { Cell, Deposit, Ground, cell_km, deposit_of }
+import ../rules/materials { Material }
+import ../rules/surface
+import ./colors
+import ./stage { region_height, region_width }
+
+const columns = region_width / cell_km
+const rows = region_height / cell_km
+
+// A pixel's alpha is how much of the rock it hides, and its color is already scaled by that.
+pub type Paint { pixels: List<u32> }
+
+pub fn Paint.new() -> Paint { Paint { pixels: List.filled(columns * rows, u32(0)) } }
+
+pub fn Paint.refresh(edit self, cells: [Cell], land: Ground) {
+  for cell in cells {
+    at = position_of(cell) else continue
+    @pixels[at] = color_of(land.pile(cell)).to_bytes()
+  }
+}
+
+pub fn Paint.texture(self) -> Texture {
+  graphics.create_texture(@pixels, columns, Sampler { repeats: false, srgb: false, mipmaps: false })
+}
+
+fn position_of(cell: Cell) -> Int? {
+  (column, row) = (cell.column + columns / 2, cell.row + rows / 2)
+  if 0 <= column < columns and 0 <= row < rows { row * columns + column } else { none }
+}
+
+fn color_of(pile: [Deposit]) -> Rgba {
+  showing = surface.showing(pile)
+  var sum = transparent
+  for material in Material.all {
+    // A lump of grit is larger than a speck.
+    area = if material == :grit { 3 } else { 1 }
+    sum += colors.landed(material).opaque() * F32(showing.get(material) * area)
+  }
+
+  sum / max(sum.a, 1) * (F32(showing.total()) / surface.depth)
+}
+
+test "a fall beyond the region's east edge doesn't wrap round to its west" {
+  beyond = Cell { column: columns / 2, row: 0 }
+  var land = Ground(), paint = Paint()
+  land.receive(beyond, deposit_of(0, :frost))
+  paint.refresh([beyond], land)
+  expect paint.pixels.all(pixel => pixel == 0)
+}
