@@ -1,5 +1,5 @@
 import test_tabs { open_tab }
-import ./looking { is_dark, is_red, is_white, is_yellow, open_io, patch }
+import ./looking { is_dark, is_red, is_white, is_yellow, open_io, patch, pixel, skip }
 
 with test_tabs
 
@@ -29,4 +29,18 @@ test "the first picture has plumes against space, and the rings that they've pai
 
   // The edge-on view shows the same grit.
   expect is_dark(patch(tab, 352, 164))
+}
+
+test "the sun goes behind Jupiter, and leaves the plumes glowing over dark ground" {
+  set_time_limit(180s)
+  tab = open_io()
+  jupiter = patch(tab, 520, 57)
+  expect jupiter.r > 150 and jupiter.r > jupiter.b + 15
+
+  skip(tab, 45s)
+  expect is_white(pixel(tab, 427, 57)) and not is_dark(patch(tab, 560, 470))
+
+  skip(tab, 15s)
+  expect is_dark(patch(tab, 427, 57)) and is_dark(patch(tab, 520, 57))
+  expect is_dark(patch(tab, 560, 470)) and patch(tab, 455, 106).b > 150
 }

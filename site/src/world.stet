@@ -8,11 +8,17 @@ import ./rules/moon { Moon }
 import ./rules/vent { Recipe }
 import ./scene/paint { Paint }
 
-pub type World { pub readonly moon: Moon, pub readonly paint: Paint, rng: Rng }
+// `time` is in seconds since the first picture.
+pub type World {
+  pub readonly time: F64,
+  pub readonly moon: Moon,
+  pub readonly paint: Paint,
+  rng: Rng,
+}
 
 // It has a short past, so that the first picture has rings that overlap and plumes at full height.
 pub fn World.new(seed: Int) -> World {
-  var world = World { moon: Moon(), paint: Paint(), rng: random.new(seed) }
+  var world = World { time: -60, moon: Moon(), paint: Paint(), rng: random.new(seed) }
   _ = world.moon.open(Cell.at(vec2(190, 160)), Recipe {
     aim: Aim { speed: 1050 },
     mixture: Tally { yellow_sulfur: 100, grit: 30 },
@@ -38,6 +44,7 @@ fn World.run_for(edit self, seconds: Int) {
 }
 
 pub fn World.step(edit self, seconds: F32) {
+  @time += F64(seconds)
   dusted = @moon.step(seconds, edit @rng)
   @paint.refresh(dusted, @moon.land)
 }

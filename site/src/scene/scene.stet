@@ -1,12 +1,16 @@
 // Draws each frame.
 import browser
 import graphics { Frame, Texture }
-import shading { Rgb, Vec2, black, smoothstep, transparent }
+import shading { Rgb, Vec2, black, exp, rgb, smoothstep, transparent, vec2, white }
 import ../world { World }
 import ./bedrock
+import ./sky { Sky }
 import ./specks
 import ./stage { Stage }
 import ./terrain
+
+// What little light reaches the ground in an eclipse.
+const starlight = rgb(0.04, 0.052, 0.11)
 
 // All that's kept on the GPU. It can be made again at any time.
 pub type Scene { detail: Int, rock: Texture }
@@ -23,6 +27,7 @@ pub fn Scene.draw(edit self, canvas: HTMLCanvasElement, world: World) {
 
   var frame = Frame.new(canvas)
   stage = Stage(F32(frame.width), F32(frame.height))
+  sky = Sky(F32(world.time), stage)
   flying = specks.gather(world.moon.vents)
   deposits = world.paint.texture()
 
@@ -41,11 +46,14 @@ pub fn Scene.draw(edit self, canvas: HTMLCanvasElement, world: World) {
     pass.camera = stage.camera()
     pass.fill(pixel => {
       (point, haze) = (pixel.position_2d(), mist.sample(pixel.uv))
-      behind = backdrop(point, stage, @rock, deposits)
       if point.y > stage.map_top() {
-        specks.mist_over_map(behind, haze)
+        // The plumes' shadows fall away from the sun that lights the hills.
+        shadow = mist.sample(pixel.uv - vec2(0.008, 0.008)).a
+          * smoothstep(15, 50, point.y - stage.map_top())
+        land = ground(point, sky, @rock, deposits) * (0.6 + 0.4 * exp(-shadow * 1.5))
+        specks.mist_over_map(land, haze, sky.daylight)
       } else {
-        specks.mist_over_sky(behind, haze)
+        specks.mist_over_sky(edge_on(point, stage, sky, @rock, deposits), haze)
       }
     })
 
@@ -53,12 +61,15 @@ pub fn Scene.draw(edit self, canvas: HTMLCanvasElement, world: World) {
   })
 }
 
-fn backdrop(point: Vec2, stage: Stage, rock: Texture, deposits: Texture) -> Rgb {
-  if point.y > stage.map_top() { return terrain.color_at(point, rock, deposits) }
+fn ground(place: Vec2, sky: Sky, rock: Texture, deposits: Texture) -> Rgb {
+  terrain.color_at(place, rock, deposits).times(starlight.mix(white, sky.daylight))
+}
 
+fn edge_on(point: Vec2, stage: Stage, sky: Sky, rock: Texture, deposits: Texture) -> Rgb {
   depth = point.y - stage.horizon(point.x)
-  land = terrain.color_at(stage.place_seen_at(point), rock, deposits)
 
   // The near ground fades into night, which parts the two views and lets low plumes stand out.
-  land * (smoothstep(170, -30, depth).powi(2) * smoothstep(-stage.pixel, stage.pixel, depth))
+  land =
+    ground(stage.place_seen_at(point), sky, rock, deposits) * smoothstep(185, -20, depth).powi(2)
+  sky.color_at(point, stage.pixel).mix(land, smoothstep(-stage.pixel, stage.pixel, depth))
 }

@@ -104,6 +104,8 @@ pub fn mist_over_sky(behind: Rgb, mist: Rgba) -> Rgb {
   behind * exp(-mist.a * crowding * 3) + mist.rgb().map(light => 1 - exp(-light * crowding))
 }
 
-pub fn mist_over_map(behind: Rgb, mist: Rgba) -> Rgb {
-  behind.mix(mist.rgb() / max(mist.a, 0.0001), 0.6 * (1 - exp(-mist.a * 0.9)))
+// In an eclipse the plumes glow by themselves, as Jupiter's radiation belts light them.
+pub fn mist_over_map(behind: Rgb, mist: Rgba, daylight: F32) -> Rgb {
+  veiled = behind.mix(mist.rgb() / max(mist.a, 0.0001), 0.5 * (1 - exp(-mist.a * 0.9)))
+  mist_over_sky(behind, mist).mix(veiled, daylight)
 }
