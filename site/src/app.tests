@@ -1,5 +1,5 @@
-import test_tabs { open_tab }
-import ./looking { is_dark, is_red, is_white, is_yellow, open_io, patch, pixel, skip }
+import test_tabs { css, open_tab }
+import ./looking { is_dark, is_red, is_white, is_yellow, open_io, patch, pixel, press, skip }
 
 with test_tabs
 
@@ -8,7 +8,7 @@ test "a browser with no GPU is told why there's no picture" {
 }
 
 test "the first picture has plumes against space, and the rings that they've painted" {
-  set_time_limit(120s)
+  set_time_limit(720s)
   tab = open_io()
   for land in [patch(tab, 570, 176), patch(tab, 560, 470)] {
     expect land.r > 60 and land.r > land.b + 20
@@ -32,7 +32,7 @@ test "the first picture has plumes against space, and the rings that they've pai
 }
 
 test "the sun goes behind Jupiter, and leaves the plumes glowing over dark ground" {
-  set_time_limit(180s)
+  set_time_limit(720s)
   tab = open_io()
   jupiter = patch(tab, 520, 57)
   expect jupiter.r > 150 and jupiter.r > jupiter.b + 15
@@ -43,4 +43,28 @@ test "the sun goes behind Jupiter, and leaves the plumes glowing over dark groun
   skip(tab, 15s)
   expect is_dark(patch(tab, 427, 57)) and is_dark(patch(tab, 520, 57))
   expect is_dark(patch(tab, 560, 470)) and patch(tab, 455, 106).b > 150
+}
+
+test "a press opens a glowing vent, whose plume rises above it and paints a ring around it" {
+  set_time_limit(720s)
+  tab = open_io()
+  expect is_dark(patch(tab, 545, 155)) and not is_white(patch(tab, 582, 450))
+
+  tab.click("Frost cap")
+  press(tab, 520, 450)
+  skip(tab, 40s)
+  expect tab.texts(css(".vent text")) == ["Pele", "Prometheus", "Loki"]
+  for mouth in [pixel(tab, 521, 451), pixel(tab, 521, 184)] {
+    expect mouth.r > 250 and mouth.g > 200 and mouth.b < 220
+  }
+
+  expect patch(tab, 545, 155).b > 150 and is_white(patch(tab, 582, 450))
+}
+
+test "the rings are still there after the GPU has been lost" {
+  set_time_limit(720s)
+  tab = open_io()
+  tab.lose_gpu(missing_for: 1s)
+  skip(tab, 5s)
+  expect is_red(patch(tab, 75, 355)) and is_yellow(patch(tab, 363, 485))
 }

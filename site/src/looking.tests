@@ -7,7 +7,7 @@ import test_tabs { BrowserTab, css, open_blank_tab, wait }
 pub fn open_io() -> BrowserTab {
   tab = open_blank_tab()
   tab.add_gpu()
-  tab.resize(600, 500)
+  tab.resize(940, 500)
   tab.set_frame_rate(10)
   tab.set_gpu_drawing(false)
   tab.visit("/")
@@ -25,6 +25,13 @@ pub fn skip(tab: BrowserTab, time: Duration) {
   tab.set_gpu_drawing(false)
   wait(time)
   draw(tab)
+}
+
+pub fn press(tab: BrowserTab, x: Int, y: Int) {
+  tab.point_at(css("canvas"), F64(x), F64(y))
+  tab.pointer_down()
+  tab.pointer_up()
+  wait(100ms)
 }
 
 // Each channel runs from 0 to 255.

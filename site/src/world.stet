@@ -19,18 +19,18 @@ pub type World {
 // It has a short past, so that the first picture has rings that overlap and plumes at full height.
 pub fn World.new(seed: Int) -> World {
   var world = World { time: -60, moon: Moon(), paint: Paint(), rng: random.new(seed) }
-  _ = world.moon.open(Cell.at(vec2(190, 160)), Recipe {
+  _ = world.open(Cell.at(vec2(190, 160)), Recipe {
     aim: Aim { speed: 1050 },
     mixture: Tally { yellow_sulfur: 100, grit: 30 },
   })
 
   world.run_for(30)
-  _ = world.moon.open(Cell.at(vec2(-290, 0)), Recipe {
+  _ = world.open(Cell.at(vec2(-290, 0)), Recipe {
     aim: Aim { speed: 1100 },
     mixture: Tally { red_sulfur: 85, frost: 15, grit: 10 },
   })
 
-  _ = world.moon.open(Cell.at(vec2(420, -120)), Recipe {
+  _ = world.open(Cell.at(vec2(420, -120)), Recipe {
     aim: Aim { speed: 800 },
     mixture: Tally { yellow_sulfur: 15, frost: 80, grit: 3 },
   })
@@ -42,6 +42,8 @@ pub fn World.new(seed: Int) -> World {
 fn World.run_for(edit self, seconds: Int) {
   for _ in 0..seconds * 5 { @step(0.2) }
 }
+
+pub fn World.open(edit self, cell: Cell, recipe: Recipe) -> Size { @moon.open(cell, recipe) }
 
 pub fn World.step(edit self, seconds: F32) {
   @time += F64(seconds)

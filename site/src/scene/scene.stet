@@ -4,6 +4,7 @@ import graphics { Frame, Texture }
 import shading { Rgb, Vec2, black, exp, rgb, smoothstep, transparent, vec2, white }
 import ../world { World }
 import ./bedrock
+import ./lava
 import ./sky { Sky }
 import ./specks
 import ./stage { Stage }
@@ -22,9 +23,9 @@ pub fn Scene.new(canvas: HTMLCanvasElement) -> Scene {
 
 fn detail_for(canvas: HTMLCanvasElement) -> Int { ((canvas.height + 150) / 450).clamp(1, 3) }
 
-pub fn Scene.draw(edit self, canvas: HTMLCanvasElement, world: World) {
-  if detail_for(canvas) > @detail { self = Scene(canvas) }
+pub fn Scene.suits(self, canvas: HTMLCanvasElement) -> Bool { detail_for(canvas) <= @detail }
 
+pub fn Scene.draw(self, canvas: HTMLCanvasElement, world: World) {
   var frame = Frame.new(canvas)
   stage = Stage(F32(frame.width), F32(frame.height))
   sky = Sky(F32(world.time), stage)
@@ -58,6 +59,7 @@ pub fn Scene.draw(edit self, canvas: HTMLCanvasElement, world: World) {
     })
 
     specks.draw(edit pass, flying, stage)
+    lava.draw(edit pass, world.moon.vents, stage)
   })
 }
 

@@ -2,7 +2,7 @@
 // Io edge on, and below that, the map. The picture is measured in the map's own kilometers.
 import shading { Camera2d, Vec2, sqrt, vec2 }
 
-// The sky takes this share of the picture's height. style.css puts the captions to match.
+// The sky takes this share of the picture's height. picture.css and overlay.css have to match.
 const sky_share: F32 = 0.42
 
 // No view ever shows ground outside this region, whose middle is the map's.
@@ -51,6 +51,20 @@ pub fn Stage.place_seen_at(self, point: Vec2) -> Vec2 {
   vec2(point.x, @map_top() + nearness * @map_size().y)
 }
 
+// The place that a pointer means, where `uv` runs from 0 to 1 across and down the picture. In the
+// sky, that's the place below it on the map's middle line.
+pub fn Stage.place_under(self, uv: Vec2) -> Vec2 {
+  point = @camera().top_left + vec2(uv.x * @size.x, uv.y * @size.y)
+  if point.y > @map_top() { return point }
+  if point.y < @horizon(point.x) { return vec2(point.x, 0) }
+  @nearest_on_map(@place_seen_at(point))
+}
+
+pub fn Stage.nearest_on_map(self, place: Vec2) -> Vec2 {
+  corner = @map_size() / 2 * 0.97
+  place.min(corner).max(-corner)
+}
+
 // Where a place is in a texture that covers the region.
 pub fn region_uv(place: Vec2) -> Vec2 { place / vec2(region_width, region_height) + 0.5 }
 
@@ -67,4 +81,11 @@ test "in any window, the map fits in the region and its corners are in the edge-
   corner = stage.map_size() / 2
   expect region_uv(corner).max_abs_component() < 1.0001
   expect stage.edge_on(corner, 0).y < stage.map_top()
+}
+
+test "a pointer means a place whether it's on the map, on the edge-on ground or in the sky" {
+  stage = Stage(600, 500)
+  (y, south) =
+    each((F32(455), F32(300)), (F32(158), F32(0)), (F32(205), F32(422)), (F32(20), F32(0)))
+  expect (stage.place_under(vec2(0.375, y / 500)) - vec2(-225, south)).length() < 6
 }

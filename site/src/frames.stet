@@ -1,0 +1,50 @@
+// The loop that moves the world and draws it.
+import browser
+import gpu
+import graphics
+import ./controls
+import ./scene/scene { Scene }
+import ./scene/stage { Stage }
+import ./world { World }
+
+pub var has_gpu: Bool? = none
+
+// The canvas's layout, with `pixel` as the size of one of CSS's.
+pub var stage = Stage(800, 600)
+
+var scene: Scene? = none
+
+// A browser may take its GPU away, as after a long sleep, and then have none for a while. Only the
+// scene is lost with it.
+task find_gpu {
+  loop {
+    @has_gpu = await gpu.start()
+    if @has_gpu == true {
+      await gpu.lost()
+      @has_gpu = none
+      @scene = none
+    }
+
+    await sleep(2s)
+  }
+}
+
+pub fn play(canvas: HTMLCanvasElement) {
+  var world = World(Random.below(1 << 30))
+  var last_frame = await Window.next_frame()
+  loop {
+    now = await Window.next_frame()
+    @stage = Stage(F32(canvas.client_width), F32(canvas.client_height))
+
+    // A hidden tab gets no frames, so the gap is limited.
+    controls.advance(edit world, F32(min((now - last_frame) / 1000.0, 0.1)))
+    last_frame = now
+    if @has_gpu == true { draw(canvas, world) }
+  }
+}
+
+fn draw(canvas: HTMLCanvasElement, world: World) {
+  graphics.resize_to_display(canvas)
+  if not (@scene?.suits(canvas) else false) { @scene = Scene(canvas) }
+  if @scene is some(scene) { scene.draw(canvas, world) }
+}

@@ -1,0 +1,41 @@
+// What the page tells of a vent. It's small, so that it can be made again for every frame.
+import shading { Vec2 }
+import ./rules/vent { Recipe, Vent }
+
+// These are borrowed from real volcanoes on Io.
+const names: List<Text> = [
+  "Amirani", "Pele", "Prometheus", "Loki", "Tvashtar", "Pillan", "Masubi", "Marduk", "Volund",
+  "Zamama", "Culann", "Surt", "Maui", "Thor", "Kanehekili", "Ra", "Dazhbog", "Tupan", "Babbar",
+  "Amaterasu", "Emakong", "Janus", "Isum", "Aten",
+]
+
+pub fn name_of(number: Int) -> Text {
+  (name, round) = (names[number % names.size], number / names.size + 1)
+  if round == 1 { name } else { "{name} {round}" }
+}
+
+pub table State | label: Str {
+  erupting      | "Erupting"
+  dry           | "Quiet"
+  sealed        | "Sealed"
+}
+
+pub data Report { key number: Size, place: Vec2, recipe: Recipe, state: State }
+
+pub fn Report.new(number: Size, vent: Vent) -> Report {
+  state: State = if vent.is_sealed {
+    :sealed
+  } else if vent.is_erupting() {
+    :erupting
+  } else {
+    :dry
+  }
+
+  Report { number, place: vent.place(), recipe: vent.recipe, state }
+}
+
+pub fn Report.name(self) -> Text { name_of(@number) }
+
+test "names are numbered once they've all been used" {
+  expect [0, 23, 24, 49].map(name_of) == ["Amirani", "Aten", "Amirani 2", "Pele 3"]
+}

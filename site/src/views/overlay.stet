@@ -1,0 +1,30 @@
+// Names and markers over the map. The drawing is measured in the screen's pixels.
+import ../controls
+import ../report { Report }
+import ../scene/stage { Stage }
+
+const ruler_km = 200
+
+pub view Overlay(stage: Stage) {
+  live size = stage.map_size() / stage.pixel
+
+  <svg viewBox="{-@size.x / 2} {-@size.y / 2} {@size.x} {@size.y}" aria-hidden="true">
+    for vent in controls.vents { <Marker vent={vent} km_per_pixel={stage.pixel}/> }
+    <g transform="translate({@size.x / 2 - 16} {@size.y / 2 - 14})">
+      <path class="ruler" d="M 0 -4 v 4 h {-ruler_km / stage.pixel} v -4"/>
+      <text x={-ruler_km / stage.pixel / 2} y="-7">"{ruler_km} km"</text>
+    </g>
+  </svg>
+}
+
+view Marker(vent: Report, km_per_pixel: F32) {
+  live at = vent.place / km_per_pixel
+
+  <g class="vent" transform="translate({@at.x} {@at.y})">
+    if vent.state == :sealed {
+      <circle class="plug" r="2.5"/>
+    } else {
+      <text y="26">{vent.name()}</text>
+    }
+  </g>
+}

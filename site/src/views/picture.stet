@@ -1,0 +1,29 @@
+// The canvas, and what's written over it.
+import browser
+import shading { Vec2, vec2 }
+import ../controls
+import ../frames
+import ../rules/flight { time_lapse }
+import ./overlay { Overlay }
+
+fn place_of(event: PointerEvent) -> Vec2 {
+  frames.stage.place_under(vec2(F32(event.x / event.width), F32(event.y / event.height)))
+}
+
+pub view Picture() {
+  <div class="picture">
+    <canvas
+      role="img"
+      aria-label="Io, edge on and from above"
+      on.mount={await frames.play(element)}
+      on.pointerdown={if event.button == 0 { controls.press(place_of(event)) }}
+    ></canvas>
+    <Overlay stage={frames.stage}/>
+    <hgroup>
+      <h1>"Umbrellas of Io"</h1>
+      <p>"Edge on · {time_lapse}× time lapse"</p>
+    </hgroup>
+    <p class="above">"From above"</p>
+    if frames.has_gpu == false { <p class="alert danger">"This page needs WebGPU."</p> }
+  </div>
+}

@@ -1,0 +1,12 @@
+.presets { display: grid; grid-template-columns: repeat(3, 1fr); gap: 0.3rem; }
+.presets button { justify-content: start; gap: 0.35rem; padding-inline: 0.4rem; font-size: 0.75rem; white-space: nowrap; }
+.presets [aria-pressed="true"] { box-shadow: inset 0 0 0 1px var(--primary); }
+
+/* Each preset has a small picture of what it paints. */
+.ring { flex: none; width: 1.1rem; height: 1.1rem; border-radius: 50%; }
+.ring-giant { background: radial-gradient(#222 35%, var(--red_sulfur) 50%); }
+.ring-frost { background: radial-gradient(#222 25%, var(--frost) 45%); scale: 0.8; }
+.ring-halo { background: radial-gradient(#222 35%, var(--yellow_sulfur) 50%); }
+.ring-target { background: radial-gradient(#222 14%, var(--yellow_sulfur) 22% 32%, var(--red_sulfur) 38% 52%, var(--frost) 58%); }
+.ring-fan { background: radial-gradient(at 25% 60%, #222 12%, var(--yellow_sulfur) 25% 42%, var(--red_sulfur) 52%); }
+.ring-cinder { background: radial-gradient(black 25%, var(--grit)); }
