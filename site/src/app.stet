@@ -1,7 +1,10 @@
 // The page: Io's picture, and a panel of controls.
+import site
 import widgets/tooltips
 import ./views/picture { Picture }
 import ./views/recipe { Presets }
+
+const config = site.Config { wasm: ["site/src/world"] }
 
 view Page() {
   <main class="dark">

@@ -20,5 +20,5 @@ pub fn advance(edit world: World, seconds: F32) {
   for cell in @openings { _ = world.open(cell, @recipe) }
   @openings = []
   world.step(seconds)
-  @vents = List.filled_by(world.moon.vents.size, number => Report(number, world.moon.vents[number]))
+  @vents = world.reports()
 }

@@ -46,5 +46,5 @@ pub fn play(canvas: HTMLCanvasElement) {
 fn draw(canvas: HTMLCanvasElement, world: World) {
   graphics.resize_to_display(canvas)
   if not (@scene?.suits(canvas) else false) { @scene = Scene(canvas) }
-  if @scene is some(scene) { scene.draw(canvas, world) }
+  if @scene is some(scene) { scene.draw(canvas, world.snapshot()) }
 }

@@ -20,7 +20,7 @@ pub table State | label: Str {
   sealed        | "Sealed"
 }
 
-pub data Report { key number: Size, place: Vec2, recipe: Recipe, state: State }
+pub data Report { key number: Size, place: Vec2, recipe: Recipe, state: State, age: F32 }
 
 pub fn Report.new(number: Size, vent: Vent) -> Report {
   state: State = if vent.is_sealed {
@@ -31,7 +31,7 @@ pub fn Report.new(number: Size, vent: Vent) -> Report {
     :dry
   }
 
-  Report { number, place: vent.place(), recipe: vent.recipe, state }
+  Report { number, place: vent.place(), recipe: vent.recipe, state, age: vent.age }
 }
 
 pub fn Report.name(self) -> Text { name_of(@number) }

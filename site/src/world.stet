@@ -1,23 +1,24 @@
-// The moon as it's played: its clock, its luck, and the vents that it begins with.
+// The moon as it's played: its clock, its luck, and the vents that it begins with. This module
+// runs as Wasm, which keeps the World and gives the page a handle to it.
 import random { Rng }
 import shading { vec2 }
+import ./report { Report }
 import ./rules/flight { Aim }
 import ./rules/ground { Cell }
 import ./rules/materials { Tally }
 import ./rules/moon { Moon }
 import ./rules/vent { Recipe }
 import ./scene/paint { Paint }
+import ./speck
 
 // `time` is in seconds since the first picture.
-pub type World {
-  pub readonly time: F64,
-  pub readonly moon: Moon,
-  pub readonly paint: Paint,
-  rng: Rng,
-}
+pub unique type World { time: F64, moon: Moon, paint: Paint, rng: Rng }
+
+// All that's needed to draw a frame.
+pub data Snapshot { time: F32, vents: List<Report>, specks: List<F32>, paint: List<u32> }
 
 // It has a short past, so that the first picture has rings that overlap and plumes at full height.
-pub fn World.new(seed: Int) -> World {
+export fn World.new(seed: Int) -> World {
   var world = World { time: -60, moon: Moon(), paint: Paint(), rng: random.new(seed) }
   _ = world.open(Cell.at(vec2(190, 160)), Recipe {
     aim: Aim { speed: 1050 },
@@ -43,10 +44,23 @@ fn World.run_for(edit self, seconds: Int) {
   for _ in 0..seconds * 5 { @step(0.2) }
 }
 
-pub fn World.open(edit self, cell: Cell, recipe: Recipe) -> Size { @moon.open(cell, recipe) }
+export fn World.open(edit self, cell: Cell, recipe: Recipe) -> Size { @moon.open(cell, recipe) }
 
-pub fn World.step(edit self, seconds: F32) {
+export fn World.step(edit self, seconds: F32) {
   @time += F64(seconds)
   dusted = @moon.step(seconds, edit @rng)
   @paint.refresh(dusted, @moon.land)
+}
+
+export fn World.reports(self) -> List<Report> {
+  List.filled_by(@moon.vents.size, number => Report(number, @moon.vents[number]))
+}
+
+export fn World.snapshot(self) -> Snapshot {
+  Snapshot {
+    time: F32(@time),
+    vents: @reports(),
+    specks: speck.pack(@moon.vents),
+    paint: @paint.pixels,
+  }
 }

@@ -2,19 +2,19 @@
 import gpu
 import graphics { RenderPass }
 import shading { Quad, Vec2, exp, noise, rgb, smoothstep, vec2 }
-import ../rules/vent { Vent }
+import ../report { Report }
 import ./colors
 import ./stage { Stage }
 
 // `size` is the whole glow's, and `heat` runs from 0 to about 1.
 data Glow { at: Vec2, size: Vec2, heat: F32 }
 
-pub fn draw(edit pass: RenderPass, vents: [Vent], stage: Stage) {
+pub fn draw(edit pass: RenderPass, vents: [Report], stage: Stage) {
   var glows = List<Glow>()
   for vent in vents {
-    if vent.is_sealed or vent.place().y < stage.map_top() { continue }
-    glows.push(Glow { at: vent.place(), size: vec2(130, 130), heat: heat(vent) })
-    glows.push(Glow { at: stage.edge_on(vent.place(), 0), size: vec2(130, 55), heat: heat(vent) })
+    if vent.state == :sealed or vent.place.y < stage.map_top() { continue }
+    glows.push(Glow { at: vent.place, size: vec2(130, 130), heat: heat(vent) })
+    glows.push(Glow { at: stage.edge_on(vent.place, 0), size: vec2(130, 55), heat: heat(vent) })
   }
 
   pass.draw_quads(
@@ -30,7 +30,7 @@ pub fn draw(edit pass: RenderPass, vents: [Vent], stage: Stage) {
 }
 
 // A vent flares as it opens, flickers while it erupts, and is an ember when it's quiet.
-fn heat(vent: Vent) -> F32 {
-  if not vent.is_erupting() { return 0.15 }
+fn heat(vent: Report) -> F32 {
+  if vent.state == :dry { return 0.15 }
   0.75 + noise(vec2(vent.age * 6, 0)) * 0.4 + exp(-vent.age * 3) * 4
 }

@@ -1,5 +1,4 @@
 // A picture of the deposits, with a pixel for each cell of the region that can be seen.
-import graphics { Sampler, Texture }
 import shading { Rgba, transparent }
 import ../rules/ground { Cell, Deposit, Ground, cell_km, deposit_of }
 import ../rules/materials { Material }
@@ -7,11 +6,11 @@ import ../rules/surface
 import ./colors
 import ./stage { region_height, region_width }
 
-const columns = region_width / cell_km
+pub const columns = region_width / cell_km
 const rows = region_height / cell_km
 
 // A pixel's alpha is how much of the rock it hides, and its color is already scaled by that.
-pub type Paint { pixels: List<u32> }
+pub type Paint { pub readonly pixels: List<u32> }
 
 pub fn Paint.new() -> Paint { Paint { pixels: List.filled(columns * rows, u32(0)) } }
 
@@ -20,10 +19,6 @@ pub fn Paint.refresh(edit self, cells: [Cell], land: Ground) {
     at = position_of(cell) else continue
     @pixels[at] = color_of(land.pile(cell)).to_bytes()
   }
-}
-
-pub fn Paint.texture(self) -> Texture {
-  graphics.create_texture(@pixels, columns, Sampler { repeats: false, srgb: false, mipmaps: false })
 }
 
 fn position_of(cell: Cell) -> Int? {

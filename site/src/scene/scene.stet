@@ -1,12 +1,13 @@
 // Draws each frame.
 import browser
-import graphics { Frame, Texture }
+import graphics { Frame, Sampler, Texture }
 import shading { Rgb, Vec2, black, exp, rgb, smoothstep, transparent, vec2, white }
-import ../world { World }
+import ../world { Snapshot }
 import ./bedrock
 import ./lava
+import ./paint
 import ./sky { Sky }
-import ./specks
+import ./specks { Swarm }
 import ./stage { Stage }
 import ./terrain
 
@@ -25,12 +26,16 @@ fn detail_for(canvas: HTMLCanvasElement) -> Int { ((canvas.height + 150) / 450).
 
 pub fn Scene.suits(self, canvas: HTMLCanvasElement) -> Bool { detail_for(canvas) <= @detail }
 
-pub fn Scene.draw(self, canvas: HTMLCanvasElement, world: World) {
+pub fn Scene.draw(self, canvas: HTMLCanvasElement, snapshot: Snapshot) {
   var frame = Frame.new(canvas)
   stage = Stage(F32(frame.width), F32(frame.height))
-  sky = Sky(F32(world.time), stage)
-  flying = specks.gather(world.moon.vents)
-  deposits = world.paint.texture()
+  sky = Sky(snapshot.time, stage)
+  swarm = Swarm(snapshot.specks)
+  deposits = graphics.create_texture(snapshot.paint, paint.columns, Sampler {
+    repeats: false,
+    srgb: false,
+    mipmaps: false,
+  })
 
   // Mist is soft, so a small picture of it is enough.
   mist = frame.render_to_texture(
@@ -39,7 +44,7 @@ pub fn Scene.draw(self, canvas: HTMLCanvasElement, world: World) {
     transparent,
     (edit pass) => {
       pass.camera = stage.camera()
-      specks.draw_mist(edit pass, flying, stage)
+      swarm.draw_mist(edit pass, stage)
     },
   )
 
@@ -58,8 +63,8 @@ pub fn Scene.draw(self, canvas: HTMLCanvasElement, world: World) {
       }
     })
 
-    specks.draw(edit pass, flying, stage)
-    lava.draw(edit pass, world.moon.vents, stage)
+    swarm.draw(edit pass, stage)
+    lava.draw(edit pass, snapshot.vents, stage)
   })
 }
 

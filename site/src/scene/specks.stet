@@ -2,100 +2,96 @@
 import gpu
 import graphics { Fragment, RenderPass }
 import shading { Quad, Rgb, Rgba, Vec2, Vec3, exp, smoothstep }
-import ../rules/materials { Material }
-import ../rules/vent { Vent }
+import ../speck { Speck, numbers_each, unpack }
 import ./colors
 import ./stage { Stage }
 
 // A speck is drawn as a streak, as if the camera's shutter stayed open for this many seconds.
 const exposure: F32 = 0.055
 
-// In `at` and `velocity`, z is the height. `glint` runs from 0 to 1, and is the same all flight.
-pub data Speck { at: Vec3, velocity: Vec3, age: F32, glint: F32, material: Material }
-
 type View = edge_on | above
 
-pub fn gather(vents: [Vent]) -> gpu.Buffer<Speck> {
-  var specks = List<Speck>()
-  for vent in vents {
-    origin = vent.place()
-    for grain in vent.grains {
-      flight = grain.flight
-      specks.push(Speck {
-        at: Vec3.of(origin + flight.offset(), flight.at.y),
-        velocity: Vec3.of(flight.ground_velocity(), flight.velocity.y),
-        age: flight.age,
-        glint: shading.fract(flight.heading.x * 4096),
-        material: grain.material,
-      })
-    }
-  }
+// One frame's specks, on the GPU.
+pub type Swarm { indexes: gpu.Buffer<u32>, numbers: gpu.Buffer<F32> }
 
-  gpu.Buffer.of(specks)
+pub fn Swarm.new(numbers: [F32]) -> Swarm {
+  Swarm {
+    indexes: gpu.Buffer.of(List.filled_by(numbers.size / numbers_each, index => u32(index))),
+    numbers: gpu.Buffer.of(numbers),
+  }
 }
+
+fn Swarm.at(self, index: u32) -> Speck { unpack(@numbers.items(), index) }
 
 fn View.point(self, at: Vec3, stage: Stage) -> Vec2 {
   if self == :edge_on { stage.edge_on(at.xy(), at.z) } else { at.xy() }
 }
 
 // Neither view may spill into the other, and Io hides what's behind its horizon.
-fn Speck.shows_at(self, point: Vec2, side: View, stage: Stage) -> Bool {
+fn shows_at(grain: Speck, point: Vec2, side: View, stage: Stage) -> Bool {
   if side == :above { return point.y > stage.map_top() }
-  point.y < (if @at.y < stage.map_top() { stage.horizon(point.x) } else { stage.map_top() })
+  point.y < (if grain.at.y < stage.map_top() { stage.horizon(point.x) } else { stage.map_top() })
 }
 
 fn falloff(pixel: Fragment) -> F32 { smoothstep(0.5, 0, (pixel.uv - 0.5).length()) }
 
-// Adds up the mist's color, and in alpha, its thickness. A puff spreads as it gets older.
-pub fn draw_mist(edit pass: RenderPass, specks: gpu.Buffer<Speck>, stage: Stage) {
+// Adds up the mist's color, and in alpha, its thickness.
+pub fn Swarm.draw_mist(self, edit pass: RenderPass, stage: Stage) {
   for side in View.all {
     pass.draw_quads(
-      specks,
+      @indexes,
       :sum,
-      speck => Quad.square(side.point(speck.at, stage), min(7 + speck.age * 5, 26)),
-      (pixel, speck) => {
-        if not speck.shows_at(pixel.position_2d(), side, stage) { return none }
-        colors.aloft(speck.material).opaque() * (falloff(pixel) * 0.016)
+      index => puff(@at(index), side, stage),
+      (pixel, index) => {
+        grain = @at(index)
+        if not shows_at(grain, pixel.position_2d(), side, stage) { return none }
+        colors.aloft(grain.material).opaque() * (falloff(pixel) * 0.016)
       },
     )
   }
 }
 
-pub fn draw(edit pass: RenderPass, specks: gpu.Buffer<Speck>, stage: Stage) {
+pub fn Swarm.draw(self, edit pass: RenderPass, stage: Stage) {
   for side in View.all {
     pass.draw_quads(
-      specks,
+      @indexes,
       :premultiplied,
-      speck => speck.streak(side, stage),
-      (pixel, speck) => {
-        if not speck.shows_at(pixel.position_2d(), side, stage) { return none }
+      index => streak(@at(index), side, stage),
+      (pixel, index) => {
+        grain = @at(index)
+        if not shows_at(grain, pixel.position_2d(), side, stage) { return none }
 
         // A speck that's smaller than a pixel is drawn fainter instead.
-        speck.color(side) * (falloff(pixel) * min(speck.radius() / stage.pixel, 1).powi(2))
+        color(grain, side) * (falloff(pixel) * min(radius(grain) / stage.pixel, 1).powi(2))
       },
     )
   }
 }
 
-fn Speck.streak(self, side: View, stage: Stage) -> Quad {
-  tail = @at - @velocity * min(exposure, @age)
-  Quad.stroke(side.point(tail, stage), side.point(@at, stage), max(@radius(), stage.pixel))
+// A puff spreads as it gets older.
+fn puff(grain: Speck, side: View, stage: Stage) -> Quad {
+  Quad.square(side.point(grain.at, stage), min(7 + grain.age * 5, 26))
 }
 
-fn Speck.radius(self) -> F32 {
-  if @material == :grit { 2 + @glint } else { 1.6 + @glint * 0.7 }
+fn streak(grain: Speck, side: View, stage: Stage) -> Quad {
+  tail = grain.at - grain.velocity * min(exposure, grain.age)
+  Quad.stroke(side.point(tail, stage), side.point(grain.at, stage), max(radius(grain), stage.pixel))
+}
+
+fn radius(grain: Speck) -> F32 {
+  if grain.material == :grit { 2 + grain.glint } else { 1.6 + grain.glint * 0.7 }
 }
 
 // Against the sky, fine specks mostly add light. Grit leaves the vent red hot, and cools to black.
-fn Speck.color(self, side: View) -> Rgba {
-  tint = colors.aloft(@material)
-  if @material == :grit {
-    return (tint + colors.lava * (3 * exp(-@age * 1.8))).opaque()
+fn color(grain: Speck, side: View) -> Rgba {
+  tint = colors.aloft(grain.material)
+  if grain.material == :grit {
+    return (tint + colors.lava * (3 * exp(-grain.age * 1.8))).opaque()
   }
 
   cover: F32 = if side == :above { 0.9 } else { 0.3 }
   strength: F32 = if side == :above { 0.75 } else { 0.3 }
-  (tint * 0.9 + 0.1).with_alpha(cover) * (strength * (0.3 + @glint.powi(6)))
+  (tint * 0.9 + 0.1).with_alpha(cover) * (strength * (0.3 + grain.glint.powi(6)))
 }
 
 pub fn mist_over_sky(behind: Rgb, mist: Rgba) -> Rgb {
