@@ -10,6 +10,11 @@
   --grit: #77706c;
 }
 
+.of-red_sulfur { --material: var(--red_sulfur); }
+.of-yellow_sulfur { --material: var(--yellow_sulfur); }
+.of-frost { --material: var(--frost); }
+.of-grit { --material: var(--grit); }
+
 body { margin: 0; background: black; }
 main { display: grid; grid-template-columns: minmax(0, 1fr) 340px; height: 100dvh; }
 aside { display: flex; flex-direction: column; gap: 0.7rem; overflow-y: auto; padding: 0.7rem 1rem; border-left: 1px solid var(--border); background: var(--background); }

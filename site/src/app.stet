@@ -2,7 +2,7 @@
 import site
 import widgets/tooltips
 import ./views/picture { Picture }
-import ./views/recipe { Presets }
+import ./views/recipe { Presets, Sliders, VentChooser }
 
 const config = site.Config { wasm: ["site/src/world"] }
 
@@ -10,8 +10,10 @@ view Page() {
   <main class="dark">
     <Picture/>
     <aside aria-label="Controls">
-      <p class="hint">"Press the map to open a vent."</p>
+      <p class="hint">"Press the map to open a vent, and drag to tilt it."</p>
       <Presets/>
+      <VentChooser/>
+      <Sliders/>
     </aside>
     <tooltips.Tooltips/>
   </main>

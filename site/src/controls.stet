@@ -3,22 +3,80 @@
 import shading { Vec2 }
 import ./presets { Preset }
 import ./report { Report }
+import ./rules/flight { Aim }
 import ./rules/ground { Cell }
+import ./rules/materials { Material }
 import ./world { World }
 
+// In pixels: how near a press has to be to a vent to take hold of it, and how far a drag has to go.
+const grip: F32 = 20
+const slack: F32 = 10
+const pixels_per_degree: F32 = 3
+
+// `place` is on Io, and `on_screen` is in pixels.
+pub data Pointer { place: Vec2, on_screen: Vec2, km_per_pixel: F32 }
+
+// This is the selected vent's recipe, and the one that the next vent will have.
 pub var recipe = Preset.target.recipe()
+pub var selected: Size? = none
 pub var vents: List<Report> = []
+pub live selected_vent: Report? = @vents.first_where(vent => vent.number == @selected)
 
 // Where vents are to open at the next frame.
 var openings: List<Cell> = []
+var drag_start: Vec2? = none
+var is_aiming = false
 
-pub fn choose(preset: Preset) { @recipe = preset.recipe() }
+// A preset is for the next vent, so the selected one is let go.
+pub fn choose(preset: Preset) {
+  @selected = none
+  @recipe = preset.recipe()
+}
 
-pub fn press(place: Vec2) { @openings.push(Cell.at(place)) }
+pub fn select(number: Size?) {
+  @selected = number
+  if @selected_vent is some(vent) { @recipe = vent.recipe }
+}
+
+pub fn set_aim(aim: Aim) { @recipe.aim = aim }
+
+pub fn set_parts(material: Material, parts: Int) {
+  @recipe.mixture.add(material, parts - @recipe.mixture.get(material))
+}
+
+pub fn press(pointer: Pointer) {
+  @drag_start = pointer.on_screen
+  select(vent_near(pointer.place, grip * pointer.km_per_pixel))
+  if @selected is none { @openings.push(Cell.at(pointer.place)) }
+}
+
+// A sealed vent is harder to hit, so that old ones don't get in the way of new ones.
+fn vent_near(place: Vec2, reach: F32) -> Size? {
+  near = @vents.filter(
+    vent => (vent.place - place).length() < (if vent.state == :sealed { reach / 2 } else { reach })
+  )
+  near.min_by(vent => (vent.place - place).length().to_int_clamped())?.number
+}
+
+pub fn drag(pointer: Pointer) {
+  start = @drag_start else return
+  pull = pointer.on_screen - start
+  if pull.length() > slack { @is_aiming = true }
+  if @is_aiming { set_aim(@recipe.aim.with_lean(pull / pixels_per_degree)) }
+}
+
+pub fn release() {
+  @drag_start = none
+  @is_aiming = false
+}
+
+// Where the tip of an aim's handle is, in pixels from its vent.
+pub fn handle_of(aim: Aim) -> Vec2 { aim.lean() * pixels_per_degree }
 
 pub fn advance(edit world: World, seconds: F32) {
-  for cell in @openings { _ = world.open(cell, @recipe) }
+  for cell in @openings { @selected = world.open(cell, @recipe) }
   @openings = []
+  if @selected is some(number) { world.steer(number, @recipe) }
   world.step(seconds)
   @vents = world.reports()
 }

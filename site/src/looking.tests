@@ -15,6 +15,16 @@ pub fn open_io() -> BrowserTab {
   tab
 }
 
+// The world runs without a GPU too, which is quicker for tests that only read the page.
+pub fn open_unseen() -> BrowserTab {
+  tab = open_blank_tab()
+  tab.resize(940, 500)
+  tab.set_frame_rate(10)
+  tab.visit("/")
+  wait(300ms)
+  tab
+}
+
 // Drawing in software is slow, so it's only on for the frames that a test looks at.
 pub fn draw(tab: BrowserTab) {
   tab.set_gpu_drawing(true)

@@ -46,6 +46,8 @@ fn World.run_for(edit self, seconds: Int) {
 
 export fn World.open(edit self, cell: Cell, recipe: Recipe) -> Size { @moon.open(cell, recipe) }
 
+export fn World.steer(edit self, number: Size, recipe: Recipe) { @moon.steer(number, recipe) }
+
 export fn World.step(edit self, seconds: F32) {
   @time += F64(seconds)
   dusted = @moon.step(seconds, edit @rng)

@@ -37,6 +37,17 @@ pub fn Aim.drift(self) -> Vec2 {
   direction(radians(@bearing - 90)) * (F32(@speed) * meter_a_second * sin(radians(@tilt)))
 }
 
+// The tilt as an arrow on the map, whose length is in degrees.
+pub fn Aim.lean(self) -> Vec2 { direction(radians(@bearing - 90)) * F32(@tilt) }
+
+pub fn Aim.with_lean(self, lean: Vec2) -> Aim {
+  Aim {
+    speed: @speed,
+    tilt: lean.length().round().to_int_clamped(0, 30),
+    bearing: (lean.x.atan2(-lean.y) * 180 / pi).round().to_int_clamped().floor_mod(360),
+  }
+}
+
 // How high a speck would get if it met nothing.
 pub fn Aim.ceiling(self) -> F32 { @rise() * @rise() / (2 * gravity) }
 

@@ -15,3 +15,7 @@ test "a lone grain follows the same parabola, however long the steps are" {
   for _ in 0..100 { fine.advance(0.02) }
   expect (coarse.at - fine.at).length() < 0.01
 }
+
+test "a tilted aim comes back from its arrow" (aim: Aim) {
+  expect aim.tilt == 0 or Aim { speed: aim.speed }.with_lean(aim.lean()) == aim
+}

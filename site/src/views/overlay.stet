@@ -1,6 +1,7 @@
 // Names and markers over the map. The drawing is measured in the screen's pixels.
 import ../controls
 import ../report { Report }
+import ../rules/flight { Aim }
 import ../scene/stage { Stage }
 
 const ruler_km = 200
@@ -19,12 +20,23 @@ pub view Overlay(stage: Stage) {
 
 view Marker(vent: Report, km_per_pixel: F32) {
   live at = vent.place / km_per_pixel
+  live is_selected = controls.selected == vent.number
 
   <g class="vent" transform="translate({@at.x} {@at.y})">
-    if vent.state == :sealed {
-      <circle class="plug" r="2.5"/>
-    } else {
-      <text y="26">{vent.name()}</text>
+    if @is_selected { <Handle aim={vent.recipe.aim}/> }
+    if vent.state == :sealed { <circle class="plug" r="2.5"/> }
+    if vent.state == :erupting or @is_selected { <text y="29">{vent.name()}</text> }
+  </g>
+}
+
+view Handle(aim: Aim) {
+  live tip = controls.handle_of(aim)
+
+  <g class="handle">
+    <circle r="14"/>
+    if aim.tilt > 0 {
+      <line x2={@tip.x} y2={@tip.y}/>
+      <circle cx={@tip.x} cy={@tip.y} r="3" fill="white"/>
     }
   </g>
 }

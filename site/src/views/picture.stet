@@ -1,13 +1,17 @@
 // The canvas, and what's written over it.
 import browser
-import shading { Vec2, vec2 }
-import ../controls
+import shading { vec2 }
+import ../controls { Pointer }
 import ../frames
 import ../rules/flight { time_lapse }
 import ./overlay { Overlay }
 
-fn place_of(event: PointerEvent) -> Vec2 {
-  frames.stage.place_under(vec2(F32(event.x / event.width), F32(event.y / event.height)))
+fn pointer_of(event: PointerEvent) -> Pointer {
+  Pointer {
+    place: frames.stage.place_under(vec2(F32(event.x / event.width), F32(event.y / event.height))),
+    on_screen: vec2(F32(event.x), F32(event.y)),
+    km_per_pixel: frames.stage.pixel,
+  }
 }
 
 pub view Picture() {
@@ -16,7 +20,10 @@ pub view Picture() {
       role="img"
       aria-label="Io, edge on and from above"
       on.mount={await frames.play(element)}
-      on.pointerdown={if event.button == 0 { controls.press(place_of(event)) }}
+      on.pointerdown={if event.button == 0 { controls.press(pointer_of(event)) }}
+      on.pointermove={controls.drag(pointer_of(event))}
+      on.pointerup={controls.release()}
+      on.pointercancel={controls.release()}
     ></canvas>
     <Overlay stage={frames.stage}/>
     <hgroup>

@@ -10,3 +10,10 @@
 .ring-target { background: radial-gradient(#222 14%, var(--yellow_sulfur) 22% 32%, var(--red_sulfur) 38% 52%, var(--frost) 58%); }
 .ring-fan { background: radial-gradient(at 25% 60%, #222 12%, var(--yellow_sulfur) 25% 42%, var(--red_sulfur) 52%); }
 .ring-cinder { background: radial-gradient(black 25%, var(--grit)); }
+
+select { flex: none; width: 100%; font-weight: 600; }
+fieldset { display: grid; gap: 0.15rem; margin: 0; padding: 0; border: 0; }
+fieldset:disabled { opacity: 0.6; }
+label { grid-template-columns: 5.8rem 1fr 4rem; align-items: center; gap: 0.4rem; font-weight: 400; }
+input { min-width: 0; min-height: 0; height: 1.5rem; margin: 0; accent-color: var(--material, #d8c7a4); }
+.reading { text-align: right; white-space: nowrap; font-variant-numeric: tabular-nums; color: var(--muted-foreground); }
