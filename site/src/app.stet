@@ -1,6 +1,9 @@
 // The page: Io's picture, and a panel of controls.
 import site
+import widgets/toasts
 import widgets/tooltips
+import ./controls
+import ./views/ledger { Gauge, Ledger }
 import ./views/picture { Picture }
 import ./views/recipe { Presets, Sliders, VentChooser }
 
@@ -14,7 +17,12 @@ view Page() {
       <Presets/>
       <VentChooser/>
       <Sliders/>
+      if controls.selected_vent is some(vent) and controls.books is some(books) {
+        <Ledger books={books}/>
+        <Gauge vent={vent} books={books}/>
+      }
     </aside>
+    <toasts.ToastList/>
     <tooltips.Tooltips/>
   </main>
 }

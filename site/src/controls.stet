@@ -1,8 +1,10 @@
 // What the viewer has chosen, and what the page shows of the world. The world is too large to keep
 // in a var, which is copied when it's edited. So the frame loop owns it, and lends it to `advance`.
 import shading { Vec2 }
+import widgets/toasts
 import ./presets { Preset }
 import ./report { Report }
+import ./rules/books { Books }
 import ./rules/flight { Aim }
 import ./rules/ground { Cell }
 import ./rules/materials { Material }
@@ -20,6 +22,7 @@ pub data Pointer { place: Vec2, on_screen: Vec2, km_per_pixel: F32 }
 pub var recipe = Preset.target.recipe()
 pub var selected: Size? = none
 pub var vents: List<Report> = []
+pub var books: Books? = none
 pub live selected_vent: Report? = @vents.first_where(vent => vent.number == @selected)
 
 // Where vents are to open at the next frame.
@@ -78,5 +81,14 @@ pub fn advance(edit world: World, seconds: F32) {
   @openings = []
   if @selected is some(number) { world.steer(number, @recipe) }
   world.step(seconds)
+  observe(world)
+}
+
+fn observe(world: World) {
+  was_erupting = @selected_vent?.state == :erupting
   @vents = world.reports()
+  @books = @selected.map(number => world.books(number))
+  if was_erupting and @selected_vent is some(vent) and vent.state == :sealed {
+    toasts.show("{vent.name()} has sealed.")
+  }
 }

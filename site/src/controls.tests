@@ -1,4 +1,4 @@
-import test_tabs { css, wait }
+import test_tabs { BrowserTab, becomes_true, css, wait }
 import ./looking { open_unseen }
 
 with test_tabs
@@ -50,4 +50,40 @@ test "a sealed vent can't be steered" {
   tab = open_unseen()
   tab.type("Vent", "Amirani · Sealed")
   expect tab.is_disabled("Speed")
+}
+
+fn numbers(tab: BrowserTab, selector: Str) -> List<Int> {
+  tab.texts(css(selector)).filter_map(text => text.replace(",", "").to_int())
+}
+
+test "the ledger follows a new vent's grains from below, through the sky, to the ground" {
+  set_time_limit(120s)
+  tab = open_unseen()
+  tab.click("Frost cap")
+  tab.type("Speed", "1000")
+  tab.type("Grit", "0")
+  looking.press(tab, 40, 470)
+  wait(900ms)
+
+  // At this speed it throws 1,400 grains a second, and none can have landed yet.
+  early = numbers(tab, "tr:has(.of-frost) > *")
+  expect 1395 <= early[1] <= 1405 and early == [100_000 - early[1], early[1], 0, 100_000]
+  expect numbers(tab, "tr:has(.of-grit) > *") == [30_000, 0, 0, 30_000]
+  expect numbers(tab, ".gauge b") == [0, 2190]
+
+  wait(9s)
+  late = numbers(tab, "tr:has(.of-frost) > *")
+  expect late[2] > 3000 and late[..3].sum() == 100_000 and late[3] == 100_000
+}
+
+test "the viewer is told when the selected vent seals, and sees why" {
+  set_time_limit(120s)
+  tab = open_unseen()
+  tab.click("Cinders")
+  tab.type("Speed", "400")
+  looking.press(tab, 40, 470)
+  expect becomes_true(20s, () => tab.is_visible("Loki has sealed."))
+  figures = numbers(tab, ".gauge b")
+  expect figures[0] > figures[1] > 2100
+  expect tab.is_visible("It's sealed for good, under the grains that lie on it.")
 }

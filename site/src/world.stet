@@ -3,6 +3,7 @@
 import random { Rng }
 import shading { vec2 }
 import ./report { Report }
+import ./rules/books { Books }
 import ./rules/flight { Aim }
 import ./rules/ground { Cell }
 import ./rules/materials { Tally }
@@ -57,6 +58,8 @@ export fn World.step(edit self, seconds: F32) {
 export fn World.reports(self) -> List<Report> {
   List.filled_by(@moon.vents.size, number => Report(number, @moon.vents[number]))
 }
+
+export fn World.books(self, number: Size) -> Books { Books(@moon, number) }
 
 export fn World.snapshot(self) -> Snapshot {
   Snapshot {

@@ -35,25 +35,63 @@ pub view Sliders() {
   live aim = controls.recipe.aim
   live mixture = controls.recipe.mixture
 
-  <fieldset aria-label="Speed, tilt and mixture" disabled={controls.selected_vent?.state == :sealed}>
-    <Slider label="Speed" low={400} high={1200} amount={@aim.speed} reading="{@aim.speed} m/s" on.slide={controls.set_aim(Aim { ..@aim, speed: value })}/>
-    <Slider label="Tilt" high={30} amount={@aim.tilt} reading="{@aim.tilt}°" on.slide={controls.set_aim(Aim { ..@aim, tilt: value })}/>
-    <Slider label="Toward" high={359} amount={@aim.bearing} reading="{@aim.bearing}° {compass[(@aim.bearing + 22) / 45 % 8]}" on.slide={controls.set_aim(Aim { ..@aim, bearing: value })}/>
+  <fieldset
+    aria-label="Speed, tilt and mixture"
+    disabled={controls.selected_vent?.state == :sealed}
+  >
+    <Slider
+      label="Speed"
+      low={400}
+      high={1200}
+      amount={@aim.speed}
+      reading="{@aim.speed} m/s"
+      on.slide={controls.set_aim(Aim { ..@aim, speed: value })}
+    />
+    <Slider
+      label="Tilt"
+      high={30}
+      amount={@aim.tilt}
+      reading="{@aim.tilt}°"
+      on.slide={controls.set_aim(Aim { ..@aim, tilt: value })}
+    />
+    <Slider
+      label="Toward"
+      high={359}
+      amount={@aim.bearing}
+      reading="{@aim.bearing}° {compass[(@aim.bearing + 22) / 45 % 8]}"
+      on.slide={controls.set_aim(Aim { ..@aim, bearing: value })}
+    />
     for material in Material.all {
       parts = @mixture.get(material)
       <div class="of-{material.name}">
-        <Slider label={material.label} high={100} amount={parts} reading={percent(parts, @mixture.total())} on.slide={controls.set_parts(material, value)}/>
+        <Slider
+          label={material.label}
+          high={100}
+          amount={parts}
+          reading={percent(parts, @mixture.total())}
+          on.slide={controls.set_parts(material, value)}
+        />
       </div>
     }
   </fieldset>
 }
 
-fn percent(part: Int, whole: Int) -> Text { "{(F64(part * 100) / F64(max(whole, 1))).to_fixed(0)}%" }
+fn percent(part: Int, whole: Int) -> Text {
+  "{(F64(part * 100) / F64(max(whole, 1))).to_fixed(0)}%"
+}
 
 view Slider(label: Str, high: Int, amount: Int, reading: Str, low: Int = 0, on.slide: Int) {
   <label>
     {label}
-    <input type="range" aria-label={label} aria-valuetext={reading} min={low} max={high} value={amount} on.input={on.slide(value)}/>
+    <input
+      type="range"
+      aria-label={label}
+      aria-valuetext={reading}
+      min={low}
+      max={high}
+      value={amount}
+      on.input={on.slide(value)}
+    />
     <span class="reading">{reading}</span>
   </label>
 }

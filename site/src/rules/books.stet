@@ -1,0 +1,38 @@
+// A vent's books, as the page shows them.
+import fields
+import ./ground { deposit_of }
+import ./materials { Material }
+import ./moon { Moon }
+
+// Where one material's grains are.
+pub data Account { material: Material, below: Int, flying: Int, landed: Int }
+
+pub Account is fields.Fields
+
+pub fn Account.total(self) -> Int { @below + @flying + @landed }
+
+// `load` is the weight that lies on the vent.
+pub data Books { accounts: List<Account>, load: Int, pressure: Int }
+
+pub fn Books.new(moon: Moon, number: Size) -> Books {
+  vent = moon.vents[number]
+  Books {
+    accounts: Material.all.map(material => account(moon, number, material)),
+    load: moon.land.weight_on(vent.cell),
+    pressure: vent.pressure(),
+  }
+}
+
+fn account(moon: Moon, number: Size, material: Material) -> Account {
+  claim result.below + result.flying + result.landed == material.supply
+  claim result.landed == moon.land.count(deposit_of(number, material))
+  claim result.below >= 0 and result.flying >= 0
+
+  vent = moon.vents[number]
+  Account {
+    material,
+    below: vent.below.get(material),
+    flying: vent.flying(material),
+    landed: vent.landed.get(material),
+  }
+}
