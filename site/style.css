@@ -18,6 +18,8 @@
 body { margin: 0; background: black; }
 main { display: grid; grid-template-columns: minmax(0, 1fr) 340px; height: 100dvh; }
 aside { display: flex; flex-direction: column; gap: 0.7rem; overflow-y: auto; padding: 0.7rem 1rem; border-left: 1px solid var(--border); background: var(--background); }
+aside > * { flex: none; margin: 0; }
+.tool { display: grid; grid-template-columns: minmax(0, 1fr); gap: 0.6rem; padding: 0; }
 .hint { margin: 0; font-size: 0.8rem; color: var(--muted-foreground); }
 
 /* On a phone the picture stays in sight while the controls scroll below it. */

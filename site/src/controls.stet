@@ -1,12 +1,13 @@
 // What the viewer has chosen, and what the page shows of the world. The world is too large to keep
 // in a var, which is copied when it's edited. So the frame loop owns it, and lends it to `advance`.
-import shading { Vec2 }
+import shading { Vec2, vec2 }
 import widgets/toasts
 import ./presets { Preset }
 import ./report { Report }
 import ./rules/books { Books }
 import ./rules/flight { Aim }
 import ./rules/ground { Cell }
+import ./rules/history { History }
 import ./rules/materials { Material }
 import ./world { World }
 
@@ -18,6 +19,11 @@ const pixels_per_degree: F32 = 3
 // `place` is on Io, and `on_screen` is in pixels.
 pub data Pointer { place: Vec2, on_screen: Vec2, km_per_pixel: F32 }
 
+// What a press does.
+pub type Tool = open | read
+
+pub var tool = Tool.open
+
 // This is the selected vent's recipe, and the one that the next vent will have.
 pub var recipe = Preset.target.recipe()
 pub var selected: Size? = none
@@ -25,10 +31,19 @@ pub var vents: List<Report> = []
 pub var books: Books? = none
 pub live selected_vent: Report? = @vents.first_where(vent => vent.number == @selected)
 
+// The ground is read under the mouse, or else where it was last touched. That begins where two of
+// the first rings cross.
+var hovered: Vec2? = none
+var touched = vec2(84, 4)
+pub live spot = @hovered else @touched
+pub var history = History {}
+
 // Where vents are to open at the next frame.
 var openings: List<Cell> = []
 var drag_start: Vec2? = none
 var is_aiming = false
+
+pub fn take_up(chosen: Tool) { @tool = chosen }
 
 // A preset is for the next vent, so the selected one is let go.
 pub fn choose(preset: Preset) {
@@ -49,6 +64,10 @@ pub fn set_parts(material: Material, parts: Int) {
 
 pub fn press(pointer: Pointer) {
   @drag_start = pointer.on_screen
+  @touched = pointer.place
+  @hovered = none
+  if @tool == :read { return }
+
   select(vent_near(pointer.place, grip * pointer.km_per_pixel))
   if @selected is none { @openings.push(Cell.at(pointer.place)) }
 }
@@ -61,9 +80,17 @@ fn vent_near(place: Vec2, reach: F32) -> Size? {
   near.min_by(vent => (vent.place - place).length().to_int_clamped())?.number
 }
 
-pub fn drag(pointer: Pointer) {
-  start = @drag_start else return
-  pull = pointer.on_screen - start
+pub fn move(pointer: Pointer) {
+  match (@drag_start, @tool) {
+    (none, _) => @hovered = pointer.place
+    (some(_), :read) => @touched = pointer.place
+    (some(start), :open) => lean_by(pointer.on_screen - start)
+  }
+}
+
+pub fn leave() { @hovered = none }
+
+fn lean_by(pull: Vec2) {
   if pull.length() > slack { @is_aiming = true }
   if @is_aiming { set_aim(@recipe.aim.with_lean(pull / pixels_per_degree)) }
 }
@@ -87,6 +114,7 @@ pub fn advance(edit world: World, seconds: F32) {
 fn observe(world: World) {
   was_erupting = @selected_vent?.state == :erupting
   @vents = world.reports()
+  @history = world.history(Cell.at(@spot))
   @books = @selected.map(number => world.books(number))
   if was_erupting and @selected_vent is some(vent) and vent.state == :sealed {
     toasts.show("{vent.name()} has sealed.")

@@ -87,3 +87,25 @@ test "the viewer is told when the selected vent seals, and sees why" {
   expect figures[0] > figures[1] > 2100
   expect tab.is_visible("It's sealed for good, under the grains that lie on it.")
 }
+
+test "touching a spot lists the eruptions that covered it, with the latest on top" {
+  set_time_limit(120s)
+  tab = open_unseen()
+  tab.click("Read the ground")
+  looking.press(tab, 328, 356)
+  expect tab.texts(css(".eruption")) == ["2. Pele", "1. Amirani"]
+  expect tab.count(css("li:last-child rect.of-yellow_sulfur")) == numbers(tab, ".grains")[1]
+  expect tab.is_visible("{numbers(tab, ".grains").sum()} grains")
+
+  looking.press(tab, 527, 315)
+  expect tab.texts(css(".eruption")) == ["1. Prometheus"]
+
+  // The mouse reads wherever it passes, and the touched spot comes back when it leaves.
+  tab.point_at(css("canvas"), 580, 490)
+  wait(100ms)
+  expect tab.is_visible("No eruption has reached this spot yet.")
+  tab.hover("Open vents")
+  wait(100ms)
+  expect tab.texts(css(".eruption")) == ["1. Prometheus"]
+  expect tab.count(css(".vent")) == 3
+}

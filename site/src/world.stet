@@ -6,6 +6,7 @@ import ./report { Report }
 import ./rules/books { Books }
 import ./rules/flight { Aim }
 import ./rules/ground { Cell }
+import ./rules/history { History }
 import ./rules/materials { Tally }
 import ./rules/moon { Moon }
 import ./rules/vent { Recipe }
@@ -60,6 +61,8 @@ export fn World.reports(self) -> List<Report> {
 }
 
 export fn World.books(self, number: Size) -> Books { Books(@moon, number) }
+
+export fn World.history(self, cell: Cell) -> History { History(@moon.land.pile(cell)) }
 
 export fn World.snapshot(self) -> Snapshot {
   Snapshot {

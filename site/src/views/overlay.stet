@@ -8,9 +8,11 @@ const ruler_km = 200
 
 pub view Overlay(stage: Stage) {
   live size = stage.map_size() / stage.pixel
+  live spot = controls.spot / stage.pixel
 
   <svg viewBox="{-@size.x / 2} {-@size.y / 2} {@size.x} {@size.y}" aria-hidden="true">
     for vent in controls.vents { <Marker vent={vent} km_per_pixel={stage.pixel}/> }
+    <path class="probe" d="M {@spot.x} {@spot.y} m -7 0 l 7 -7 l 7 7 l -7 7 z"/>
     <g transform="translate({@size.x / 2 - 16} {@size.y / 2 - 14})">
       <path class="ruler" d="M 0 -4 v 4 h {-ruler_km / stage.pixel} v -4"/>
       <text x={-ruler_km / stage.pixel / 2} y="-7">"{ruler_km} km"</text>

@@ -21,7 +21,8 @@ pub view Picture() {
       aria-label="Io, edge on and from above"
       on.mount={await frames.play(element)}
       on.pointerdown={if event.button == 0 { controls.press(pointer_of(event)) }}
-      on.pointermove={controls.drag(pointer_of(event))}
+      on.pointermove={controls.move(pointer_of(event))}
+      on.pointerleave={controls.leave()}
       on.pointerup={controls.release()}
       on.pointercancel={controls.release()}
     ></canvas>

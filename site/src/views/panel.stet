@@ -1,0 +1,46 @@
+// The controls beside the picture.
+import icons { Icon }
+import widgets/tabs
+import ../controls { Tool }
+import ./core { Core }
+import ./ledger { Gauge, Ledger }
+import ./recipe { Presets, Sliders, VentChooser }
+
+pub view Panel() {
+  <aside aria-label="Controls">
+    <tabs.Tabs
+      id="tools"
+      aria-label="What a press does"
+      items={Tool.all}
+      selected={controls.tool}
+      on.select={controls.take_up(value)}
+    >
+      view label(tool) {
+        match tool {
+          :open => { <Icon name={icons.flame}/> "Open vents" }
+          :read => { <Icon name={icons.layers}/> "Read the ground" }
+        }
+      }
+    </tabs.Tabs>
+    <tabs.Panel id="tools" class="tool">
+      match controls.tool {
+        :open => <VentControls/>
+        :read => <p class="hint">
+          "Touch the map to see which eruptions covered a spot, in order."
+        </p>
+      }
+    </tabs.Panel>
+    <Core history={controls.history}/>
+  </aside>
+}
+
+view VentControls() {
+  <p class="hint">"Press the map to open a vent, and drag to tilt it."</p>
+  <Presets/>
+  <VentChooser/>
+  <Sliders/>
+  if controls.selected_vent is some(vent) and controls.books is some(books) {
+    <Ledger books={books}/>
+    <Gauge vent={vent} books={books}/>
+  }
+}
