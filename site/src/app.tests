@@ -25,7 +25,7 @@ test "the first picture has plumes against space, and the rings that they've pai
   expect is_dark(patch(tab, 355, 415))
 
   // The red ring is the newer, so it shows where it crosses the yellow one.
-  expect patch(tab, 326, 385).g < patch(tab, 363, 485).g - 60
+  expect patch(tab, 329, 340).g < patch(tab, 363, 485).g - 60
 
   // The edge-on view shows the same grit.
   expect is_dark(patch(tab, 352, 164))

@@ -65,15 +65,15 @@ test "the ledger follows a new vent's grains from below, through the sky, to the
   looking.press(tab, 40, 470)
   wait(900ms)
 
-  // At this speed it throws 1,400 grains a second, and none can have landed yet.
+  // At this speed it throws 3,500 grains a second, and none can have landed yet.
   early = numbers(tab, "tr:has(.of-frost) > *")
-  expect 1395 <= early[1] <= 1405 and early == [100_000 - early[1], early[1], 0, 100_000]
-  expect numbers(tab, "tr:has(.of-grit) > *") == [30_000, 0, 0, 30_000]
-  expect numbers(tab, ".gauge b") == [0, 2190]
+  expect 3495 <= early[1] <= 3505 and early == [200_000 - early[1], early[1], 0, 200_000]
+  expect numbers(tab, "tr:has(.of-grit) > *") == [60_000, 0, 0, 60_000]
+  expect numbers(tab, ".gauge b") == [0, 3282]
 
   wait(9s)
   late = numbers(tab, "tr:has(.of-frost) > *")
-  expect late[2] > 3000 and late[..3].sum() == 100_000 and late[3] == 100_000
+  expect late[2] > 3000 and late[..3].sum() == 200_000 and late[3] == 200_000
 }
 
 test "the viewer is told when the selected vent seals, and sees why" {
@@ -84,7 +84,7 @@ test "the viewer is told when the selected vent seals, and sees why" {
   looking.press(tab, 40, 470)
   expect becomes_true(20s, () => tab.is_visible("Loki has sealed."))
   figures = numbers(tab, ".gauge b")
-  expect figures[0] > figures[1] > 2100
+  expect figures[0] > figures[1] > 3200
   expect tab.is_visible("It's sealed for good, under the grains that lie on it.")
 }
 
@@ -92,10 +92,16 @@ test "touching a spot lists the eruptions that covered it, with the latest on to
   set_time_limit(120s)
   tab = open_unseen()
   tab.click("Read the ground")
-  looking.press(tab, 328, 356)
+  looking.press(tab, 329, 340)
   expect tab.texts(css(".eruption")) == ["2. Pele", "1. Amirani"]
-  expect tab.count(css("li:last-child rect.of-yellow_sulfur")) == numbers(tab, ".grains")[1]
-  expect tab.is_visible("{numbers(tab, ".grains").sum()} grains")
+  grains = numbers(tab, ".grains")
+  expect tab.is_visible("{grains.sum()} grains")
+
+  // Pele's red lies on top, and Amirani's yellow at the bottom.
+  top_band = min(grains.sum(), 48) - 1
+  expect tab.count(css("li:first-child rect[x='{top_band}']")) == 1
+  expect tab.count(css("li:last-child rect.of-yellow_sulfur[x='0']")) == 1
+  expect tab.count(css("li:last-child rect:not(.of-yellow_sulfur)")) == 0
 
   looking.press(tab, 527, 315)
   expect tab.texts(css(".eruption")) == ["1. Prometheus"]
@@ -108,4 +114,19 @@ test "touching a spot lists the eruptions that covered it, with the latest on to
   wait(100ms)
   expect tab.texts(css(".eruption")) == ["1. Prometheus"]
   expect tab.count(css(".vent")) == 3
+}
+
+test "the controls fit on a laptop's screen and across a phone's" {
+  set_time_limit(120s)
+  tab = open_unseen()
+  tab.resize(1366, 768)
+  tab.type("Vent", "Pele · Erupting")
+  wait(100ms)
+  last_row = tab.bounding_box(css(".ends"))
+  expect last_row.y + last_row.height < 768
+
+  tab.resize(340, 700)
+  wait(100ms)
+  supply = tab.bounding_box(css("th", text: "Supply"))
+  expect supply.x + supply.width <= 340 and not tab.overflows_horizontally(css("aside"))
 }

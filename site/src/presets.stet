@@ -20,7 +20,7 @@ pub fn Preset.recipe(self) -> Recipe {
     :target => (Aim { speed: 880 }, Tally { red_sulfur: 60, yellow_sulfur: 45, frost: 70, grit: 8 })
     :fan => (
       Aim { speed: 900, tilt: 22, bearing: 70 },
-      Tally { red_sulfur: 70, yellow_sulfur: 45, grit: 12 },
+      Tally { red_sulfur: 70, yellow_sulfur: 45, grit: 7 },
     )
     :cinder => (Aim { speed: 1150 }, Tally { yellow_sulfur: 10, grit: 100 })
   }

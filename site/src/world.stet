@@ -21,13 +21,13 @@ pub data Snapshot { time: F32, vents: List<Report>, specks: List<F32>, paint: Li
 
 // It has a short past, so that the first picture has rings that overlap and plumes at full height.
 export fn World.new(seed: Int) -> World {
-  var world = World { time: -60, moon: Moon(), paint: Paint(), rng: random.new(seed) }
+  var world = World { time: -50, moon: Moon(), paint: Paint(), rng: random.new(seed) }
   _ = world.open(Cell.at(vec2(190, 160)), Recipe {
     aim: Aim { speed: 1050 },
-    mixture: Tally { yellow_sulfur: 100, grit: 30 },
+    mixture: Tally { yellow_sulfur: 100, grit: 38 },
   })
 
-  world.run_for(30)
+  world.run_for(25)
   _ = world.open(Cell.at(vec2(-290, 0)), Recipe {
     aim: Aim { speed: 1100 },
     mixture: Tally { red_sulfur: 85, frost: 15, grit: 10 },
@@ -38,7 +38,7 @@ export fn World.new(seed: Int) -> World {
     mixture: Tally { yellow_sulfur: 15, frost: 80, grit: 3 },
   })
 
-  world.run_for(30)
+  world.run_for(25)
   world
 }
 

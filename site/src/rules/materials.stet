@@ -2,10 +2,10 @@
 
 // `weight` is that of one grain, and `supply` is how many grains lie below each new vent.
 pub table Material | label: Str      | weight: Int | supply: Int {
-  red_sulfur       | "Red sulfur"    | 2           | 100_000
-  yellow_sulfur    | "Yellow sulfur" | 2           | 100_000
-  frost            | "Frost"         | 1           | 100_000
-  grit             | "Grit"          | 12          | 30_000
+  red_sulfur       | "Red sulfur"    | 2           | 200_000
+  yellow_sulfur    | "Yellow sulfur" | 2           | 200_000
+  frost            | "Frost"         | 1           | 200_000
+  grit             | "Grit"          | 12          | 60_000
 }
 
 // A number of grains of each material, or in a mixture, a number of parts.

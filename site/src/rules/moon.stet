@@ -1,12 +1,13 @@
 // The vents and the ground together. Other modules can change a Moon only through these methods,
 // so its claims hold whatever the page does.
 import random { Rng }
+import shading { mix, smoothstep }
 import ./ground { Cell, Ground, deposit_of }
 import ./materials { Material }
 import ./vent { Recipe, Vent }
 
 // When the vents want to throw more grains a second than this, they all slow down alike.
-const most_flow: F32 = 6000
+const most_flow: F32 = 8000
 
 // A vent's number is its position in `vents`, and none is ever removed.
 pub type Moon { pub readonly vents: List<Vent> = [], pub readonly land: Ground }
@@ -64,9 +65,11 @@ fn Moon.step_vent(edit self, number: Size, throws: Int, seconds: F32, edit rng: 
   dusted
 }
 
-// In grains a second. A fast vent has a wider ring to cover, so it throws more.
+// In grains a second. A fast vent has a wider ring to cover, so it throws more. A new one gushes,
+// so that its ring shows within seconds.
 fn flow(vent: Vent) -> F32 {
-  if vent.is_erupting() { F32(vent.recipe.aim.speed).powi(2) * 0.0014 } else { 0 }
+  if not vent.is_erupting() { return 0 }
+  F32(vent.recipe.aim.speed).powi(2) * mix(0.0035, 0.0014, smoothstep(6, 20, vent.age))
 }
 
 fn Moon.throttle(self) -> F32 {

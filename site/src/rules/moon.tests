@@ -20,14 +20,14 @@ test "a vent throws its materials in the proportions of its mixture" {
   run(edit moon, 2)
 
   vent = moon.vents[0]
-  expect 2000 < vent.flying(:red_sulfur) < 2200 and 600 < vent.flying(:frost) < 800
+  expect 5150 < vent.flying(:red_sulfur) < 5350 and 1650 < vent.flying(:frost) < 1850
   expect vent.flying(:yellow_sulfur) == 0 and vent.flying(:grit) == 0
 }
 
 test "a vent seals at the very step when its grit outweighs its pressure, and throws no more" {
   var moon = Moon(), rng = random.new(1)
   _ = moon.open(middle, gritty)
-  expect moon.vents[0].pressure() == 2200
+  expect moon.vents[0].pressure() == 3300
   for _ in 0..200 {
     _ = moon.step(0.1, edit rng)
     expect moon.vents[0].is_sealed == (moon.land.weight_on(middle) > moon.vents[0].pressure())
@@ -57,19 +57,29 @@ test "a neighbor's grit can bury a vent that would have stayed open" {
 test "a vent that runs dry isn't sealed, and a new mixture wakes it" {
   var moon = Moon()
   _ = moon.open(middle, Recipe { ..frosty, aim: Aim { speed: 1200 } })
-  run(edit moon, 65)
-  expect moon.vents[0].landed == Tally { frost: 100_000 }
+  run(edit moon, 90)
+  expect moon.vents[0].landed == Tally { frost: 200_000 }
   expect not moon.vents[0].is_erupting() and not moon.vents[0].is_sealed
 
   moon.steer(0, gritty)
   expect moon.vents[0].is_erupting()
 }
 
+test "a new vent gushes, and then settles" {
+  (age, thrown) = each((0, 1260), (21, 504))
+  var moon = Moon()
+  _ = moon.open(middle, frosty)
+  run(edit moon, age)
+  before = moon.vents[0].below.frost
+  run(edit moon, 1)
+  expect (before - moon.vents[0].below.frost - thrown).abs() <= 5
+}
+
 test "many vents share a limited flow" {
   var moon = Moon()
   for column in 0..40 { _ = moon.open(Cell { column, row: 0 }, frosty) }
   run(edit moon, 1)
-  expect moon.vents.all(vent => 145 <= vent.grains.size <= 155)
+  expect moon.vents.all(vent => 195 <= vent.grains.size <= 205)
 }
 
 test "the books balance, whatever vents are opened" (plans: [(i8, Aim, [u8; 4]); 2]) {

@@ -7,7 +7,7 @@ import ./materials { Material, Tally }
 import ./plume { Grain }
 
 // This many grains below a vent hold up one unit of weight.
-const grains_per_pressure = 150
+const grains_per_pressure = 200
 
 // What a person chooses for a vent.
 pub data Recipe { aim: Aim, mixture: Tally }

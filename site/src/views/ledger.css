@@ -1,7 +1,5 @@
-/* The columns have fixed widths, so that they don't shake as the numbers change. */
-.ledger :global(table) { width: 100%; table-layout: fixed; font-size: 0.75rem; font-variant-numeric: tabular-nums; }
+.ledger :global(table) { font-size: 0.75rem; font-variant-numeric: tabular-nums; }
 .ledger :global(:is(th, td)) { height: auto; padding: 0.2rem 0; font-size: inherit; white-space: nowrap; }
-.ledger :global(th:first-child) { width: 4.9rem; }
 .material { color: color-mix(in srgb, var(--material) 70%, white); }
 
 .gauge { display: flex; flex-wrap: wrap; justify-content: space-between; gap: 0.3rem; font-size: 0.8rem; font-variant-numeric: tabular-nums; }

@@ -1,16 +1,22 @@
 // Where the selected vent's grains are, and how near it is to sealing.
-import extra/data_table
+import extra/data_table { Column }
 import ../report { Report }
 import ../rules/books { Books }
 
+// The width is fixed, so that the table doesn't shake as the numbers change.
+fn figures(field: Str, label: Str) -> Column {
+  data_table.column(field, label, sortable: false, width: 53, numeric: true)
+}
+
 pub view Ledger(books: Books) {
   live columns = [
-    data_table.column("material", "Grains", sortable: false),
-    data_table.column("below", "Below", sortable: false, numeric: true),
-    data_table.column("flying", "Flying", sortable: false, numeric: true),
-    data_table.column("landed", "Landed", sortable: false, numeric: true),
-    data_table.column("supply", "Supply", sortable: false, numeric: true, has_data: false),
+    data_table.column("material", "Grains", sortable: false, width: 80),
+    figures("below", "Below"),
+    figures("flying", "Flying"),
+    figures("landed", "Landed"),
+    Column { ..figures("supply", "Supply"), has_data: false },
   ]
+
   live table =
     data_table.table(books.accounts, account => account.material.name, @columns, is_paged: false)
 

@@ -15,5 +15,9 @@ select { flex: none; width: 100%; font-weight: 600; }
 fieldset { display: grid; gap: 0.15rem; margin: 0; padding: 0; border: 0; }
 fieldset:disabled { opacity: 0.6; }
 label { grid-template-columns: 5.8rem 1fr 4rem; align-items: center; gap: 0.4rem; font-weight: 400; }
-input { min-width: 0; min-height: 0; height: 1.5rem; margin: 0; accent-color: var(--material, #d8c7a4); }
+label > * { grid-column: auto; }
+input { min-width: 0; height: 1.5rem; margin: 0; appearance: none; color: var(--material, #d8c7a4); }
+input::-webkit-slider-thumb { background: currentcolor; border: 0; border-image: none; box-shadow: none; }
+input::-moz-range-thumb { background: currentcolor; border: 0; }
+input:focus-visible { outline: 2px solid var(--primary); }
 .reading { text-align: right; white-space: nowrap; font-variant-numeric: tabular-nums; color: var(--muted-foreground); }
