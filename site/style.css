@@ -17,7 +17,7 @@
 
 body { margin: 0; background: black; }
 main { display: grid; grid-template-columns: minmax(0, 1fr) 340px; height: 100dvh; }
-aside { display: flex; flex-direction: column; gap: 0.7rem; overflow-y: auto; padding: 0.7rem 1rem; border-left: 1px solid var(--border); background: var(--background); }
+aside { display: flex; flex-direction: column; gap: 0.7rem; overflow-y: auto; padding: 0.7rem 1rem 0; border-left: 1px solid var(--border); background: var(--background); }
 aside > * { flex: none; margin: 0; }
 .tool { display: grid; grid-template-columns: minmax(0, 1fr); gap: 0.6rem; padding: 0; }
 .hint { margin: 0; font-size: 0.8rem; color: var(--muted-foreground); }

@@ -1,5 +1,6 @@
 // The page: Io's picture, and a panel of controls.
 import site
+import widgets/dialog
 import widgets/toasts
 import widgets/tooltips
 import ./views/panel { Panel }
@@ -11,6 +12,7 @@ view Page() {
   <main class="dark">
     <Picture/>
     <Panel/>
+    <dialog.ConfirmDialog/>
     <toasts.ToastList/>
     <tooltips.Tooltips/>
   </main>

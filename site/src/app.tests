@@ -1,4 +1,4 @@
-import test_tabs { css, open_tab }
+import test_tabs { css, open_tab, wait }
 import ./looking { is_dark, is_red, is_white, is_yellow, open_io, patch, pixel, press, skip }
 
 with test_tabs
@@ -65,6 +65,29 @@ test "the rings are still there after the GPU has been lost" {
   set_time_limit(720s)
   tab = open_io()
   tab.lose_gpu(missing_for: 1s)
-  skip(tab, 5s)
+  tab.set_gpu_drawing(false)
+  wait(5s)
+  looking.draw(tab)
   expect is_red(patch(tab, 75, 355)) and is_yellow(patch(tab, 363, 485))
+}
+
+test "starting again leaves bare ground, where a tilted vent throws to one side" {
+  set_time_limit(720s)
+  tab = open_io()
+  press(tab, 203, 355)
+  tab.click("Start again")
+  tab.click("Clear it")
+  skip(tab, 1s)
+  expect tab.count(css(".vent")) == 0 and tab.value("Vent") == ""
+  expect not is_red(patch(tab, 75, 355)) and is_dark(patch(tab, 230, 80))
+
+  tab.type("Tilt", "25")
+  tab.type("Toward", "270")
+  press(tab, 400, 355)
+  skip(tab, 5s)
+  expect is_red(patch(tab, 290, 110)) and is_dark(patch(tab, 460, 110))
+
+  // Nothing has landed here yet, so this is the plume itself, from above.
+  (under, beside) = (patch(tab, 365, 345), patch(tab, 480, 345))
+  expect under.r - under.g > beside.r - beside.g + 25
 }

@@ -38,8 +38,10 @@ var touched = vec2(87, -45)
 pub live spot = @hovered else @touched
 pub var history = History {}
 
-// Where vents are to open at the next frame.
+// What the next frame is to do.
+var is_clearing = false
 var openings: List<Cell> = []
+
 var drag_start: Vec2? = none
 var is_aiming = false
 
@@ -103,11 +105,19 @@ pub fn release() {
 // Where the tip of an aim's handle is, in pixels from its vent.
 pub fn handle_of(aim: Aim) -> Vec2 { aim.lean() * pixels_per_degree }
 
+pub fn clear() { @is_clearing = true }
+
 pub fn advance(edit world: World, seconds: F32) {
+  if @is_clearing {
+    world.clear()
+    @selected = none
+    @is_clearing = false
+  }
+
   for cell in @openings { @selected = world.open(cell, @recipe) }
   @openings = []
   if @selected is some(number) { world.steer(number, @recipe) }
-  world.step(seconds)
+  if seconds > 0 { world.step(seconds) }
   observe(world)
 }
 

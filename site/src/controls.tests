@@ -130,3 +130,20 @@ test "the controls fit on a laptop's screen and across a phone's" {
   supply = tab.bounding_box(css("th", text: "Supply"))
   expect supply.x + supply.width <= 340 and not tab.overflows_horizontally(css("aside"))
 }
+
+test "time can be stopped and hurried" {
+  set_time_limit(120s)
+  tab = open_unseen()
+  tab.click("Pause")
+  tab.click("Frost cap")
+  tab.type("Speed", "1000")
+  tab.type("Grit", "0")
+  looking.press(tab, 40, 470)
+  wait(1s)
+  expect tab.is_visible("Edge on · paused") and numbers(tab, "tr:has(.of-frost) > *")[1] == 0
+
+  tab.click("Fast forward")
+  wait(500ms)
+  expect tab.is_visible("Edge on · 600× time lapse")
+  expect 6995 <= numbers(tab, "tr:has(.of-frost) > *")[1] <= 7005
+}

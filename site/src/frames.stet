@@ -3,6 +3,7 @@ import browser
 import gpu
 import graphics
 import ./controls
+import ./playback
 import ./scene/scene { Scene }
 import ./scene/stage { Stage }
 import ./world { World }
@@ -37,7 +38,7 @@ pub fn play(canvas: HTMLCanvasElement) {
     @stage = Stage(F32(canvas.client_width), F32(canvas.client_height))
 
     // A hidden tab gets no frames, so the gap is limited.
-    controls.advance(edit world, F32(min((now - last_frame) / 1000.0, 0.1)))
+    controls.advance(edit world, F32(min((now - last_frame) / 1000.0, 0.1)) * playback.pace)
     last_frame = now
     if @has_gpu == true { draw(canvas, world) }
   }

@@ -31,9 +31,12 @@ pub fn draw(tab: BrowserTab) {
   wait(200ms)
 }
 
+// Lets that much of the world's time pass, in fast forward, which takes fewer frames.
 pub fn skip(tab: BrowserTab, time: Duration) {
   tab.set_gpu_drawing(false)
-  wait(time)
+  tab.click("Fast forward")
+  wait(time / 4)
+  tab.click("Fast forward")
   draw(tab)
 }
 

@@ -46,6 +46,11 @@ fn World.run_for(edit self, seconds: Int) {
   for _ in 0..seconds * 5 { @step(0.2) }
 }
 
+export fn World.clear(edit self) {
+  @moon = Moon()
+  @paint = Paint()
+}
+
 export fn World.open(edit self, cell: Cell, recipe: Recipe) -> Size { @moon.open(cell, recipe) }
 
 export fn World.steer(edit self, number: Size, recipe: Recipe) { @moon.steer(number, recipe) }

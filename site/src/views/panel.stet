@@ -5,6 +5,7 @@ import ../controls { Tool }
 import ./core { Core }
 import ./ledger { Gauge, Ledger }
 import ./recipe { Presets, Sliders, VentChooser }
+import ./toolbar { Toolbar }
 
 pub view Panel() {
   <aside aria-label="Controls">
@@ -31,6 +32,7 @@ pub view Panel() {
       }
     </tabs.Panel>
     <Core history={controls.history}/>
+    <Toolbar/>
   </aside>
 }
 

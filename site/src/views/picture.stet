@@ -3,6 +3,7 @@ import browser
 import shading { vec2 }
 import ../controls { Pointer }
 import ../frames
+import ../playback
 import ../rules/flight { time_lapse }
 import ./overlay { Overlay }
 
@@ -29,7 +30,14 @@ pub view Picture() {
     <Overlay stage={frames.stage}/>
     <hgroup>
       <h1>"Umbrellas of Io"</h1>
-      <p>"Edge on · {time_lapse}× time lapse"</p>
+      <p>
+        "Edge on · "
+        if playback.is_paused {
+          "paused"
+        } else {
+          "{(playback.pace * time_lapse).to_fixed(0)}× time lapse"
+        }
+      </p>
     </hgroup>
     <p class="above">"From above"</p>
     if frames.has_gpu == false { <p class="alert danger">"This page needs WebGPU."</p> }

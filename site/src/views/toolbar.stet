@@ -1,0 +1,38 @@
+// The buttons that act on the whole moon.
+import icons { Icon }
+import widgets/dialog
+import ../controls
+import ../playback
+
+fn ask_to_clear() {
+  if await dialog.confirm(
+    "Start again on bare ground?",
+    detail: "Every vent and ring will be gone.",
+    accept: "Clear it",
+    is_destructive: true,
+  ) {
+    controls.clear()
+  }
+}
+
+pub view Toolbar() {
+  <footer>
+    <IconButton label="Pause" aria-pressed={playback.is_paused} on.click={playback.toggle_pause()}>
+      <Icon name={icons.pause}/>
+    </IconButton>
+    <IconButton
+      label="Fast forward"
+      aria-pressed={playback.is_fast}
+      on.click={playback.toggle_fast()}
+    >
+      <Icon name={icons.fast_forward}/>
+    </IconButton>
+    <IconButton label="Start again" on.click={await ask_to_clear()}>
+      <Icon name={icons.rotate_ccw}/>
+    </IconButton>
+  </footer>
+}
+
+view IconButton(label: Str, children: view(), ...button) {
+  <button class="ghost icon" aria-label={label} data-tip={label} ...>children()</button>
+}
