@@ -34,7 +34,7 @@ fn Speck.numbers(self) -> [F32; numbers_each] {
   [@at.x, @at.y, @at.z, @velocity.x, @velocity.y, @velocity.z, @age, @glint, F32(Int(@material))]
 }
 
-pub fn unpack(numbers: [F32], index: u32) -> Speck {
+pub fn unpack(numbers: [F32], index: Size) -> Speck {
   start = index * numbers_each
   Speck {
     at: vec3(numbers[start], numbers[start + 1], numbers[start + 2]),

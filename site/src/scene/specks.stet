@@ -1,7 +1,7 @@
 // The grains in flight. Each is drawn in both views, as a sharp speck and as a puff of mist.
 import gpu
-import graphics { Fragment, RenderPass }
-import shading { Quad, Rgb, Rgba, Vec2, Vec3, exp, smoothstep }
+import graphics { Blend, RenderPass }
+import shading { Quad, Rgb, Rgba, Vec2, Vec3, exp, smoothstep, vec2 }
 import ../speck { Speck, numbers_each, unpack }
 import ./colors
 import ./stage { Stage }
@@ -9,73 +9,98 @@ import ./stage { Stage }
 // A speck is drawn as a streak, as if the camera's shutter stayed open for this many seconds.
 const exposure: F32 = 0.055
 
+// A quad's two triangles. One long list of these draws faster than many tiny instances.
+const corners = [vec2(-1, -1), vec2(1, -1), vec2(-1, 1), vec2(-1, 1), vec2(1, -1), vec2(1, 1)]
+
 type View = edge_on | above
 
+// A soft oval of color that fills a quad.
+data Dab { quad: Quad, color: Rgba }
+
+// What a dab's corners give its pixels. `from_middle` is 1 long at the oval's edge.
+data Corner { from_middle: Vec2, color: Rgba, clearance: F32 }
+
 // One frame's specks, on the GPU.
-pub type Swarm { indexes: gpu.Buffer<u32>, numbers: gpu.Buffer<F32> }
+pub type Swarm { numbers: gpu.Buffer<F32> }
 
-pub fn Swarm.new(numbers: [F32]) -> Swarm {
-  Swarm {
-    indexes: gpu.Buffer.of(List.filled_by(numbers.size / numbers_each, index => u32(index))),
-    numbers: gpu.Buffer.of(numbers),
-  }
-}
-
-fn Swarm.at(self, index: u32) -> Speck { unpack(@numbers.items(), index) }
-
-fn View.point(self, at: Vec3, stage: Stage) -> Vec2 {
-  if self == :edge_on { stage.edge_on(at.xy(), at.z) } else { at.xy() }
-}
-
-// Neither view may spill into the other, and Io hides what's behind its horizon.
-fn shows_at(grain: Speck, point: Vec2, side: View, stage: Stage) -> Bool {
-  if side == :above { return point.y > stage.map_top() }
-  point.y < (if grain.at.y < stage.map_top() { stage.horizon(point.x) } else { stage.map_top() })
-}
-
-fn falloff(pixel: Fragment) -> F32 { smoothstep(0.5, 0, (pixel.uv - 0.5).length()) }
+pub fn Swarm.new(numbers: [F32]) -> Swarm { Swarm { numbers: gpu.Buffer.of(numbers) } }
 
 // Adds up the mist's color, and in alpha, its thickness.
 pub fn Swarm.draw_mist(self, edit pass: RenderPass, stage: Stage) {
   for side in View.all {
-    pass.draw_quads(
-      @indexes,
-      :sum,
-      index => puff(@at(index), side, stage),
-      (pixel, index) => {
-        grain = @at(index)
-        if not shows_at(grain, pixel.position_2d(), side, stage) { return none }
-        colors.aloft(grain.material).opaque() * (falloff(pixel) * 0.016)
-      },
-    )
+    @draw_dabs(edit pass, side, stage, :sum, grain => puff(grain, side, stage))
   }
 }
 
 pub fn Swarm.draw(self, edit pass: RenderPass, stage: Stage) {
   for side in View.all {
-    pass.draw_quads(
-      @indexes,
-      :premultiplied,
-      index => streak(@at(index), side, stage),
-      (pixel, index) => {
-        grain = @at(index)
-        if not shows_at(grain, pixel.position_2d(), side, stage) { return none }
-
-        // A speck that's smaller than a pixel is drawn fainter instead.
-        color(grain, side) * (falloff(pixel) * min(radius(grain) / stage.pixel, 1).powi(2))
-      },
-    )
+    @draw_dabs(edit pass, side, stage, :premultiplied, grain => streak(grain, side, stage))
   }
 }
 
-// A puff spreads as it gets older.
-fn puff(grain: Speck, side: View, stage: Stage) -> Quad {
-  Quad.square(side.point(grain.at, stage), min(7 + grain.age * 5, 26))
+fn Swarm.draw_dabs(
+  self,
+  edit pass: RenderPass,
+  side: View,
+  stage: Stage,
+  blend: Blend,
+  dab_of: pure fn(Speck) -> Dab,
+) {
+  pass.draw(
+    :triangles,
+    @numbers.size / numbers_each * corners.size,
+    1,
+    blend,
+    (number, _) => {
+      grain = unpack(@numbers.items(), number / corners.size)
+      dab = dab_of(grain)
+      from_middle = corners[number % corners.size]
+      point = dab.quad.center + dab.quad.across * from_middle.x + dab.quad.down * from_middle.y
+      corner = Corner {
+        from_middle,
+        color: dab.color,
+        clearance: side.clearance(point, grain, stage),
+      }
+
+      (stage.camera().project(point), corner)
+    },
+    (_, corner, _) => {
+      if corner.clearance < 0 { return none }
+      corner.color * smoothstep(1, 0, corner.from_middle.length())
+    },
+  )
 }
 
-fn streak(grain: Speck, side: View, stage: Stage) -> Quad {
+fn View.point(self, at: Vec3, stage: Stage) -> Vec2 {
+  if self == :edge_on { stage.edge_on(at.xy(), at.z) } else { at.xy() }
+}
+
+// How far a point is from being hidden. Neither view may spill into the other, and Io hides what's
+// behind its horizon.
+fn View.clearance(self, point: Vec2, grain: Speck, stage: Stage) -> F32 {
+  if self == :above { return point.y - stage.map_top() }
+  (if grain.at.y < stage.map_top() { stage.horizon(point.x) } else { stage.map_top() }) - point.y
+}
+
+// A puff spreads as it gets older.
+fn puff(grain: Speck, side: View, stage: Stage) -> Dab {
+  Dab {
+    quad: Quad.square(side.point(grain.at, stage), min(7 + grain.age * 5, 26)),
+    color: colors.aloft(grain.material).opaque() * 0.016,
+  }
+}
+
+// A speck that's smaller than a pixel is drawn fainter instead.
+fn streak(grain: Speck, side: View, stage: Stage) -> Dab {
   tail = grain.at - grain.velocity * min(exposure, grain.age)
-  Quad.stroke(side.point(tail, stage), side.point(grain.at, stage), max(radius(grain), stage.pixel))
+  Dab {
+    quad: Quad.stroke(
+      side.point(tail, stage),
+      side.point(grain.at, stage),
+      max(radius(grain), stage.pixel),
+    ),
+    color: color(grain, side) * min(radius(grain) / stage.pixel, 1).powi(2),
+  }
 }
 
 fn radius(grain: Speck) -> F32 {
