@@ -16,7 +16,7 @@ fieldset { display: grid; gap: 0.15rem; margin: 0; padding: 0; border: 0; }
 fieldset:disabled { opacity: 0.6; }
 label { grid-template-columns: 5.8rem 1fr 4rem; align-items: center; gap: 0.4rem; font-weight: 400; }
 label > * { grid-column: auto; }
-input { min-width: 0; height: 1.5rem; margin: 0; appearance: none; color: var(--material, #d8c7a4); }
+input { min-width: 0; height: 1.5rem; margin: 0; background: linear-gradient(#fff3, #fff3) center / 100% 2px no-repeat; color: var(--material, #d8c7a4); }
 input::-webkit-slider-thumb { background: currentcolor; border: 0; border-image: none; box-shadow: none; }
 input::-moz-range-thumb { background: currentcolor; border: 0; }
 input:focus-visible { outline: 2px solid var(--primary); }
