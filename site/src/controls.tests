@@ -147,3 +147,16 @@ test "time can be stopped and hurried" {
   expect tab.is_visible("Edge on · 600× time lapse")
   expect 6995 <= numbers(tab, "tr:has(.of-frost) > *")[1] <= 7005
 }
+
+test "bare ground stays bare until Io is allowed to be restless again" {
+  set_time_limit(120s)
+  tab = open_unseen()
+  expect tab.is_checked("Restless Io")
+  tab.click("Start again")
+  tab.click("Clear it")
+  wait(1s)
+  expect tab.count(css(".vent")) == 0
+  tab.click("Restless Io")
+  wait(200ms)
+  expect tab.texts(css(".vent text")) == ["Amirani"]
+}

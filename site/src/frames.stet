@@ -37,6 +37,8 @@ pub fn play(canvas: HTMLCanvasElement) {
     now = await Window.next_frame()
     @stage = Stage(F32(canvas.client_width), F32(canvas.client_height))
 
+    if playback.is_restless and not playback.is_paused { world.stir(@stage.map_size()) }
+
     // A hidden tab gets no frames, so the gap is limited.
     controls.advance(edit world, F32(min((now - last_frame) / 1000.0, 0.1)) * playback.pace)
     last_frame = now

@@ -1,7 +1,7 @@
 // The moon as it's played: its clock, its luck, and the vents that it begins with. This module
 // runs as Wasm, which keeps the World and gives the page a handle to it.
 import random { Rng }
-import shading { vec2 }
+import shading { Vec2, vec2 }
 import ./report { Report }
 import ./rules/books { Books }
 import ./rules/flight { Aim }
@@ -12,6 +12,7 @@ import ./rules/moon { Moon }
 import ./rules/vent { Recipe }
 import ./scene/paint { Paint }
 import ./speck
+import ./unrest
 
 // `time` is in seconds since the first picture.
 pub unique type World { time: F64, moon: Moon, paint: Paint, rng: Rng }
@@ -54,6 +55,8 @@ export fn World.clear(edit self) {
 export fn World.open(edit self, cell: Cell, recipe: Recipe) -> Size { @moon.open(cell, recipe) }
 
 export fn World.steer(edit self, number: Size, recipe: Recipe) { @moon.steer(number, recipe) }
+
+export fn World.stir(edit self, map_size: Vec2) { unrest.stir(edit @moon, map_size, edit @rng) }
 
 export fn World.step(edit self, seconds: F32) {
   @time += F64(seconds)

@@ -4,6 +4,7 @@ import widgets/dialog
 import ../controls
 import ../playback
 
+// Someone who wants bare ground wants to paint it themselves, so Io is told to keep still.
 fn ask_to_clear() {
   if await dialog.confirm(
     "Start again on bare ground?",
@@ -12,6 +13,7 @@ fn ask_to_clear() {
     is_destructive: true,
   ) {
     controls.clear()
+    playback.set_restless(false)
   }
 }
 
@@ -30,6 +32,14 @@ pub view Toolbar() {
     <IconButton label="Start again" on.click={await ask_to_clear()}>
       <Icon name={icons.rotate_ccw}/>
     </IconButton>
+    <label data-tip="Io opens vents by itself when it goes quiet">
+      <input
+        type="checkbox"
+        checked={playback.is_restless}
+        on.change={playback.set_restless(checked)}
+      />
+      "Restless Io"
+    </label>
   </footer>
 }
 

@@ -1,0 +1,79 @@
+// The eruptions that Io starts by itself, so that there's always something to watch.
+import random { Rng }
+import shading { Vec2, vec2 }
+import ./rules/flight { Aim }
+import ./rules/ground { Cell }
+import ./rules/materials { Material, Tally }
+import ./rules/moon { Moon }
+import ./rules/vent { Recipe, Vent }
+
+// The ground keeps every grain, so a page that's left alone has to stop adding them at some point.
+const most_vents = 60
+
+const fewest_erupting = 2
+const seconds_between: F32 = 15
+const fine_materials = [Material.yellow_sulfur, Material.red_sulfur, Material.frost]
+
+// Opens a vent if the moon has gone quiet. `map_size` is that of the part that can be seen.
+pub fn stir(edit moon: Moon, map_size: Vec2, edit rng: Rng) {
+  if not is_due(moon.vents) { return }
+
+  // The materials take turns, so that each ring stands out from the last.
+  chief = fine_materials[moon.vents.size % fine_materials.size]
+  place = choose_place(moon.vents, map_size, edit rng)
+  _ = moon.open(Cell.at(place), choose_recipe(chief, edit rng))
+}
+
+fn is_due(vents: [Vent]) -> Bool {
+  vents.size < most_vents
+    and vents.count(vent => vent.is_erupting()) < fewest_erupting
+    and vents.all(vent => vent.age > seconds_between)
+}
+
+// The loneliest of a few random places.
+fn choose_place(vents: [Vent], map_size: Vec2, edit rng: Rng) -> Vec2 {
+  places = List.filled_by(4, _ => {
+    (east, south) = rng.float32_pair()
+    vec2((east - 0.5) * map_size.x, (south - 0.5) * map_size.y) * 0.8
+  })
+
+  places.max_by(place => distance_from_recent(vents, place)) else Vec2.zero()
+}
+
+fn distance_from_recent(vents: [Vent], place: Vec2) -> Int {
+  recent = vents[max(vents.size - 5, 0)..]
+  recent.map(vent => (vent.place() - place).length().to_int_clamped()).min() else 0
+}
+
+fn choose_recipe(chief: Material, edit rng: Rng) -> Recipe {
+  speed = 700 + rng.below(450)
+  tilt = if rng.chance(0.35) { 6 + rng.below(16) } else { 0 }
+  var mixture = Tally { grit: speed / 100 - 3 + rng.below(5) }
+  mixture.add(chief, 80)
+  mixture.add(fine_materials[rng.below(fine_materials.size)], rng.below(21))
+  Recipe { aim: Aim { speed, tilt, bearing: rng.below(360) }, mixture }
+}
+
+test "a quiet moon opens two vents in sight, one after the other" {
+  set_time_limit(120s)
+  var moon = Moon(), rng = random.new(1), counts = List<Int>()
+  for _ in 0..40 {
+    stir(edit moon, vec2(1000, 200), edit rng)
+    _ = moon.step(1, edit rng)
+    counts.push(moon.vents.size)
+  }
+
+  expect counts == List.filled(16, 1) + List.filled(24, 2)
+  expect moon.vents.all(vent => vent.place().x.abs() < 500 and vent.place().y.abs() < 100)
+}
+
+test "Io rests once it has had sixty vents" {
+  var moon = Moon(), rng = random.new(1)
+  for column in 0..each(59, 60) {
+    _ = moon.open(Cell { column, row: 0 }, Recipe { aim: Aim { speed: 400 }, mixture: Tally {} })
+  }
+
+  _ = moon.step(20, edit rng)
+  stir(edit moon, vec2(1000, 200), edit rng)
+  expect moon.vents.size == 60
+}
