@@ -14,18 +14,18 @@ test "the first picture has plumes against space, and the rings that they've pai
     expect land.r > 60 and land.r > land.b + 20
   }
 
-  (red_canopy, blue_canopy) = (patch(tab, 230, 80), patch(tab, 455, 106))
+  (red_canopy, blue_canopy) = (patch(tab, 245, 88), patch(tab, 470, 110))
   expect red_canopy.r > 150 and red_canopy.r > red_canopy.b + 40
   expect blue_canopy.b > 150 and blue_canopy.b > blue_canopy.r + 40
   expect is_dark(patch(tab, 340, 20))
 
-  expect is_red(patch(tab, 75, 355)) and not is_red(patch(tab, 40, 355))
-  expect is_yellow(patch(tab, 363, 485))
-  expect is_white(patch(tab, 529, 315))
+  expect is_red(patch(tab, 70, 355)) and not is_red(patch(tab, 40, 355))
+  expect is_yellow(patch(tab, 363, 491))
+  expect is_white(patch(tab, 531, 315))
   expect is_dark(patch(tab, 355, 415))
 
   // The red ring is the newer, so it shows where it crosses the yellow one.
-  expect patch(tab, 329, 340).g < patch(tab, 363, 485).g - 60
+  expect patch(tab, 334, 328).g < patch(tab, 363, 491).g - 60
 
   // The edge-on view shows the same grit.
   expect is_dark(patch(tab, 352, 164))
@@ -42,13 +42,13 @@ test "the sun goes behind Jupiter, and leaves the plumes glowing over dark groun
 
   skip(tab, 15s)
   expect is_dark(patch(tab, 427, 57)) and is_dark(patch(tab, 520, 57))
-  expect is_dark(patch(tab, 560, 470)) and patch(tab, 455, 106).b > 150
+  expect is_dark(patch(tab, 560, 470)) and patch(tab, 470, 110).b > 150
 }
 
 test "a press opens a glowing vent, whose plume rises above it and paints a ring around it" {
   set_time_limit(720s)
   tab = open_io()
-  expect is_dark(patch(tab, 545, 155)) and not is_white(patch(tab, 582, 450))
+  expect is_dark(patch(tab, 545, 155)) and not is_white(patch(tab, 585, 450))
 
   tab.click("Frost cap")
   press(tab, 520, 450)
@@ -58,7 +58,7 @@ test "a press opens a glowing vent, whose plume rises above it and paints a ring
     expect mouth.r > 250 and mouth.g > 200 and mouth.b < 220
   }
 
-  expect patch(tab, 545, 155).b > 150 and is_white(patch(tab, 582, 450))
+  expect patch(tab, 545, 155).b > 150 and is_white(patch(tab, 585, 450))
 }
 
 test "the rings are still there after the GPU has been lost" {
@@ -68,7 +68,7 @@ test "the rings are still there after the GPU has been lost" {
   tab.set_gpu_drawing(false)
   wait(5s)
   looking.draw(tab)
-  expect is_red(patch(tab, 75, 355)) and is_yellow(patch(tab, 363, 485))
+  expect is_red(patch(tab, 70, 355)) and is_yellow(patch(tab, 363, 491))
 }
 
 test "starting again leaves bare ground, where a tilted vent throws to one side" {
@@ -79,7 +79,7 @@ test "starting again leaves bare ground, where a tilted vent throws to one side"
   tab.click("Clear it")
   skip(tab, 1s)
   expect tab.count(css(".vent")) == 0 and tab.value("Vent") == ""
-  expect not is_red(patch(tab, 75, 355)) and is_dark(patch(tab, 230, 80))
+  expect not is_red(patch(tab, 70, 355)) and is_dark(patch(tab, 245, 88))
 
   tab.type("Tilt", "25")
   tab.type("Toward", "270")
@@ -88,6 +88,6 @@ test "starting again leaves bare ground, where a tilted vent throws to one side"
   expect is_red(patch(tab, 290, 110)) and is_dark(patch(tab, 460, 110))
 
   // Nothing has landed here yet, so this is the plume itself, from above.
-  (under, beside) = (patch(tab, 365, 345), patch(tab, 480, 345))
+  (under, beside) = (patch(tab, 385, 335), patch(tab, 480, 345))
   expect under.r - under.g > beside.r - beside.g + 25
 }

@@ -34,7 +34,7 @@ pub live selected_vent: Report? = @vents.first_where(vent => vent.number == @sel
 // The ground is read under the mouse, or else where it was last touched. That begins where two of
 // the first rings cross.
 var hovered: Vec2? = none
-var touched = vec2(87, -45)
+var touched = vec2(102, -81)
 pub live spot = @hovered else @touched
 pub var history = History {}
 

@@ -92,7 +92,7 @@ test "touching a spot lists the eruptions that covered it, with the latest on to
   set_time_limit(120s)
   tab = open_unseen()
   tab.click("Read the ground")
-  looking.press(tab, 329, 340)
+  looking.press(tab, 293, 454)
   expect tab.texts(css(".eruption")) == ["2. Pele", "1. Amirani"]
   grains = numbers(tab, ".grains")
   expect tab.is_visible("{grains.sum()} grains")
@@ -103,7 +103,7 @@ test "touching a spot lists the eruptions that covered it, with the latest on to
   expect tab.count(css("li:last-child rect.of-yellow_sulfur[x='0']")) == 1
   expect tab.count(css("li:last-child rect:not(.of-yellow_sulfur)")) == 0
 
-  looking.press(tab, 527, 315)
+  looking.press(tab, 531, 315)
   expect tab.texts(css(".eruption")) == ["1. Prometheus"]
 
   // The mouse reads wherever it passes, and the touched spot comes back when it leaves.

@@ -21,8 +21,9 @@ pub unique type World { time: F64, moon: Moon, paint: Paint, rng: Rng }
 pub data Snapshot { time: F32, vents: List<Report>, specks: List<F32>, paint: List<u32> }
 
 // It has a short past, so that the first picture has rings that overlap and plumes at full height.
+// That's always the same, and `seed` decides what follows.
 export fn World.new(seed: Int) -> World {
-  var world = World { time: -50, moon: Moon(), paint: Paint(), rng: random.new(seed) }
+  var world = World { time: -50, moon: Moon(), paint: Paint(), rng: random.new(1) }
   _ = world.open(Cell.at(vec2(190, 160)), Recipe {
     aim: Aim { speed: 1050 },
     mixture: Tally { yellow_sulfur: 100, grit: 38 },
@@ -40,6 +41,7 @@ export fn World.new(seed: Int) -> World {
   })
 
   world.run_for(25)
+  world.rng = random.new(seed)
   world
 }
 

@@ -69,18 +69,21 @@ pub fn Flight.new(material: Material, aim: Aim, time: F32, edit rng: Rng) -> Fli
   }
 }
 
-// Some specks follow strands that wander slowly, like the filaments in pictures of Tvashtar.
+// The spreading gas carries most specks toward the side of the cone, which keeps the ring's middle
+// clear. Some follow strands that wander slowly, like the filaments in pictures of Tvashtar.
 fn launch_speck(aim: Aim, pace: F32, time: F32, edit rng: Rng) -> Flight {
   (scatter, _) = rng.normal32_pair()
   (outward, around) = rng.float32_pair()
-  if rng.chance(0.65) { return launch(aim, pace + scatter * 0.03, outward, around) }
+  if rng.chance(0.65) {
+    return launch(aim, pace + scatter * 0.035, sqrt(outward) * 0.9, around)
+  }
 
   strand = F32(rng.below(strand_count))
   wander = vec2(strand * 7.3, time * 0.12)
   launch(
     aim,
     pace + scatter * 0.004,
-    0.15 + noise(wander) * 0.9 + outward * 0.02,
+    0.3 + noise(wander) * 0.7 + outward * 0.02,
     strand / strand_count + noise(wander + 40) * 0.1 + around * 0.003,
   )
 }

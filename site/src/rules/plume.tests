@@ -23,8 +23,8 @@ fn percent_between(grains: [Grain], near: F32, far: F32) -> Int {
 
 test "fine specks rain down in a ring" {
   landed = erupt(:frost, Aim { speed: 1000 }).landed
-  expect percent_between(landed, 340, 460) >= 65
-  expect percent_between(landed, 0, 120) <= 5
+  expect percent_between(landed, 340, 460) >= 80
+  expect percent_between(landed, 0, 200) <= 1
 }
 
 test "grit lands close by" {

@@ -1,5 +1,5 @@
 // A picture of the deposits, with a pixel for each cell of the region that can be seen.
-import shading { Rgba, transparent }
+import shading { Rgba, sqrt, transparent }
 import ../rules/ground { Cell, Deposit, Ground, cell_km, deposit_of }
 import ../rules/materials { Material }
 import ../rules/surface
@@ -9,7 +9,10 @@ import ./stage { region_height, region_width }
 pub const columns = region_width / cell_km
 const rows = region_height / cell_km
 
-// A pixel's alpha is how much of the rock it hides, and its color is already scaled by that.
+// A pixel's alpha is the square root of its pile's depth, as a share of this many grains. Its color
+// is already scaled by that.
+pub const deepest: F32 = 256
+
 pub type Paint { pub readonly pixels: List<u32> }
 
 pub fn Paint.new() -> Paint { Paint { pixels: List.filled(columns * rows, u32(0)) } }
@@ -35,7 +38,7 @@ fn color_of(pile: [Deposit]) -> Rgba {
     sum += colors.landed(material).opaque() * F32(showing.get(material) * area)
   }
 
-  sum / max(sum.a, 1) * (F32(showing.total()) / surface.depth)
+  sum / max(sum.a, 1) * sqrt(min(F32(pile.size) / deepest, 1))
 }
 
 test "a fall beyond the region's east edge doesn't wrap round to its west" {

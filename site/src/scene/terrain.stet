@@ -1,17 +1,24 @@
 // The ground, as both views show it.
 import graphics { Texture }
 import shading { Rgb, Rgba, Vec2, clamp, noise, saturate, sqrt, vec2 }
+import ../rules/surface
+import ./paint
 import ./stage { region_uv }
 
+const sunward = vec2(-2.5, -2)
+
 pub fn color_at(place: Vec2, bedrock: Texture, deposits: Texture) -> Rgb {
-  rock = bedrock.sample(region_uv(place))
-  sunward = bedrock.sample(region_uv(place + vec2(-2.5, -2)))
-  dust = dust_at(place, deposits)
+  (rock, dust) = (bedrock.sample(region_uv(place)), dust_at(place, deposits))
+  grains = dust.a * dust.a * paint.deepest
 
   // The noise makes a thin fall look powdery.
-  cover = saturate(dust.a * (0.85 + noise(place / 1.7) * 0.45))
+  cover = saturate(grains / surface.depth * (1 + noise(place / 1.7) * 0.5))
   shade = rock.rgb().map(sqrt).mix(dust.rgb() / max(dust.a, 0.001), cover)
-  shade.times(shade) * clamp(1 + (rock.a - sunward.a) * 3, 0.35, 1.3)
+
+  // Slopes that face the sun are brighter, so a ring still stands out when it's been painted over.
+  rock_slope = rock.a - bedrock.sample(region_uv(place + sunward)).a
+  dust_slope = dust.a - dust_at(place + sunward * 3, deposits).a
+  shade.times(shade) * clamp(0.92 + rock_slope * 3 + dust_slope * 1.7, 0.35, 1.2)
 }
 
 // The deposits are blurred and roughened by about a cell, which hides the cells' corners.
