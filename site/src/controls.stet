@@ -64,10 +64,14 @@ pub fn set_parts(material: Material, parts: Int) {
   @recipe.mixture.add(material, parts - @recipe.mixture.get(material))
 }
 
+pub fn touch(place: Vec2) {
+  @touched = place
+  @hovered = none
+}
+
 pub fn press(pointer: Pointer) {
   @drag_start = pointer.on_screen
-  @touched = pointer.place
-  @hovered = none
+  touch(pointer.place)
   if @tool == :read { return }
 
   select(vent_near(pointer.place, grip * pointer.km_per_pixel))
@@ -85,7 +89,7 @@ fn vent_near(place: Vec2, reach: F32) -> Size? {
 pub fn move(pointer: Pointer) {
   match (@drag_start, @tool) {
     (none, _) => @hovered = pointer.place
-    (some(_), :read) => @touched = pointer.place
+    (some(_), :read) => touch(pointer.place)
     (some(start), :open) => lean_by(pointer.on_screen - start)
   }
 }

@@ -3,6 +3,7 @@ import browser
 import shading { vec2 }
 import ../controls { Pointer }
 import ../frames
+import ../keys
 import ../playback
 import ../rules/flight { time_lapse }
 import ./overlay { Overlay }
@@ -18,9 +19,11 @@ fn pointer_of(event: PointerEvent) -> Pointer {
 pub view Picture() {
   <div class="picture">
     <canvas
-      role="img"
+      role="application"
+      tabindex="0"
       aria-label="Io, edge on and from above"
       on.mount={await frames.play(element)}
+      on.keydown={keys.press_in_picture(event)}
       on.pointerdown={if event.button == 0 { controls.press(pointer_of(event)) }}
       on.pointermove={controls.move(pointer_of(event))}
       on.pointerleave={controls.leave()}

@@ -2,6 +2,7 @@
 import icons { Icon }
 import widgets/dialog
 import ../controls
+import ../keys
 import ../playback
 
 // Someone who wants bare ground wants to paint it themselves, so Io is told to keep still.
@@ -31,6 +32,9 @@ pub view Toolbar() {
     </IconButton>
     <IconButton label="Start again" on.click={await ask_to_clear()}>
       <Icon name={icons.rotate_ccw}/>
+    </IconButton>
+    <IconButton label="About" on.click={keys.set_explaining(true)}>
+      <Icon name={icons.info}/>
     </IconButton>
     <label data-tip="Io opens vents by itself when it goes quiet">
       <input

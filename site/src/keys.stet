@@ -1,0 +1,63 @@
+// The keyboard's shortcuts.
+import shading { Vec2, vec2 }
+import widgets/shortcuts { Command }
+import ./controls { Pointer }
+import ./frames
+import ./playback
+
+// How far an arrow key moves the marked spot, in kilometers.
+const stride: F32 = 30
+
+pub type Action = open | read | pause | hurry | explain
+
+pub const commands: List<Command<Action>> = [
+  Command { id: :open, label: "Open vents", keys: "o" },
+  Command { id: :read, label: "Read the ground", keys: "r" },
+  Command { id: :pause, label: "Pause", keys: "p" },
+  Command { id: :hurry, label: "Fast forward", keys: "f" },
+  Command { id: :explain, label: "About this world", keys: "?" },
+]
+
+pub var is_explaining = false
+var listener = shortcuts.Listener()
+
+pub fn set_explaining(is_open: Bool) { @is_explaining = is_open }
+
+pub fn press_anywhere(event: KeyEvent) {
+  chosen = @listener.press(event, commands) else return
+  match chosen {
+    :open => controls.take_up(:open)
+    :read => controls.take_up(:read)
+    :pause => playback.toggle_pause()
+    :hurry => playback.toggle_fast()
+    :explain => @is_explaining = true
+  }
+}
+
+pub fn press_in_picture(event: KeyEvent) {
+  if event.alt or event.ctrl or event.meta { return }
+  match event.key {
+    "ArrowLeft" => step_toward(vec2(-1, 0))
+    "ArrowRight" => step_toward(vec2(1, 0))
+    "ArrowUp" => step_toward(vec2(0, -1))
+    "ArrowDown" => step_toward(vec2(0, 1))
+    "Enter" => tap_spot()
+    else => return
+  }
+
+  event.prevent_default()
+}
+
+fn step_toward(way: Vec2) {
+  controls.touch(frames.stage.nearest_on_map(controls.spot + way * stride))
+}
+
+fn tap_spot() {
+  controls.press(Pointer {
+    place: controls.spot,
+    on_screen: Vec2.zero(),
+    km_per_pixel: frames.stage.pixel,
+  })
+
+  controls.release()
+}

@@ -1,0 +1,29 @@
+import test_tabs { css, wait }
+import ./looking { open_unseen }
+
+with test_tabs
+
+test "the keyboard alone can open a vent, and read the ground without opening one" {
+  set_time_limit(120s)
+  tab = open_unseen()
+  for key in ["left", "left", "up", "enter"] { tab.press_in(css("canvas"), key) }
+  wait(100ms)
+  expect tab.attribute(css(".vent:has(.handle)"), "transform") == "translate(15 -37)"
+
+  for key in ["r", "down", "down", "down", "right", "enter"] { tab.press_in(css("canvas"), key) }
+  wait(100ms)
+  expect tab.count(css(".vent")) == 4
+}
+
+test "keys stop time, hurry it, and explain the world" {
+  set_time_limit(120s)
+  tab = open_unseen()
+  tab.press("p")
+  expect tab.is_visible("Edge on · paused")
+  tab.press("f")
+  expect tab.is_visible("Edge on · 600× time lapse")
+  tab.press("?")
+  expect tab.is_visible("Why umbrellas?")
+  tab.click("Back to Io")
+  expect not tab.is_visible("Why umbrellas?")
+}

@@ -1,0 +1,26 @@
+// A dialog that explains the world and lists its keys.
+import widgets/dialog
+import widgets/shortcuts
+import ../keys
+
+pub view About(on.close) {
+  <dialog.Dialog aria-label="About this world" on.close={on.close()}>
+    <h2>"Why umbrellas?"</h2>
+    <p>
+      "Jupiter's tides knead its moon Io until the rock melts. Io has almost no air, and under a "
+      "fifth of Earth's gravity, so what its volcanoes throw arches for hundreds of kilometers."
+    </p>
+    <p>
+      "Falling specks run into rising ones, crowd into a canopy, and slide off it in a ring. Here "
+      "frost flies farthest, then red sulfur, then yellow. Grit lands close by, and a vent seals "
+      "when the grains on it outweigh its pressure."
+    </p>
+    <p>
+      "Press a vent to steer it as it erupts. Try slowing one to paint a smaller ring, or leaning "
+      "a spray of cinders onto a neighbor to bury it."
+    </p>
+    <shortcuts.Sheet commands={keys.commands}/>
+    <p class="hint">"In the picture, the arrow keys move the ◇ and Enter presses there."</p>
+    <footer><button class="primary" on.click={on.close()}>"Back to Io"</button></footer>
+  </dialog.Dialog>
+}
