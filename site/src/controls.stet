@@ -1,5 +1,5 @@
-// What the viewer has chosen, and what the page shows of the world. The world is too large to keep
-// in a var, which is copied when it's edited. So the frame loop owns it, and lends it to `advance`.
+// What the viewer has chosen, and what the page shows of the world. The frame loop owns the world,
+// and lends it to `advance`.
 import shading { Vec2, vec2 }
 import widgets/toasts
 import ./presets { Preset }
@@ -10,14 +10,6 @@ import ./rules/ground { Cell }
 import ./rules/history { History }
 import ./rules/materials { Material }
 import ./world { World }
-
-// In pixels: how near a press has to be to a vent to take hold of it, and how far a drag has to go.
-const grip: F32 = 20
-const slack: F32 = 10
-const pixels_per_degree: F32 = 3
-
-// `place` is on Io, and `on_screen` is in pixels.
-pub data Pointer { place: Vec2, on_screen: Vec2, km_per_pixel: F32 }
 
 // What a press does.
 pub type Tool = open | read
@@ -30,6 +22,7 @@ pub var selected: Size? = none
 pub var vents: List<Report> = []
 pub var books: Books? = none
 pub live selected_vent: Report? = @vents.first_where(vent => vent.number == @selected)
+pub live can_steer = @selected_vent?.state != :sealed
 
 // The ground is read under the mouse, or else where it was last touched. That begins where two of
 // the first rings cross.
@@ -41,9 +34,6 @@ pub var history = History {}
 // What the next frame is to do.
 var is_clearing = false
 var openings: List<Cell> = []
-
-var drag_start: Vec2? = none
-var is_aiming = false
 
 pub fn take_up(chosen: Tool) { @tool = chosen }
 
@@ -58,7 +48,9 @@ pub fn select(number: Size?) {
   if @selected_vent is some(vent) { @recipe = vent.recipe }
 }
 
-pub fn set_aim(aim: Aim) { @recipe.aim = aim }
+pub fn set_aim(aim: Aim) {
+  if @can_steer { @recipe.aim = aim }
+}
 
 pub fn set_parts(material: Material, parts: Int) {
   @recipe.mixture.add(material, parts - @recipe.mixture.get(material))
@@ -69,45 +61,12 @@ pub fn touch(place: Vec2) {
   @hovered = none
 }
 
-pub fn press(pointer: Pointer) {
-  @drag_start = pointer.on_screen
-  touch(pointer.place)
-  if @tool == :read { return }
+pub fn hover(place: Vec2?) { @hovered = place }
 
-  select(vent_near(pointer.place, grip * pointer.km_per_pixel))
-  if @selected is none { @openings.push(Cell.at(pointer.place)) }
+pub fn open(place: Vec2) {
+  @selected = none
+  @openings.push(Cell.at(place))
 }
-
-// A sealed vent is harder to hit, so that old ones don't get in the way of new ones.
-fn vent_near(place: Vec2, reach: F32) -> Size? {
-  near = @vents.filter(
-    vent => (vent.place - place).length() < (if vent.state == :sealed { reach / 2 } else { reach })
-  )
-  near.min_by(vent => (vent.place - place).length().to_int_clamped())?.number
-}
-
-pub fn move(pointer: Pointer) {
-  match (@drag_start, @tool) {
-    (none, _) => @hovered = pointer.place
-    (some(_), :read) => touch(pointer.place)
-    (some(start), :open) => lean_by(pointer.on_screen - start)
-  }
-}
-
-pub fn leave() { @hovered = none }
-
-fn lean_by(pull: Vec2) {
-  if pull.length() > slack { @is_aiming = true }
-  if @is_aiming { set_aim(@recipe.aim.with_lean(pull / pixels_per_degree)) }
-}
-
-pub fn release() {
-  @drag_start = none
-  @is_aiming = false
-}
-
-// Where the tip of an aim's handle is, in pixels from its vent.
-pub fn handle_of(aim: Aim) -> Vec2 { aim.lean() * pixels_per_degree }
 
 pub fn clear() { @is_clearing = true }
 

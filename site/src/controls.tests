@@ -30,6 +30,14 @@ test "a preset leaves the selected vent as it was" {
   expect tab.value("Speed") == "1100"
 }
 
+fn drag(tab: BrowserTab, from: (F64, F64), to: (F64, F64)) {
+  tab.point_at(css("canvas"), from.0, from.1)
+  tab.pointer_down()
+  tab.point_at(css("canvas"), to.0, to.1)
+  tab.pointer_up()
+  wait(100ms)
+}
+
 test "a drag tilts a vent toward the pointer, but a shaky press doesn't" {
   set_time_limit(120s)
   tab = open_unseen()
@@ -43,6 +51,24 @@ test "a drag tilts a vent toward the pointer, but a shaky press doesn't" {
   tab.point_at(css("canvas"), 300, 300)
   wait(100ms)
   expect tab.texts(css(".reading"))[1..3] == ["20°", "217° SW"]
+
+  // The handle's tip is now where the drag ended, and can be taken up again.
+  drag(tab, (64, 348), (130, 300))
+  expect tab.texts(css(".reading"))[1..3] == ["10°", "90° E"] and tab.count(css(".vent")) == 4
+}
+
+test "two fingers open two vents, and one doesn't tilt the other's" {
+  set_time_limit(120s)
+  tab = open_unseen()
+  tab.finger_down(css("canvas"), 100, 300, finger: 1)
+  tab.finger_down(css("canvas"), 500, 450, finger: 2)
+  tab.finger_move(css("canvas"), 101, 300, finger: 1)
+  wait(100ms)
+  expect tab.count(css(".vent")) == 5 and tab.value("Tilt") == "0"
+
+  tab.finger_up(finger: 1)
+  tab.finger_move(css("canvas"), 500, 420, finger: 2)
+  expect tab.texts(css(".reading"))[1..3] == ["10°", "0° N"]
 }
 
 test "a sealed vent can't be steered" {
@@ -50,6 +76,8 @@ test "a sealed vent can't be steered" {
   tab = open_unseen()
   tab.type("Vent", "Amirani · Sealed")
   expect tab.is_disabled("Speed")
+  drag(tab, (363, 408), (300, 408))
+  expect tab.value("Tilt") == "0"
 }
 
 fn numbers(tab: BrowserTab, selector: Str) -> List<Int> {

@@ -1,9 +1,10 @@
 // The keyboard's shortcuts.
 import shading { Vec2, vec2 }
 import widgets/shortcuts { Command }
-import ./controls { Pointer }
+import ./controls
 import ./frames
 import ./playback
+import ./pointing
 
 // How far an arrow key moves the marked spot, in kilometers.
 const stride: F32 = 30
@@ -41,7 +42,7 @@ pub fn press_in_picture(event: KeyEvent) {
     "ArrowRight" => step_toward(vec2(1, 0))
     "ArrowUp" => step_toward(vec2(0, -1))
     "ArrowDown" => step_toward(vec2(0, 1))
-    "Enter" => tap_spot()
+    "Enter" => pointing.tap(controls.spot)
     else => return
   }
 
@@ -50,14 +51,4 @@ pub fn press_in_picture(event: KeyEvent) {
 
 fn step_toward(way: Vec2) {
   controls.touch(frames.stage.nearest_on_map(controls.spot + way * stride))
-}
-
-fn tap_spot() {
-  controls.press(Pointer {
-    place: controls.spot,
-    on_screen: Vec2.zero(),
-    km_per_pixel: frames.stage.pixel,
-  })
-
-  controls.release()
 }

@@ -1,5 +1,6 @@
 // Names and markers over the map. The drawing is measured in the screen's pixels.
 import ../controls
+import ../pointing
 import ../report { Report }
 import ../rules/flight { Aim }
 import ../scene/stage { Stage }
@@ -32,11 +33,11 @@ view Marker(vent: Report, km_per_pixel: F32) {
 }
 
 view Handle(aim: Aim) {
-  live tip = controls.handle_of(aim)
+  live tip = pointing.handle_of(aim)
 
   <g class="handle">
     <circle r="14"/>
-    if aim.tilt > 0 {
+    if aim.tilt > 0 and controls.can_steer {
       <line x2={@tip.x} y2={@tip.y}/>
       <circle cx={@tip.x} cy={@tip.y} r="3" fill="white"/>
     }

@@ -1,18 +1,19 @@
 // The canvas, and what's written over it.
 import browser
 import shading { vec2 }
-import ../controls { Pointer }
+import ../controls
 import ../frames
 import ../keys
 import ../playback
+import ../pointing { Pointer }
 import ../rules/flight { time_lapse }
 import ./overlay { Overlay }
 
 fn pointer_of(event: PointerEvent) -> Pointer {
   Pointer {
+    id: event.id,
     place: frames.stage.place_under(vec2(F32(event.x / event.width), F32(event.y / event.height))),
     on_screen: vec2(F32(event.x), F32(event.y)),
-    km_per_pixel: frames.stage.pixel,
   }
 }
 
@@ -24,11 +25,11 @@ pub view Picture() {
       aria-label="Io, edge on and from above"
       on.mount={await frames.play(element)}
       on.keydown={keys.press_in_picture(event)}
-      on.pointerdown={if event.button == 0 { controls.press(pointer_of(event)) }}
-      on.pointermove={controls.move(pointer_of(event))}
-      on.pointerleave={controls.leave()}
-      on.pointerup={controls.release()}
-      on.pointercancel={controls.release()}
+      on.pointerdown={if event.button == 0 { pointing.press(pointer_of(event)) }}
+      on.pointermove={pointing.move(pointer_of(event))}
+      on.pointerleave={controls.hover(none)}
+      on.pointerup={pointing.release(event.id)}
+      on.pointercancel={pointing.release(event.id)}
     ></canvas>
     <Overlay stage={frames.stage}/>
     <hgroup>

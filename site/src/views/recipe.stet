@@ -35,10 +35,7 @@ pub view Sliders() {
   live aim = controls.recipe.aim
   live mixture = controls.recipe.mixture
 
-  <fieldset
-    aria-label="Speed, tilt and mixture"
-    disabled={controls.selected_vent?.state == :sealed}
-  >
+  <fieldset aria-label="Speed, tilt and mixture" disabled={not controls.can_steer}>
     <Slider
       label="Speed"
       low={400}
