@@ -87,9 +87,12 @@ pub fn advance(edit world: World, seconds: F32) {
 fn observe(world: World) {
   was_erupting = @selected_vent?.state == :erupting
   @vents = world.reports()
-  @history = world.history(Cell.at(@spot))
-  @books = @selected.map(number => world.books(number))
   if was_erupting and @selected_vent is some(vent) and vent.state == :sealed {
     toasts.show("{vent.name()} has sealed.")
   }
+}
+
+pub fn take_readings(world: World) {
+  @history = world.history(Cell.at(@spot))
+  @books = @selected.map(number => world.books(number))
 }

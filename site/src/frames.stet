@@ -8,6 +8,9 @@ import ./scene/scene { Scene }
 import ./scene/stage { Stage }
 import ./world { World }
 
+// Figures that changed at every frame would be hard to read, and slow to lay out.
+const milliseconds_between_readings = 90.0
+
 pub var has_gpu: Bool? = none
 
 // The canvas's layout, with `pixel` as the size of one of CSS's.
@@ -33,6 +36,7 @@ task find_gpu {
 pub fn play(canvas: HTMLCanvasElement) {
   var world = World(Random.below(1 << 30))
   var last_frame = await Window.next_frame()
+  var last_reading = last_frame
   loop {
     now = await Window.next_frame()
     @stage = Stage(F32(canvas.client_width), F32(canvas.client_height))
@@ -42,6 +46,11 @@ pub fn play(canvas: HTMLCanvasElement) {
     // A hidden tab gets no frames, so the gap is limited.
     controls.advance(edit world, F32(min((now - last_frame) / 1000.0, 0.1)) * playback.pace)
     last_frame = now
+    if now - last_reading > milliseconds_between_readings {
+      controls.take_readings(world)
+      last_reading = now
+    }
+
     if @has_gpu == true { draw(canvas, world) }
   }
 }
