@@ -33,7 +33,7 @@ These are only tested:
   it's outweighed. So are the figures for its pressure and for each grain's weight.
 - Turning the top grains into a color, and a history's counts and stripes.
 - All that's drawn or written on the page, and the controls. `site/src/app.tests` looks in the
-  picture for plumes, rings, grit, lava, Jupiter, the sun and an eclipse. It uses a software GPU,
+  picture for specks, mist, rings, grit, lava, Jupiter, the sun and an eclipse. It uses a software GPU,
   and the page hasn't been tried on a real one.
 
 ## What the brief left open

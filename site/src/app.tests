@@ -1,5 +1,7 @@
 import test_tabs { css, open_tab, wait }
-import ./looking { is_dark, is_red, is_white, is_yellow, open_io, patch, pixel, press, skip }
+import ./looking {
+  graininess, is_dark, is_red, is_white, is_yellow, open_io, patch, pixel, press, skip,
+}
 
 with test_tabs
 
@@ -90,4 +92,22 @@ test "starting again leaves bare ground, where a tilted vent throws to one side"
   // Nothing has landed here yet, so this is the plume itself, from above.
   (under, beside) = (patch(tab, 385, 335), patch(tab, 480, 345))
   expect under.r - under.g > beside.r - beside.g + 25
+
+  // Single specks show in both views.
+  expect graininess(tab, 280, 120) > 5
+  expect graininess(tab, 350, 320) > 5
+}
+
+test "grit leaves its vent red hot, stays low, and lands close by" {
+  set_time_limit(720s)
+  tab = open_io()
+  tab.click("Cinders")
+  tab.type("Yellow sulfur", "0")
+  press(tab, 30, 240)
+  skip(tab, 3s)
+  jet = patch(tab, 31, 155)
+  expect jet.r > 120 and jet.r > jet.b + 50 and is_dark(patch(tab, 31, 125))
+
+  skip(tab, 12s)
+  expect is_dark(patch(tab, 38, 248)) and not is_dark(patch(tab, 30, 295))
 }

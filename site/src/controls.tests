@@ -122,6 +122,9 @@ test "touching a spot lists the eruptions that covered it, with the latest on to
   tab.click("Read the ground")
   looking.press(tab, 293, 454)
   expect tab.texts(css(".eruption")) == ["2. Pele", "1. Amirani"]
+  probe = tab.bounding_box(css(".probe"))
+  expect (probe.x + probe.width / 2 - 293).abs() < 1
+    and (probe.y + probe.height / 2 - 454).abs() < 1
   grains = numbers(tab, ".grains")
   expect tab.is_visible("{grains.sum()} grains")
 

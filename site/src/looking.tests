@@ -58,6 +58,14 @@ pub fn patch(tab: BrowserTab, x: Int, y: Int) -> Rgb {
   (pixel(tab, x - 2, y - 1) + pixel(tab, x + 2, y - 1) + pixel(tab, x, y + 2)) / 3
 }
 
+// How much the red differs between neighbors in a short row. Mist is smooth, and specks aren't.
+pub fn graininess(tab: BrowserTab, x: Int, y: Int) -> F32 {
+  reds = List.filled_by(17, offset => pixel(tab, x + offset, y).r)
+  var sum: F32 = 0
+  for at in 0..16 { sum += (reds[at + 1] - reds[at]).abs() }
+  sum / 16
+}
+
 pub fn is_dark(color: Rgb) -> Bool { color.r < 40 and color.g < 40 and color.b < 40 }
 
 pub fn is_red(color: Rgb) -> Bool { color.r > 150 and color.r > color.g + 60 }
