@@ -93,9 +93,9 @@ test "starting again leaves bare ground, where a tilted vent throws to one side"
   (under, beside) = (patch(tab, 385, 335), patch(tab, 480, 345))
   expect under.r - under.g > beside.r - beside.g + 25
 
-  // Single specks show in both views.
+  // Single specks show in both views. On the map, the rock under them is a little grainy too.
   expect graininess(tab, 280, 120) > 5
-  expect graininess(tab, 350, 320) > 5
+  expect graininess(tab, 350, 320) > 9
 }
 
 test "grit leaves its vent red hot, stays low, and lands close by" {
