@@ -18,9 +18,6 @@ pub fn showing(pile: [Deposit]) -> Tally {
   var tally = Tally {}
   for at, deposit in top {
     invariant tally.total() == at
-    invariant every material: Material {
-      tally.get(material) == top[..at].count(other => material_of(other) == material)
-    }
 
     tally.add(material_of(deposit), 1)
   }

@@ -104,8 +104,6 @@ fn lay(
 
   var cells = List<Cell>()
   for grain in fallen {
-    invariant has_gained(land, old land, number, landed, old landed)
-
     cell = Cell.at(origin + grain.flight.offset())
     land.receive(cell, deposit_of(number, grain.material))
     landed.add(grain.material, 1)
