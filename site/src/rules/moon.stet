@@ -26,16 +26,18 @@ pub type Moon { pub readonly vents: List<Vent> = [], pub readonly land: Ground }
       number < @vents.size or @land.count(deposit_of(number, material)) == 0
     }
   }
-  // No vent is sealed unless the grains that lie on it outweigh its pressure.
+  // A vent is sealed if the grains that lie on it outweigh its pressure, and only then.
   claim every vent in @vents {
-    if vent.is_sealed { @land.weight_on(vent.cell) > vent.pressure() }
+    vent.is_sealed == (@land.weight_on(vent.cell) > vent.pressure())
   }
 
 pub fn Moon.new() -> Moon { Moon { land: Ground() } }
 
 // Returns the new vent's number.
 pub fn Moon.open(edit self, cell: Cell, recipe: Recipe) -> Size {
-  @vents.push(Vent(cell, recipe))
+  var vent = Vent(cell, recipe)
+  vent.seal_if_buried(@land)
+  @vents.push(vent)
   @vents.size - 1
 }
 
@@ -49,19 +51,16 @@ pub fn Moon.step(edit self, seconds: F32, edit rng: Rng) -> List<Cell> {
   throttle = @throttle()
   var dusted = List<Cell>()
   for number in 0..@vents.size {
+    edit vent = @vents[number]
+
     // Rounding by lot keeps the flow right on average, however small it is.
-    due = flow(@vents[number]) * throttle * seconds + F32(rng.float())
-    dusted.append(@step_vent(number, due.to_int_clamped(), seconds, edit rng))
+    due = flow(vent) * throttle * seconds + F32(rng.float())
+    dusted.append(vent.fly(number, edit @land, seconds, edit rng))
+    vent.throw(due.to_int_clamped(), seconds, edit rng)
   }
 
-  dusted
-}
-
-fn Moon.step_vent(edit self, number: Size, throws: Int, seconds: F32, edit rng: Rng) -> List<Cell> {
-  edit vent = @vents[number]
-  dusted = vent.fly(number, edit @land, seconds, edit rng)
-  vent.throw(throws, seconds, edit rng)
-  vent.seal_if_buried(@land)
+  // Any vent's grains can bury another, so this waits until they've all fallen.
+  for edit vent in @vents { vent.seal_if_buried(@land) }
   dusted
 }
 

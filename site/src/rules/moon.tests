@@ -54,6 +54,30 @@ test "a neighbor's grit can bury a vent that would have stayed open" {
   expect moon.vents[0].is_sealed == has_neighbor
 }
 
+test "a vent seals at the very step when a newer neighbor's grit outweighs it" {
+  var moon = Moon(), rng = random.new(1)
+  _ = moon.open(middle, frosty)
+  _ = moon.open(Cell { column: -1, row: 0 }, Recipe { ..gritty, aim: Aim { speed: 500, tilt: 30 } })
+  for _ in 0..100 {
+    _ = moon.step(0.2, edit rng)
+    expect moon.vents[0].is_sealed == (moon.land.weight_on(middle) > moon.vents[0].pressure())
+  }
+
+  expect moon.vents[0].is_sealed
+}
+
+test "a vent that's opened under too much weight is sealed at once, and throws nothing" {
+  var moon = Moon()
+  _ = moon.open(middle, gritty)
+  run(edit moon, 20)
+  expect moon.land.weight_on(middle) > 3300
+
+  _ = moon.open(middle, frosty)
+  expect moon.vents[1].is_sealed
+  run(edit moon, 1)
+  expect moon.vents[1].below.frost == 200_000
+}
+
 test "a vent that runs dry isn't sealed, and a new mixture wakes it" {
   var moon = Moon()
   _ = moon.open(middle, Recipe { ..frosty, aim: Aim { speed: 1200 } })
