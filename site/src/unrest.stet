@@ -16,6 +16,11 @@ const fine_materials = [Material.yellow_sulfur, Material.red_sulfur, Material.fr
 
 // Opens a vent if the moon has gone quiet. `map_size` is that of the part that can be seen.
 pub fn stir(edit moon: Moon, map_size: Vec2, edit rng: Rng) {
+  claim moon.has_kept(old moon) and identical(moon.land, old moon.land)
+
+  // Left alone, Io never has more than 60 vents.
+  claim moon.vents.size <= max(old moon.vents.size, 60)
+
   if not is_due(moon.vents) { return }
 
   // The materials take turns, so that each ring stands out from the last.

@@ -16,6 +16,8 @@ import ./unrest
 
 // `time` is in seconds since the first picture.
 pub unique type World { time: F64, moon: Moon, paint: Paint, rng: Rng }
+  // Only starting again loses a fall, a vent or a seal.
+  claim every method except [clear] { @moon.has_kept(old @moon) }
 
 // All that's needed to draw a frame.
 pub data Snapshot { time: F32, vents: List<Report>, specks: List<F32>, paint: List<u32> }

@@ -30,6 +30,14 @@ pub type Moon { pub readonly vents: List<Vent> = [], pub readonly land: Ground }
   claim every vent in @vents {
     vent.is_sealed == (@land.weight_on(vent.cell) > vent.pressure())
   }
+  claim every method { @has_kept(old self) }
+
+// The ground has kept every fall, and each vent is still there, with its seal if it had one.
+pub spec fn Moon.has_kept(self, earlier: Moon) -> Bool {
+  @land.has_kept(earlier.land)
+    and @vents.size >= earlier.vents.size
+    and every number in 0..earlier.vents.size { @vents[number].follows(earlier.vents[number]) }
+}
 
 pub fn Moon.new() -> Moon { Moon { land: Ground() } }
 
@@ -45,8 +53,7 @@ pub fn Moon.steer(edit self, number: Size, recipe: Recipe) { @vents[number].stee
 
 // Returns the cells on which something fell.
 pub fn Moon.step(edit self, seconds: F32, edit rng: Rng) -> List<Cell> {
-  // The ground keeps every fall.
-  claim @land.has_kept(old @land)
+  claim @vents.size == old @vents.size
 
   throttle = @throttle()
   var dusted = List<Cell>()

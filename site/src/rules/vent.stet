@@ -31,6 +31,16 @@ pub fn Vent.new(cell: Cell, recipe: Recipe) -> Vent {
   Vent { cell, recipe, below: Tally.by(material => material.supply) }
 }
 
+// A vent never moves or gets grains back. Once it's sealed it stays so, throws nothing, and can't
+// be steered.
+pub spec fn Vent.follows(self, earlier: Vent) -> Bool {
+  @cell == earlier.cell
+    and (every material: Material { @below.get(material) <= earlier.below.get(material) })
+    and if earlier.is_sealed {
+      @is_sealed and @below == earlier.below and @recipe == earlier.recipe
+    }
+}
+
 pub fn Vent.place(self) -> Vec2 { @cell.center() }
 
 pub fn Vent.flying(self, material: Material) -> Int { plume.count(@grains, material) }
@@ -77,6 +87,7 @@ pub fn Vent.fly(
   edit rng: Rng,
 ) -> List<Cell> {
   claim @cell == old @cell and @below == old @below and @is_sealed == old @is_sealed
+  claim @recipe == old @recipe
   claim land.has_kept(old land)
   claim has_gained(land, old land, number, @landed, old @landed)
 
