@@ -16,6 +16,8 @@ import ./unrest
 
 // `time` is in seconds since the first picture.
 pub unique type World { time: F64, moon: Moon, paint: Paint, rng: Rng }
+  // The picture of the deposits is never out of date.
+  claim @paint.shows(@moon.land)
   // Only starting again loses a fall, a vent or a seal.
   claim every method except [clear] { @moon.has_kept(old @moon) }
 

@@ -57,6 +57,10 @@ pub spec fn Ground.has_kept(self, earlier: Ground) -> Bool {
   }
 }
 
+pub spec fn Ground.differs_only_at(self, earlier: Ground, cells: [Cell]) -> Bool {
+  every cell: Cell { cells.has(cell) or @pile(cell) == earlier.pile(cell) }
+}
+
 // This is the only way to change the ground, so nothing is ever removed or reordered.
 pub fn Ground.receive(edit self, cell: Cell, deposit: Deposit) {
   claim @pile(cell) == old @pile(cell) + [deposit]

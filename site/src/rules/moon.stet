@@ -54,6 +54,7 @@ pub fn Moon.steer(edit self, number: Size, recipe: Recipe) { @vents[number].stee
 // Returns the cells on which something fell.
 pub fn Moon.step(edit self, seconds: F32, edit rng: Rng) -> List<Cell> {
   claim @vents.size == old @vents.size
+  claim @land.differs_only_at(old @land, result)
 
   throttle = @throttle()
   var dusted = List<Cell>()

@@ -88,7 +88,7 @@ pub fn Vent.fly(
 ) -> List<Cell> {
   claim @cell == old @cell and @below == old @below and @is_sealed == old @is_sealed
   claim @recipe == old @recipe
-  claim land.has_kept(old land)
+  claim land.has_kept(old land) and land.differs_only_at(old land, result)
   claim has_gained(land, old land, number, @landed, old @landed)
 
   @age += seconds
@@ -110,7 +110,7 @@ fn lay(
     landed.get(material) == (old landed).get(material) + plume.count(fallen, material)
   }
 
-  claim land.has_kept(old land)
+  claim land.has_kept(old land) and land.differs_only_at(old land, result)
   claim has_gained(land, old land, number, landed, old landed)
 
   var cells = List<Cell>()

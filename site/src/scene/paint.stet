@@ -1,7 +1,7 @@
 // A picture of the deposits, with a pixel for each cell of the region that can be seen.
 import shading { Rgba, sqrt, transparent }
-import ../rules/ground { Cell, Deposit, Ground, cell_km, deposit_of }
-import ../rules/materials { Material }
+import ../rules/ground { Cell, Deposit, Ground, cell_km }
+import ../rules/materials { Material, Tally }
 import ../rules/surface
 import ./colors
 import ./stage { region_height, region_width }
@@ -14,23 +14,49 @@ const rows = region_height / cell_km
 pub const deepest: F32 = 256
 
 pub type Paint { pub readonly pixels: List<u32> }
+  claim @pixels.size == columns * rows
 
-pub fn Paint.new() -> Paint { Paint { pixels: List.filled(columns * rows, u32(0)) } }
+// Every pixel is that of the pile which now lies on its cell.
+pub spec fn Paint.shows(self, land: Ground) -> Bool {
+  every at in 0..@pixels.size { @pixels[at] == pixel_of(land.pile(cell_at(at))) }
+}
+
+// The pixels go in rows from the north-west corner, and the map's middle is the picture's.
+spec fn cell_at(position: Int) -> Cell {
+  Cell { column: position % columns - columns / 2, row: position / columns - rows / 2 }
+}
+
+pub fn Paint.new() -> Paint { Paint { pixels: List.filled(columns * rows, pixel_of([])) } }
 
 pub fn Paint.refresh(edit self, cells: [Cell], land: Ground) {
+  claim every at in 0..@pixels.size {
+    @pixels[at]
+      == (if cells.has(cell_at(at)) { pixel_of(land.pile(cell_at(at))) } else { (old @pixels)[at] })
+  }
+
   for cell in cells {
     at = position_of(cell) else continue
-    @pixels[at] = color_of(land.pile(cell)).to_bytes()
+    @pixels[at] = pixel_of(land.pile(cell))
   }
 }
 
 fn position_of(cell: Cell) -> Int? {
+  claim every at in 0..columns * rows { (result == at) == (cell_at(at) == cell) }
+
   (column, row) = (cell.column + columns / 2, cell.row + rows / 2)
   if 0 <= column < columns and 0 <= row < rows { row * columns + column } else { none }
 }
 
-fn color_of(pile: [Deposit]) -> Rgba {
-  showing = surface.showing(pile)
+fn pixel_of(pile: [Deposit]) -> u32 {
+  // However deep a pile is, its color is that of the grains that show. Depth only scales it.
+  claim result == (color_of(surface.showing(pile)) * thickness(pile.size)).to_bytes()
+
+  (color_of(surface.showing(pile)) * thickness(pile.size)).to_bytes()
+}
+
+fn thickness(grains: Size) -> F32 { sqrt(min(F32(grains) / deepest, 1)) }
+
+fn color_of(showing: Tally) -> Rgba {
   var sum = transparent
   for material in Material.all {
     // A lump of grit is larger than a speck.
@@ -38,13 +64,5 @@ fn color_of(pile: [Deposit]) -> Rgba {
     sum += colors.landed(material).opaque() * F32(showing.get(material) * area)
   }
 
-  sum / max(sum.a, 1) * sqrt(min(F32(pile.size) / deepest, 1))
-}
-
-test "a fall beyond the region's east edge doesn't wrap round to its west" {
-  beyond = Cell { column: columns / 2, row: 0 }
-  var land = Ground(), paint = Paint()
-  land.receive(beyond, deposit_of(0, :frost))
-  paint.refresh([beyond], land)
-  expect paint.pixels.all(pixel => pixel == 0)
+  sum / max(sum.a, 1)
 }
