@@ -76,7 +76,11 @@ export fn World.reports(self) -> List<Report> {
 
 export fn World.books(self, number: Size) -> Books { Books(@moon, number) }
 
-export fn World.history(self, cell: Cell) -> History { History(@moon.land.pile(cell)) }
+export fn World.history(self, cell: Cell) -> History {
+  claim result.tells_of(@moon.land.pile(cell))
+
+  History(@moon.land.pile(cell))
+}
 
 export fn World.snapshot(self) -> Snapshot {
   Snapshot {

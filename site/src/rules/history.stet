@@ -1,5 +1,5 @@
 // Reads a pile as a geologist reads a core: which eruptions covered this spot, and in what order.
-import ./ground { Deposit, deposit_of, material_of, vent_of }
+import ./ground { Deposit, material_of, vent_of }
 import ./materials { Material }
 
 // A pile is drawn in no more bands than this, however deep it is.
@@ -13,20 +13,40 @@ pub data Layer { key vent: Int, grains: Int, stripes: List<Stripe> }
 
 pub data History { grains: Int = 0, bands: Int = 0, layers: List<Layer> = [] }
 
-pub fn History.new(pile: [Deposit]) -> History {
-  // Every eruption that left a grain here is listed, and no other is.
-  claim every deposit in pile { result.layers.any(layer => layer.vent == vent_of(deposit)) }
-  claim every layer in result.layers { pile.any(deposit => vent_of(deposit) == layer.vent) }
+pub spec fn History.tells_of(self, pile: [Deposit]) -> Bool {
+  @is_complete(pile) and @is_in_order(pile) and @has_true_counts(pile)
+}
 
-  // They're in the order in which they first reached it, so none is listed twice.
-  claim every later in 0..result.layers.size {
+// Every eruption that left a grain here is listed, and no other is.
+spec fn History.is_complete(self, pile: [Deposit]) -> Bool {
+  (every deposit in pile { @layers.any(layer => layer.vent == vent_of(deposit)) })
+    and every layer in @layers { pile.any(deposit => vent_of(deposit) == layer.vent) }
+}
+
+// They're in the order in which they first reached it, so none is listed twice.
+spec fn History.is_in_order(self, pile: [Deposit]) -> Bool {
+  every later in 0..@layers.size {
     every earlier in 0..later {
-      arrival(pile, result.layers[earlier].vent) < arrival(pile, result.layers[later].vent)
+      arrival(pile, @layers[earlier].vent) < arrival(pile, @layers[later].vent)
     }
   }
+}
+
+spec fn History.has_true_counts(self, pile: [Deposit]) -> Bool {
+  @grains == pile.size
+    and every layer in @layers {
+      layer.grains == pile.count(deposit => vent_of(deposit) == layer.vent)
+    }
+}
+
+pub fn History.new(pile: [Deposit]) -> History {
+  claim result.tells_of(pile)
 
   bands = min(pile.size, most_bands)
-  layers = vents_in(pile).map(vent => layer_of(pile, vent, bands))
+  vents = vents_in(pile)
+  layers = vents.map(vent => layer_of(pile, vent, bands))
+  prove every at in 0..vents.size { layers[at].vent == vents[at] }
+  prove every vent in vents { layers.any(layer => layer.vent == vent) }
   History { grains: pile.size, bands, layers }
 }
 
@@ -35,6 +55,12 @@ spec fn arrival(pile: [Deposit], vent: Int) -> Int {
 }
 
 fn vents_in(pile: [Deposit]) -> List<Int> {
+  claim every deposit in pile { result.has(vent_of(deposit)) }
+  claim every vent in result { pile.any(deposit => vent_of(deposit) == vent) }
+  claim every later in 0..result.size {
+    every earlier in 0..later { arrival(pile, result[earlier]) < arrival(pile, result[later]) }
+  }
+
   var vents = List<Int>()
   for at, deposit in pile {
     invariant every lower in 0..at { vents.has(vent_of(pile[lower])) }
@@ -50,6 +76,8 @@ fn vents_in(pile: [Deposit]) -> List<Int> {
 }
 
 fn layer_of(pile: [Deposit], vent: Int, bands: Int) -> Layer {
+  claim result.vent == vent and result.grains == pile.count(deposit => vent_of(deposit) == vent)
+
   Layer {
     vent,
     grains: pile.count(deposit => vent_of(deposit) == vent),
@@ -65,21 +93,4 @@ fn stripes_of(pile: [Deposit], vent: Int, bands: Int) -> List<Stripe> {
   }
 
   materials.map((band, material) => Stripe { band, material })
-}
-
-test "eruptions that overlap are each listed once, with stripes that show how they took turns" {
-  (early, late) = (deposit_of(5, :frost), deposit_of(2, :grit))
-  layers = History([early, late, late, early]).layers
-  expect layers.map(layer => (layer.vent, layer.grains)) == [(5, 2), (2, 2)]
-  expect layers[0].stripes.map(stripe => stripe.band) == [0, 3]
-  expect layers[1].stripes
-    == [Stripe { band: 1, material: :grit }, Stripe { band: 2, material: :grit }]
-}
-
-test "a single grain in a deep pile still has a stripe" {
-  var pile = List.filled(999, deposit_of(0, :frost))
-  pile.insert(500, deposit_of(1, :red_sulfur))
-  layers = History(pile).layers
-  expect layers[0].stripes.size == 48
-  expect layers[1].stripes == [Stripe { band: 24, material: :red_sulfur }]
 }

@@ -1,0 +1,43 @@
+import ./ground { deposit_of }
+
+test "eruptions that overlap are each listed once, with stripes that show how they took turns" {
+  (early, late) = (deposit_of(5, :frost), deposit_of(2, :grit))
+  layers = History([early, late, late, early]).layers
+  expect layers.map(layer => (layer.vent, layer.grains)) == [(5, 2), (2, 2)]
+  expect layers[0].stripes.map(stripe => stripe.band) == [0, 3]
+  expect layers[1].stripes
+    == [Stripe { band: 1, material: :grit }, Stripe { band: 2, material: :grit }]
+}
+
+test "a single grain in a deep pile still has a stripe" {
+  var pile = List.filled(999, deposit_of(0, :frost))
+  pile.insert(500, deposit_of(1, :red_sulfur))
+  layers = History(pile).layers
+  expect layers[0].stripes.size == 48
+  expect layers[1].stripes == [Stripe { band: 24, material: :red_sulfur }]
+}
+
+// With few vents, a generated pile often has one come back.
+type FewVents = Int where 0 <= it < 4
+
+test "each band has a stripe for each eruption in it, colored by its highest grain there" (
+  runs: List<(FewVents, Material, u8)>,
+) {
+  pile = runs.flat_map(((vent, material, grains)) => List.filled(grains, deposit_of(vent, material)))
+  history = History(pile)
+  expect history.bands == min(pile.size, 48)
+  expect history.layers.sum(layer => layer.grains) == pile.size
+
+  for layer in history.layers {
+    var stripes = List<Stripe>()
+    for band in 0..history.bands {
+      bottom = (band * pile.size).ceil_div(history.bands)
+      top = ((band + 1) * pile.size).ceil_div(history.bands)
+      if pile[bottom..top].last_where(deposit => vent_of(deposit) == layer.vent) is some(highest) {
+        stripes.push(Stripe { band, material: material_of(highest) })
+      }
+    }
+
+    expect layer.stripes == stripes
+  }
+}
