@@ -22,7 +22,17 @@ pub table State | label: Str {
 
 pub data Report { key number: Size, place: Vec2, recipe: Recipe, state: State, age: F32 }
 
+pub spec fn Report.tells_of(self, number: Int, vent: Vent) -> Bool {
+  @number == number
+    and identical(@place, vent.cell.center())
+    and @recipe == vent.recipe
+    and (@state == :sealed) == vent.is_sealed
+    and (@state == :erupting) == vent.is_erupting()
+}
+
 pub fn Report.new(number: Size, vent: Vent) -> Report {
+  claim result.tells_of(number, vent)
+
   state: State = if vent.is_sealed {
     :sealed
   } else if vent.is_erupting() {

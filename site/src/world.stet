@@ -70,11 +70,25 @@ export fn World.step(edit self, seconds: F32) {
   @paint.refresh(dusted, @moon.land)
 }
 
+spec fn World.is_reported_by(self, reports: [Report]) -> Bool {
+  reports.size == @moon.vents.size
+    and every number, vent in @moon.vents { reports[number].tells_of(number, vent) }
+}
+
 export fn World.reports(self) -> List<Report> {
+  claim @is_reported_by(result)
+
   List.filled_by(@moon.vents.size, number => Report(number, @moon.vents[number]))
 }
 
-export fn World.books(self, number: Size) -> Books { Books(@moon, number) }
+export fn World.books(self, number: Size) -> Books {
+  claim result.tell_of(@moon, number)
+
+  // The gauge never shows a sealed vent that could lift its load, or an open one that couldn't.
+  claim @moon.vents[number].is_sealed == (result.load > result.pressure)
+
+  Books(@moon, number)
+}
 
 export fn World.history(self, cell: Cell) -> History {
   claim result.tells_of(@moon.land.pile(cell))
@@ -83,6 +97,8 @@ export fn World.history(self, cell: Cell) -> History {
 }
 
 export fn World.snapshot(self) -> Snapshot {
+  claim @is_reported_by(result.vents) and result.paint == @paint.pixels
+
   Snapshot {
     time: F32(@time),
     vents: @reports(),

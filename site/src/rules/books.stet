@@ -14,16 +14,33 @@ pub fn Account.total(self) -> Int { @below + @flying + @landed }
 // `load` is the weight that lies on the vent.
 pub data Books { accounts: List<Account>, load: Int, pressure: Int }
 
+// Each figure is this vent's own, and each material has one row.
+pub spec fn Books.tell_of(self, moon: Moon, number: Size) -> Bool {
+  moon.vents.get(number) is some(vent)
+    and @load == moon.land.weight_on(vent.cell)
+    and @pressure == vent.pressure()
+    and @accounts.size == Material.all.size
+    and every row, account in @accounts {
+      account.material == Material.all[row]
+        and account.below == vent.below.get(account.material)
+        and account.flying == vent.grains.count(grain => grain.material == account.material)
+        and account.landed == moon.land.count(deposit_of(number, account.material))
+        and account.total() == account.material.supply
+    }
+}
+
 pub fn Books.new(moon: Moon, number: Size) -> Books {
+  claim result.tell_of(moon, number)
+
   vent = moon.vents[number]
   Books {
-    accounts: Material.all.map(material => account(moon, number, material)),
+    accounts: Material.all.map(material => account_for(moon, number, material)),
     load: moon.land.weight_on(vent.cell),
     pressure: vent.pressure(),
   }
 }
 
-fn account(moon: Moon, number: Size, material: Material) -> Account {
+fn account_for(moon: Moon, number: Size, material: Material) -> Account {
   claim result.below + result.flying + result.landed == material.supply
   claim result.landed == moon.land.count(deposit_of(number, material))
   claim result.below >= 0 and result.flying >= 0

@@ -47,6 +47,13 @@ pub spec fn Ground.count(self, deposit: Deposit) -> Int {
 }
 
 pub fn Ground.weight_on(self, cell: Cell) -> Int {
+  // Every grain counts, however deep it lies and whichever vent threw it.
+  claim result == @pile(cell).sum(deposit => match material_of(deposit) {
+    :frost => 1
+    :red_sulfur | :yellow_sulfur => 2
+    :grit => 12
+  })
+
   @pile(cell).sum(deposit => material_of(deposit).weight)
 }
 

@@ -33,10 +33,9 @@ spec fn History.is_in_order(self, pile: [Deposit]) -> Bool {
 }
 
 spec fn History.has_true_counts(self, pile: [Deposit]) -> Bool {
-  @grains == pile.size
-    and every layer in @layers {
-      layer.grains == pile.count(deposit => vent_of(deposit) == layer.vent)
-    }
+  @grains == pile.size and every layer in @layers {
+    layer.grains == pile.count(deposit => vent_of(deposit) == layer.vent)
+  }
 }
 
 pub fn History.new(pile: [Deposit]) -> History {
@@ -58,7 +57,9 @@ fn vents_in(pile: [Deposit]) -> List<Int> {
   claim every deposit in pile { result.has(vent_of(deposit)) }
   claim every vent in result { pile.any(deposit => vent_of(deposit) == vent) }
   claim every later in 0..result.size {
-    every earlier in 0..later { arrival(pile, result[earlier]) < arrival(pile, result[later]) }
+    every earlier in 0..later {
+      arrival(pile, result[earlier]) < arrival(pile, result[later])
+    }
   }
 
   var vents = List<Int>()

@@ -23,7 +23,8 @@ type FewVents = Int where 0 <= it < 4
 test "each band has a stripe for each eruption in it, colored by its highest grain there" (
   runs: List<(FewVents, Material, u8)>,
 ) {
-  pile = runs.flat_map(((vent, material, grains)) => List.filled(grains, deposit_of(vent, material)))
+  pile =
+    runs.flat_map(((vent, material, grains)) => List.filled(grains, deposit_of(vent, material)))
   history = History(pile)
   expect history.bands == min(pile.size, 48)
   expect history.layers.sum(layer => layer.grains) == pile.size

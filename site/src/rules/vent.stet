@@ -46,14 +46,28 @@ pub fn Vent.place(self) -> Vec2 { @cell.center() }
 pub fn Vent.flying(self, material: Material) -> Int { plume.count(@grains, material) }
 
 // The weight that it can hold up, which falls as its supply runs down.
-pub fn Vent.pressure(self) -> Int { @below.total() / grains_per_pressure }
+pub fn Vent.pressure(self) -> Int {
+  claim result == (@below.red_sulfur + @below.yellow_sulfur + @below.frost + @below.grit) / 200
+
+  @below.total() / grains_per_pressure
+}
 
 // Its mixture, without the materials that have run out.
 fn Vent.available(self) -> Tally {
   Tally.by(material => if @below.get(material) > 0 { @recipe.mixture.get(material) } else { 0 })
 }
 
-pub fn Vent.is_erupting(self) -> Bool { not @is_sealed and @available().total() > 0 }
+pub fn Vent.is_erupting(self) -> Bool {
+  // No slider goes below zero.
+  claim if every material: Material { @recipe.mixture.get(material) >= 0 } {
+    result
+      == (not @is_sealed and any material: Material {
+        @recipe.mixture.get(material) > 0 and @below.get(material) > 0
+      })
+  }
+
+  not @is_sealed and @available().total() > 0
+}
 
 pub fn Vent.steer(edit self, recipe: Recipe) {
   if not @is_sealed { @recipe = recipe }
