@@ -54,17 +54,30 @@ fn World.run_for(edit self, seconds: Int) {
 }
 
 export fn World.clear(edit self) {
+  claim @moon.vents.is_empty() and every cell: Cell { @moon.land.pile(cell).is_empty() }
+
   @moon = Moon()
   @paint = Paint()
 }
 
-export fn World.open(edit self, cell: Cell, recipe: Recipe) -> Size { @moon.open(cell, recipe) }
+export fn World.open(edit self, cell: Cell, recipe: Recipe) -> Size {
+  claim @moon.has_opened(old @moon, cell, recipe) and result == old @moon.vents.size
 
-export fn World.steer(edit self, number: Size, recipe: Recipe) { @moon.steer(number, recipe) }
+  @moon.open(cell, recipe)
+}
+
+export fn World.steer(edit self, number: Size, recipe: Recipe) {
+  claim @moon.has_steered(old @moon, number, recipe)
+
+  @moon.steer(number, recipe)
+}
 
 export fn World.stir(edit self, map_size: Vec2) { unrest.stir(edit @moon, map_size, edit @rng) }
 
 export fn World.step(edit self, seconds: F32) {
+  claim @moon.vents.size == old @moon.vents.size
+  claim every number, vent in @moon.vents { vent.has_kept_to_mixture((old @moon.vents)[number]) }
+
   @time += F64(seconds)
   dusted = @moon.step(seconds, edit @rng)
   @paint.refresh(dusted, @moon.land)

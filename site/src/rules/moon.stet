@@ -39,21 +39,49 @@ pub spec fn Moon.has_kept(self, earlier: Moon) -> Bool {
     and every number in 0..earlier.vents.size { @vents[number].follows(earlier.vents[number]) }
 }
 
+// There's one more vent, as it was asked for and with all its supply below. Nothing else differs.
+pub spec fn Moon.has_opened(self, earlier: Moon, cell: Cell, recipe: Recipe) -> Bool {
+  @vents.last() is some(vent)
+    and vent.cell == cell
+    and vent.recipe == recipe
+    and (every material: Material { vent.below.get(material) == material.supply })
+    and identical(@vents[..@vents.size - 1], earlier.vents[..])
+    and identical(@land, earlier.land)
+}
+
+// One vent has the recipe, unless it's sealed. Nothing else differs.
+pub spec fn Moon.has_steered(self, earlier: Moon, steered: Size, recipe: Recipe) -> Bool {
+  identical(@land, earlier.land)
+    and @vents.size == earlier.vents.size
+    and every number, was in earlier.vents {
+      @vents[number].differs_only_in_recipe(was)
+        and @vents[number].recipe
+          == (if number == steered and not was.is_sealed { recipe } else { was.recipe })
+    }
+}
+
 pub fn Moon.new() -> Moon { Moon { land: Ground() } }
 
 // Returns the new vent's number.
 pub fn Moon.open(edit self, cell: Cell, recipe: Recipe) -> Size {
+  claim @has_opened(old self, cell, recipe) and result == old @vents.size
+
   var vent = Vent(cell, recipe)
   vent.seal_if_buried(@land)
   @vents.push(vent)
   @vents.size - 1
 }
 
-pub fn Moon.steer(edit self, number: Size, recipe: Recipe) { @vents[number].steer(recipe) }
+pub fn Moon.steer(edit self, number: Size, recipe: Recipe) {
+  claim @has_steered(old self, number, recipe)
+
+  @vents[number].steer(recipe)
+}
 
 // Returns the cells on which something fell.
 pub fn Moon.step(edit self, seconds: F32, edit rng: Rng) -> List<Cell> {
   claim @vents.size == old @vents.size
+  claim every number, vent in @vents { vent.has_kept_to_mixture((old @vents)[number]) }
   claim @land.differs_only_at(old @land, result)
 
   throttle = @throttle()

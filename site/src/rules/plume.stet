@@ -33,6 +33,10 @@ pub fn take_landed(edit grains: List<Grain>) -> List<Grain> {
     count(grains, material) + count(result, material) == count(old grains, material)
   }
 
+  // None lands in mid-air, and none flies on below the ground.
+  claim every grain in result { grain.flight.at.y < 0 }
+  claim every grain in grains { not (grain.flight.at.y < 0) }
+
   var landed = List<Grain>(), at = 0
   while at < grains.size {
     if grains[at].flight.has_landed() { landed.push(grains.swap_remove(at)) } else { at += 1 }

@@ -41,6 +41,17 @@ pub spec fn Vent.follows(self, earlier: Vent) -> Bool {
     }
 }
 
+pub spec fn Vent.differs_only_in_recipe(self, earlier: Vent) -> Bool {
+  identical(self, Vent { ..earlier, recipe: @recipe })
+}
+
+// Its recipe is the same, and it has thrown nothing that isn't in that.
+pub spec fn Vent.has_kept_to_mixture(self, earlier: Vent) -> Bool {
+  @recipe == earlier.recipe and every material: Material {
+    @recipe.mixture.get(material) > 0 or @below.get(material) == earlier.below.get(material)
+  }
+}
+
 pub fn Vent.place(self) -> Vec2 { @cell.center() }
 
 pub fn Vent.flying(self, material: Material) -> Int { plume.count(@grains, material) }
@@ -78,6 +89,8 @@ pub fn Vent.steer(edit self, recipe: Recipe) {
 pub fn Vent.throw(edit self, count: Int, seconds: F32, edit rng: Rng) {
   claim identical(self, Vent { ..old self, below: @below, grains: @grains })
   claim if @is_sealed { @below == old @below }
+  claim @grains.size == old @grains.size + max(count, 0) or not @is_erupting()
+  claim @has_kept_to_mixture(old self)
 
   for _ in 0..count {
     if not @is_erupting() { return }
@@ -126,6 +139,15 @@ fn lay(
 
   claim land.has_kept(old land) and land.differs_only_at(old land, result)
   claim has_gained(land, old land, number, landed, old landed)
+
+  // Each grain goes on top of the pile that's under it.
+  claim every cell: Cell {
+    land.pile(cell)
+      == (old land).pile(cell)
+        + fallen
+          .filter(grain => Cell.at(origin + grain.flight.offset()) == cell)
+          .map(grain => deposit_of(number, grain.material))
+  }
 
   var cells = List<Cell>()
   for grain in fallen {
