@@ -3,14 +3,21 @@ import site
 import widgets/dialog
 import widgets/toasts
 import widgets/tooltips
+import ./controls
 import ./keys
 import ./views/about { About }
 import ./views/panel { Panel }
 import ./views/picture { Picture }
+import ./views/toolbar
+import ./world { World }
 
 const config = site.Config { wasm: ["site/src/world"] }
 
 view Page() {
+  // There's one way to clear the moon, and it goes through the toolbar's question.
+  claim never uses controls.clear except [toolbar.ask_to_clear]
+  claim never uses World.clear except [controls.advance]
+
   <main class="dark" on.keydown={keys.press_anywhere(event)}>
     <Picture/>
     <Panel/>

@@ -71,6 +71,8 @@ pub fn open(place: Vec2) {
 pub fn clear() { @is_clearing = true }
 
 pub fn advance(edit world: World, seconds: F32) {
+  claim if not old @is_clearing { world.has_kept(old world) }
+
   if @is_clearing {
     world.clear()
     @selected = none

@@ -191,3 +191,15 @@ test "bare ground stays bare until Io is allowed to be restless again" {
   wait(200ms)
   expect tab.texts(css(".vent text")) == ["Amirani"]
 }
+
+test "nothing is cleared while the question is open, or if the answer is no" {
+  set_time_limit(120s)
+  tab = open_unseen()
+  tab.click("Start again")
+  wait(300ms)
+  expect tab.is_visible("Start again on bare ground?")
+  if each(true, false) { tab.click("Cancel") } else { tab.press("escape") }
+  wait(300ms)
+  expect tab.count(css(".vent")) == 3 and tab.is_checked("Restless Io")
+  expect tab.texts(css(".eruption")).last() == "1. Amirani"
+}

@@ -34,6 +34,9 @@ task find_gpu {
 }
 
 pub fn play(canvas: HTMLCanvasElement) {
+  // The world is never swapped for a new one.
+  claim World.new.calls.size <= 1
+
   var world = World(Random.below(1 << 30))
   var last_frame = await Window.next_frame()
   var last_reading = last_frame

@@ -19,7 +19,9 @@ pub unique type World { time: F64, moon: Moon, paint: Paint, rng: Rng }
   // The picture of the deposits is never out of date.
   claim @paint.shows(@moon.land)
   // Only starting again loses a fall, a vent or a seal.
-  claim every method except [clear] { @moon.has_kept(old @moon) }
+  claim every method except [clear] { @has_kept(old self) }
+
+pub spec fn World.has_kept(self, earlier: World) -> Bool { @moon.has_kept(earlier.moon) }
 
 // All that's needed to draw a frame.
 pub data Snapshot { time: F32, vents: List<Report>, specks: List<F32>, paint: List<u32> }
