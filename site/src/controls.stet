@@ -24,6 +24,9 @@ pub var books: Books? = none
 pub live selected_vent: Report? = @vents.first_where(vent => vent.number == @selected)
 pub live can_steer = @selected_vent?.state != :sealed
 
+// The selected vent, as it was when `books` were read.
+var last_read: Report? = none
+
 // The ground is read under the mouse, or else where it was last touched. That begins where two of
 // the first rings cross.
 var hovered: Vec2? = none
@@ -92,9 +95,18 @@ fn observe(world: World) {
   if was_erupting and @selected_vent is some(vent) and vent.state == :sealed {
     toasts.show("{vent.name()} has sealed.")
   }
+
+  // Figures may lag a little, but never stand beside another vent's name, or another state.
+  if @last_read?.number != @selected or @last_read?.state != @selected_vent?.state {
+    take_readings(world)
+  }
 }
 
 pub fn take_readings(world: World) {
+  claim @history == world.history(Cell.at(@spot))
+  claim if @selected is some(number) { @books == world.books(number) } else { @books is none }
+
+  @last_read = @selected_vent
   @history = world.history(Cell.at(@spot))
   @books = @selected.map(number => world.books(number))
 }

@@ -1,5 +1,5 @@
 import test_tabs { BrowserTab, becomes_true, css, wait }
-import ./looking { open_unseen }
+import ./looking { numbers, open_unseen }
 
 with test_tabs
 
@@ -78,10 +78,6 @@ test "a sealed vent can't be steered" {
   expect tab.is_disabled("Speed")
   drag(tab, (363, 408), (300, 408))
   expect tab.value("Tilt") == "0"
-}
-
-fn numbers(tab: BrowserTab, selector: Str) -> List<Int> {
-  tab.texts(css(selector)).filter_map(text => text.replace(",", "").to_int())
 }
 
 test "the ledger follows a new vent's grains from below, through the sky, to the ground" {

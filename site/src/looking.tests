@@ -47,6 +47,10 @@ pub fn press(tab: BrowserTab, x: Int, y: Int) {
   wait(100ms)
 }
 
+pub fn numbers(tab: BrowserTab, selector: Str) -> List<Int> {
+  tab.texts(css(selector)).filter_map(text => text.replace(",", "").to_int())
+}
+
 // Each channel runs from 0 to 255.
 pub fn pixel(tab: BrowserTab, x: Int, y: Int) -> Rgb {
   seen = tab.color_at(css("canvas"), F64(x), F64(y))
