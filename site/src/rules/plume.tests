@@ -27,6 +27,13 @@ test "fine specks rain down in a ring" {
   expect percent_between(landed, 0, 200) <= 1
 }
 
+test "frost outflies red sulfur, and red outflies yellow, so each has a ring of its own" {
+  (material, near, far) =
+    each((Material.yellow_sulfur, 170, 270), (:red_sulfur, 270, 360), (:frost, 360, 460))
+  landed = erupt(material, Aim { speed: 1000 }).landed
+  expect percent_between(landed, F32(near), F32(far)) >= 70
+}
+
 test "grit lands close by" {
   expect percent_between(erupt(:grit, Aim { speed: 1000 }).landed, 0, 100) == 100
 }

@@ -59,3 +59,36 @@ test "in every frame, the gauge says that a vent is sealed just if its figures s
 
   expect is_sealed
 }
+
+test "a vent with an empty mixture is called quiet, and a new mixture wakes it" {
+  set_time_limit(120s)
+  tab = open_paused()
+  tab.type("Vent", "Pele · Erupting")
+  for material in ["Red sulfur", "Frost", "Grit"] { tab.type(material, "0") }
+  wait(frame)
+  expect tab.texts(css("option"))[1..]
+    == ["Amirani · Sealed", "Pele · Quiet", "Prometheus · Erupting"]
+  expect tab.is_visible("It has nothing to throw. Change its mixture to wake it.")
+
+  tab.type("Yellow sulfur", "1")
+  wait(frame)
+  expect tab.is_visible("It will seal when the weight passes its pressure.")
+}
+
+test "with seventy vents, each is on the map, and a spot lists all of the many that reached it" {
+  set_time_limit(240s)
+  tab = looking.open_unseen()
+  tab.click("Pause")
+  for at in 0..67 { looking.press(tab, 20 + at % 7 * 22, 250 + at / 7 * 22) }
+  tab.click("Fast forward")
+  wait(10s)
+  tab.click("Pause")
+  expect tab.count(css(".vent")) == 70 and tab.count(css("option")) == 71
+  expect tab.value("Vent") == "69" and numbers(tab, "tr:has(.of-frost) > *")[2] > 1000
+
+  tab.click("Read the ground")
+  looking.press(tab, 70, 355)
+  (rows, grains) = (tab.texts(css(".eruption")), numbers(tab, ".grains"))
+  expect rows.size > 15 and rows.last() == "1. Pele" and rows[0].starts_with("{rows.size}. ")
+  expect grains.size == rows.size and tab.is_visible("{grains.sum()} grains")
+}
