@@ -10,6 +10,8 @@ pub const numbers_each = 9
 pub data Speck { at: Vec3, velocity: Vec3, age: F32, glint: F32, material: Material }
 
 pub fn pack(vents: [Vent]) -> List<F32> {
+  claim result.size == vents.sum(vent => vent.grains.size) * numbers_each
+
   var numbers = List<F32>()
   for vent in vents {
     origin = vent.place()

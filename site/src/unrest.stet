@@ -72,6 +72,23 @@ test "a quiet moon opens two vents in sight, one after the other" {
   expect moon.vents.all(vent => vent.place().x.abs() < 500 and vent.place().y.abs() < 100)
 }
 
+test "Io opens another vent as soon as one of two old ones seals" {
+  set_time_limit(120s)
+  var moon = Moon(), rng = random.new(1)
+  for column, mixture in [Tally { frost: 1 }, Tally { frost: 80, grit: 5 }] {
+    _ = moon.open(Cell { column: column * 50, row: 0 }, Recipe { aim: Aim { speed: 400 }, mixture })
+  }
+
+  for _ in 0..500 {
+    _ = moon.step(0.4, edit rng)
+    stir(edit moon, vec2(1000, 200), edit rng)
+    expect moon.vents.size == if moon.vents[1].is_sealed { 3 } else { 2 }
+    if moon.vents.size == 3 { break }
+  }
+
+  expect moon.vents.size == 3 and moon.vents[2].is_erupting()
+}
+
 test "Io rests once it has had sixty vents" {
   var moon = Moon(), rng = random.new(1)
   for column in 0..each(59, 60) {

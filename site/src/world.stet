@@ -113,6 +113,7 @@ export fn World.history(self, cell: Cell) -> History {
 
 export fn World.snapshot(self) -> Snapshot {
   claim @is_reported_by(result.vents) and result.paint == @paint.pixels
+  claim result.specks.size == @moon.vents.sum(vent => vent.grains.size) * speck.numbers_each
 
   Snapshot {
     time: F32(@time),

@@ -106,6 +106,17 @@ test "many vents share a limited flow" {
   expect moon.vents.all(vent => 195 <= vent.grains.size <= 205)
 }
 
+test "vents that aren't erupting take none of the shared flow" {
+  var moon = Moon()
+  for column in 0..40 {
+    _ = moon.open(Cell { column, row: 0 }, Recipe { ..frosty, mixture: Tally {} })
+  }
+
+  _ = moon.open(middle, frosty)
+  run(edit moon, 1)
+  expect (moon.vents[40].grains.size - 1260).abs() <= 5
+}
+
 test "the books balance, whatever vents are opened" (plans: [(i8, Aim, [u8; 4]); 2]) {
   var moon = Moon(), rng = random.new(1)
   for plan in plans {
