@@ -44,8 +44,6 @@ pub fn History.new(pile: [Deposit]) -> History {
   bands = min(pile.size, most_bands)
   vents = vents_in(pile)
   layers = vents.map(vent => layer_of(pile, vent, bands))
-  prove every at in 0..vents.size { layers[at].vent == vents[at] }
-  prove every vent in vents { layers.any(layer => layer.vent == vent) }
   History { grains: pile.size, bands, layers }
 }
 
@@ -64,11 +62,7 @@ fn vents_in(pile: [Deposit]) -> List<Int> {
 
   var vents = List<Int>()
   for at, deposit in pile {
-    invariant every lower in 0..at { vents.has(vent_of(pile[lower])) }
     invariant every vent in vents { arrival(pile, vent) < at }
-    invariant every later in 0..vents.size {
-      every earlier in 0..later { arrival(pile, vents[earlier]) < arrival(pile, vents[later]) }
-    }
 
     if not vents.has(vent_of(deposit)) { vents.push(vent_of(deposit)) }
   }

@@ -30,6 +30,7 @@ pub type Moon { pub readonly vents: List<Vent> = [], pub readonly land: Ground }
   claim every vent in @vents {
     vent.is_sealed == (@land.weight_on(vent.cell) > vent.pressure())
   }
+  // This covers a method that's added later, too.
   claim every method { @has_kept(old self) }
 
 // The ground has kept every fall, and each vent is still there, with its seal if it had one.
@@ -87,12 +88,24 @@ pub fn Moon.step(edit self, seconds: F32, edit rng: Rng) -> List<Cell> {
   throttle = @throttle()
   var dusted = List<Cell>()
   for number in 0..@vents.size {
+    // Each vent balances its own books, so it's enough that its tally matches the ground.
+    invariant every other in 0..@vents.size {
+      every material: Material {
+        @vents[other].landed.get(material) == @land.count(deposit_of(other, material))
+      }
+    }
+
     edit vent = @vents[number]
 
     // Rounding by lot keeps the flow right on average, however small it is.
     due = flow(vent) * throttle * seconds + F32(rng.float())
     dusted.append(vent.fly(number, edit @land, seconds, edit rng))
     vent.throw(due.to_int_clamped(), seconds, edit rng)
+  }
+
+  // A seal still holds, since its load can only have grown and its pressure hasn't changed.
+  prove every vent in @vents {
+    if vent.is_sealed { @land.weight_on(vent.cell) > vent.pressure() }
   }
 
   // Any vent's grains can bury another, so this waits until they've all fallen.
