@@ -1,6 +1,7 @@
 // Where and when grains come down. These throw grit, whose flight nothing disturbs.
 import random
-import ./flight { Aim }
+import shading { Vec2, sqrt, vec2 }
+import ./flight { Aim, gravity }
 import ./ground { Cell }
 import ./materials { Tally }
 import ./moon { Moon }
@@ -17,4 +18,65 @@ test "a leaning vent buries itself in the same time, however long the frames are
   expect not moon.vents[0].is_sealed
   for _ in 0..2400 / frame { _ = moon.step(F32(frame) / 1000, edit rng) }
   expect moon.vents[0].is_sealed
+}
+
+// A frame lasts at most 0.1 seconds, or four times that in fast forward.
+type FrameMilliseconds = Int where 4 <= it <= 400
+
+data Touchdown { place: Vec2 }
+
+// Works out from its parabola where each flying grain will meet the ground.
+fn foretell(moon: Moon) -> List<Touchdown> {
+  var foretold = List<Touchdown>()
+  for vent in moon.vents {
+    for grain in vent.grains {
+      (height, rise) = (grain.flight.at.y, grain.flight.velocity.y)
+      time = (rise + sqrt(rise * rise + 2 * gravity * height)) / gravity
+      place = vent.place() + grain.flight.offset() + grain.flight.ground_velocity() * time
+      foretold.push(Touchdown { place })
+    }
+  }
+
+  foretold
+}
+
+// Rounding can put a grain on either side of a border that's within ten meters of it.
+fn doubtful_cells(foretold: [Touchdown]) -> Set<Cell> {
+  corners = [vec2(-1, -1), vec2(-1, 1), vec2(1, -1), vec2(1, 1)]
+  var doubtful = Set<Cell>()
+  for touchdown in foretold {
+    cells = corners.map(corner => Cell.at(touchdown.place + corner * 0.01))
+    if cells.all(cell => cell == cells[0]) { continue }
+    for cell in cells { _ = doubtful.add(cell) }
+  }
+
+  doubtful
+}
+
+test "each grain lies where its path met the ground, however long the frames are" (
+  aims: [Aim; 3],
+  frame: FrameMilliseconds,
+) {
+  set_time_limit(120s)
+  var moon = Moon(), rng = random.new(1)
+  for column, aim in aims {
+    _ = moon.open(Cell { column, row: 5 }, Recipe { aim, mixture: Tally { grit: 1 } })
+  }
+
+  _ = moon.step(0.1, edit rng)
+  foretold = foretell(moon)
+  for number, aim in aims { moon.steer(number, Recipe { aim, mixture: Tally {} }) }
+  for _ in 0..5000 / frame { _ = moon.step(F32(frame) / 1000, edit rng) }
+
+  var piles = Map<Cell, List<Touchdown>>()
+  for touchdown in foretold {
+    piles.get_or_insert(Cell.at(touchdown.place), []).push(touchdown)
+  }
+
+  doubtful = doubtful_cells(foretold)
+  expect doubtful.size < piles.size
+  for cell, pile in piles {
+    if doubtful.has(cell) { continue }
+    expect moon.land.pile(cell).size == pile.size
+  }
 }
