@@ -112,3 +112,13 @@ pub fn Flight.has_landed(self) -> Bool { @at.y < 0 }
 pub fn Flight.offset(self) -> Vec2 { @heading * @at.x + @drift * @age }
 
 pub fn Flight.ground_velocity(self) -> Vec2 { @heading * @velocity.x + @drift }
+
+// A step carries a grain on past the ground. These say when and where it crossed it.
+pub fn Flight.time_since_landing(self) -> F32 {
+  impact = sqrt(max(@velocity.y * @velocity.y + 2 * gravity * @at.y, 0))
+  (-@velocity.y - impact) / gravity
+}
+
+pub fn Flight.landing_offset(self) -> Vec2 {
+  @offset() - @ground_velocity() * @time_since_landing()
+}

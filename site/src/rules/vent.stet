@@ -145,13 +145,13 @@ fn lay(
     land.pile(cell)
       == (old land).pile(cell)
         + fallen
-          .filter(grain => Cell.at(origin + grain.flight.offset()) == cell)
+          .filter(grain => Cell.at(origin + grain.flight.landing_offset()) == cell)
           .map(grain => deposit_of(number, grain.material))
   }
 
   var cells = List<Cell>()
   for grain in fallen {
-    cell = Cell.at(origin + grain.flight.offset())
+    cell = Cell.at(origin + grain.flight.landing_offset())
     land.receive(cell, deposit_of(number, grain.material))
     landed.add(grain.material, 1)
     cells.push(cell)
