@@ -2,7 +2,7 @@
 import random
 import shading { Vec2, sqrt, vec2 }
 import ./flight { Aim, gravity }
-import ./ground { Cell }
+import ./ground { Cell, vent_of }
 import ./materials { Tally }
 import ./moon { Moon }
 import ./vent { Recipe }
@@ -18,6 +18,25 @@ test "a leaning vent buries itself in the same time, however long the frames are
   expect not moon.vents[0].is_sealed
   for _ in 0..2400 / frame { _ = moon.step(F32(frame) / 1000, edit rng) }
   expect moon.vents[0].is_sealed
+}
+
+test "of two vents that are alike, the older isn't the first to reach more spots" {
+  set_time_limit(120s)
+  var moon = Moon(), rng = random.new(1)
+  for _ in 0..2 {
+    _ = moon.open(middle, Recipe { aim: Aim { speed: 1200 }, mixture: Tally { grit: 1 } })
+  }
+
+  for _ in 0..12 { _ = moon.step(0.4, edit rng) }
+
+  var firsts = [0, 0]
+  for column in -8..=8 {
+    for row in -8..=8 {
+      firsts[vent_of(moon.land.pile(Cell { column, row })[0])] += 1
+    }
+  }
+
+  expect (firsts[0] - firsts[1]).abs() < 40
 }
 
 // A frame lasts at most 0.1 seconds, or four times that in fast forward.
