@@ -42,21 +42,21 @@ test "of two vents that are alike, the older isn't the first to reach more spots
 // A frame lasts at most 0.1 seconds, or four times that in fast forward.
 type FrameMilliseconds = Int where 4 <= it <= 400
 
-data Touchdown { place: Vec2 }
+data Touchdown { vent: Int, place: Vec2, time: F32 }
 
-// Works out from its parabola where each flying grain will meet the ground.
+// Works out from its parabola where and when each flying grain will meet the ground.
 fn foretell(moon: Moon) -> List<Touchdown> {
   var foretold = List<Touchdown>()
-  for vent in moon.vents {
+  for number, vent in moon.vents {
     for grain in vent.grains {
       (height, rise) = (grain.flight.at.y, grain.flight.velocity.y)
       time = (rise + sqrt(rise * rise + 2 * gravity * height)) / gravity
       place = vent.place() + grain.flight.offset() + grain.flight.ground_velocity() * time
-      foretold.push(Touchdown { place })
+      foretold.push(Touchdown { vent: number, place, time })
     }
   }
 
-  foretold
+  foretold.sorted_by(touchdown => touchdown.time)
 }
 
 // Rounding can put a grain on either side of a border that's within ten meters of it.
@@ -72,7 +72,7 @@ fn doubtful_cells(foretold: [Touchdown]) -> Set<Cell> {
   doubtful
 }
 
-test "each grain lies where its path met the ground, however long the frames are" (
+test "grains lie where they came down, and in that order, however long the frames are" (
   aims: [Aim; 3],
   frame: FrameMilliseconds,
 ) {
@@ -97,5 +97,13 @@ test "each grain lies where its path met the ground, however long the frames are
   for cell, pile in piles {
     if doubtful.has(cell) { continue }
     expect moon.land.pile(cell).size == pile.size
+
+    // Rounding can swap two grains that land within a millisecond.
+    for at, deposit in moon.land.pile(cell) {
+      expect pile.any(
+        touchdown => touchdown.vent == vent_of(deposit)
+          and (touchdown.time - pile[at].time).abs() < 0.001
+      )
+    }
   }
 }

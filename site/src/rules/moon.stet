@@ -30,6 +30,10 @@ pub type Moon { pub readonly vents: List<Vent> = [], pub readonly land: Ground }
   claim every vent in @vents {
     vent.is_sealed == (@land.weight_on(vent.cell) > vent.pressure())
   }
+  // No grain that has come down is still waiting to be laid.
+  claim every vent in @vents {
+    every grain in vent.grains { not (grain.flight.at.y < 0) }
+  }
   // This covers a method that's added later, too.
   claim every method { @has_kept(old self) }
 
