@@ -31,6 +31,9 @@ pub fn vent_of(deposit: Deposit) -> Int { deposit / material_count }
 
 pub fn material_of(deposit: Deposit) -> Material { Material.all[deposit % material_count] }
 
+// A grain that came down during a step. `time` is in microseconds, and is 0 at the step's end.
+pub data Fall { cell: Cell, deposit: Deposit, time: Int }
+
 pub type Ground { piles: Map<Cell, List<Deposit>> = Map() }
 
 pub fn Ground.new() -> Ground { Ground {} }
@@ -78,4 +81,27 @@ pub fn Ground.receive(edit self, cell: Cell, deposit: Deposit) {
   }
 
   @piles.get_or_insert(cell, []).push(deposit)
+}
+
+// Each grain in turn goes on top of its cell's pile. Returns those cells.
+pub fn Ground.receive_all(edit self, falls: [Fall]) -> List<Cell> {
+  // No grain is laid on one that came down after it.
+  proved require every at in 1..falls.size { falls[at - 1].time <= falls[at].time }
+  claim every cell: Cell {
+    @pile(cell)
+      == (old self).pile(cell) + falls.filter(fall => fall.cell == cell).map(fall => fall.deposit)
+  }
+
+  claim @has_kept(old self) and @differs_only_at(old self, result)
+  claim every kind: Deposit {
+    @count(kind) == (old self).count(kind) + falls.count(fall => fall.deposit == kind)
+  }
+
+  var cells = List<Cell>()
+  for fall in falls {
+    @receive(fall.cell, fall.deposit)
+    cells.push(fall.cell)
+  }
+
+  cells
 }

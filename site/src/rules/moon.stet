@@ -2,7 +2,7 @@
 // so its claims hold whatever the page does.
 import random { Rng }
 import shading { mix, smoothstep }
-import ./ground { Cell, Ground, deposit_of }
+import ./ground { Cell, Fall, Ground, deposit_of }
 import ./materials { Material }
 import ./vent { Recipe, Vent }
 
@@ -90,22 +90,11 @@ pub fn Moon.step(edit self, seconds: F32, edit rng: Rng) -> List<Cell> {
   claim @land.differs_only_at(old @land, result)
 
   throttle = @throttle()
-  var dusted = List<Cell>()
-  for number in 0..@vents.size {
-    // Each vent balances its own books, so it's enough that its tally matches the ground.
-    invariant every other in 0..@vents.size {
-      every material: Material {
-        @vents[other].landed.get(material) == @land.count(deposit_of(other, material))
-      }
-    }
+  var falls = erupt(edit @vents, throttle, seconds, edit rng)
 
-    edit vent = @vents[number]
-
-    // Rounding by lot keeps the flow right on average, however small it is.
-    due = flow(vent) * throttle * seconds + F32(rng.float())
-    dusted.append(vent.fly(number, edit @land, seconds, edit rng))
-    vent.throw(due.to_int_clamped(), seconds, edit rng)
-  }
+  // Grains lie in the order in which they came down, whichever vents threw them.
+  falls.sort_by_int(fall => fall.time)
+  dusted = @land.receive_all(falls)
 
   // A seal still holds, since its load can only have grown and its pressure hasn't changed.
   prove every vent in @vents {
@@ -115,6 +104,45 @@ pub fn Moon.step(edit self, seconds: F32, edit rng: Rng) -> List<Cell> {
   // Any vent's grains can bury another, so this waits until they've all fallen.
   for edit vent in @vents { vent.seal_if_buried(@land) }
   dusted
+}
+
+// Runs every vent, and returns the grains that came down.
+fn erupt(edit vents: List<Vent>, throttle: F32, seconds: F32, edit rng: Rng) -> List<Fall> {
+  claim vents.size == old vents.size
+  claim every number, vent in vents {
+    vent.follows((old vents)[number])
+      and vent.has_kept_to_mixture((old vents)[number])
+      and vent.is_sealed == (old vents)[number].is_sealed
+  }
+
+  claim every vent in vents {
+    every grain in vent.grains { not (grain.flight.at.y < 0) }
+  }
+
+  // The falls are just what each vent's tally has gained.
+  claim every number: Size {
+    every material: Material {
+      result.count(fall => fall.deposit == deposit_of(number, material))
+        == if number < vents.size {
+          vents[number].landed.get(material) - (old vents)[number].landed.get(material)
+        } else {
+          0
+        }
+    }
+  }
+
+  var falls = List<Fall>()
+  for number in 0..vents.size {
+    edit vent = vents[number]
+
+    // Rounding by lot keeps the flow right on average, however small it is.
+    due = flow(vent) * throttle * seconds + F32(rng.float())
+    vent.fly(seconds, edit rng)
+    vent.throw(due.to_int_clamped(), seconds, edit rng)
+    falls.append(vent.take_falls(number))
+  }
+
+  falls
 }
 
 // In grains a second. A fast vent has a wider ring to cover, so it throws more. A new one gushes,

@@ -2,7 +2,7 @@
 import random { Rng }
 import shading { Vec2 }
 import ./flight { Aim, Flight }
-import ./ground { Cell, Ground, deposit_of }
+import ./ground { Cell, Fall, Ground, deposit_of }
 import ./materials { Material, Tally }
 import ./plume { Grain }
 
@@ -104,76 +104,57 @@ pub fn Vent.throw(edit self, count: Int, seconds: F32, edit rng: Rng) {
   }
 }
 
-// Moves its grains, and lays those that come down on the ground, marked with the vent's `number`.
-// Returns the cells where they fell.
-pub fn Vent.fly(
-  edit self,
-  number: Size,
-  edit land: Ground,
-  seconds: F32,
-  edit rng: Rng,
-) -> List<Cell> {
-  claim @cell == old @cell and @below == old @below and @is_sealed == old @is_sealed
-  claim @recipe == old @recipe
-  claim land.has_kept(old land) and land.differs_only_at(old land, result)
-  claim has_gained(land, old land, number, @landed, old @landed)
+pub fn Vent.fly(edit self, seconds: F32, edit rng: Rng) {
+  claim identical(self, Vent { ..old self, grains: @grains, age: @age })
 
   @age += seconds
-  if @grains.is_empty() { return [] }
-
-  plume.fly(edit @grains, @recipe.aim.ceiling(), seconds, edit rng)
-  fallen = plume.take_landed(edit @grains)
-  lay(fallen, @cell.center(), number, edit land, edit @landed)
+  if not @grains.is_empty() {
+    plume.fly(edit @grains, @recipe.aim.ceiling(), seconds, edit rng)
+  }
 }
 
-fn lay(
-  fallen: [Grain],
-  origin: Vec2,
-  number: Size,
-  edit land: Ground,
-  edit landed: Tally,
-) -> List<Cell> {
-  claim every material: Material {
-    landed.get(material) == (old landed).get(material) + plume.count(fallen, material)
-  }
+// Counts the grains that have come down as landed, and returns them, marked with its `number`.
+pub fn Vent.take_falls(edit self, number: Size) -> List<Fall> {
+  claim identical(self, Vent { ..old self, grains: @grains, landed: @landed })
+  claim every grain in @grains { not (grain.flight.at.y < 0) }
 
-  claim land.has_kept(old land) and land.differs_only_at(old land, result)
-  claim has_gained(land, old land, number, landed, old landed)
-
-  // Each grain goes on top of the pile that's under it.
-  claim every cell: Cell {
-    land.pile(cell)
-      == (old land).pile(cell)
-        + fallen
-          .filter(grain => Cell.at(origin + grain.flight.landing_offset()) == cell)
-          .map(grain => deposit_of(number, grain.material))
-  }
-
-  var cells = List<Cell>()
-  for grain in fallen {
-    cell = Cell.at(origin + grain.flight.landing_offset())
-    land.receive(cell, deposit_of(number, grain.material))
-    landed.add(grain.material, 1)
-    cells.push(cell)
-  }
-
-  cells
-}
-
-// The ground has gained just what one vent's tally has, and nothing of any other vent's.
-spec fn has_gained(
-  land: Ground,
-  old_land: Ground,
-  number: Size,
-  tally: Tally,
-  old_tally: Tally,
-) -> Bool {
-  every vent: Size {
+  // They're just what its tally has gained, and none is marked as another vent's.
+  claim every vent: Size {
     every material: Material {
-      land.count(deposit_of(vent, material)) - old_land.count(deposit_of(vent, material))
-        == (if vent == number { tally.get(material) - old_tally.get(material) } else { 0 })
+      result.count(fall => fall.deposit == deposit_of(vent, material))
+        == (if vent == number { @landed.get(material) - (old @landed).get(material) } else { 0 })
     }
   }
+
+  fallen = plume.take_landed(edit @grains)
+  @landed = Tally.by(material => @landed.get(material) + plume.count(fallen, material))
+  falls_of(fallen, @cell.center(), number)
+}
+
+fn falls_of(fallen: [Grain], origin: Vec2, number: Size) -> List<Fall> {
+  claim every vent: Size {
+    every material: Material {
+      result.count(fall => fall.deposit == deposit_of(vent, material))
+        == (if vent == number { plume.count(fallen, material) } else { 0 })
+    }
+  }
+
+  // Each grain falls on the cell where it crossed the ground.
+  claim result.size == fallen.size and every at, grain in fallen {
+    result[at].cell == Cell.at(origin + grain.flight.landing_offset())
+      and result[at].deposit == deposit_of(number, grain.material)
+  }
+
+  var falls = List<Fall>()
+  for grain in fallen {
+    falls.push(Fall {
+      cell: Cell.at(origin + grain.flight.landing_offset()),
+      deposit: deposit_of(number, grain.material),
+      time: (-grain.flight.time_since_landing() * 1_000_000).to_int_clamped(),
+    })
+  }
+
+  falls
 }
 
 pub fn Vent.seal_if_buried(edit self, land: Ground) {
