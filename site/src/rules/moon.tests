@@ -89,6 +89,25 @@ test "a vent that runs dry isn't sealed, and a new mixture wakes it" {
   expect moon.vents[0].is_erupting()
 }
 
+test "slowing a vent doesn't blur the ring of the specks that it has already thrown" {
+  set_time_limit(120s)
+  var moon = Moon()
+  _ = moon.open(middle, Recipe { ..frosty, aim: Aim { speed: 1200 } })
+  run(edit moon, 5)
+  moon.steer(0, Recipe { aim: Aim { speed: each(1200, 400) }, mixture: Tally { grit: 1 } })
+  run(edit moon, 12)
+
+  var in_ring = 0
+  for column in -110..=110 {
+    for row in -110..=110 {
+      cell = Cell { column, row }
+      if 550 < cell.center().length() < 610 { in_ring += moon.land.pile(cell).size }
+    }
+  }
+
+  expect 100 * in_ring / moon.vents[0].landed.frost > 60
+}
+
 test "a new vent gushes, and then settles" {
   (age, thrown) = each((0, 1260), (21, 504))
   var moon = Moon()
