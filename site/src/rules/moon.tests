@@ -108,6 +108,20 @@ test "slowing a vent doesn't blur the ring of the specks that it has already thr
   expect 100 * in_ring / moon.vents[0].landed.frost > 60
 }
 
+test "a vent's aim has no hold on the grains that have left it" (first: Aim, second: Aim) {
+  set_time_limit(120s)
+  var left_alone = Moon()
+  _ = left_alone.open(middle, Recipe { aim: first, mixture: Tally.by(_ => 1) })
+  run(edit left_alone, 1)
+
+  var steered = copy left_alone
+  left_alone.steer(0, Recipe { aim: first, mixture: Tally {} })
+  steered.steer(0, Recipe { aim: second, mixture: Tally {} })
+  run(edit left_alone, 10)
+  run(edit steered, 10)
+  expect steered.land == left_alone.land
+}
+
 test "a new vent gushes, and then settles" {
   (age, thrown) = each((0, 1260), (21, 504))
   var moon = Moon()
