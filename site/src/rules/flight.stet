@@ -52,8 +52,16 @@ pub fn Aim.with_lean(self, lean: Vec2) -> Aim {
 pub fn Aim.ceiling(self) -> F32 { @rise() * @rise() / (2 * gravity) }
 
 // A plume is the same all round its axis. So in `at` and `velocity`, x is outward from the axis
-// along `heading`, and y is upward. The axis itself moves away from the vent at `drift`.
-pub data Flight { at: Vec2 = Vec2.zero(), velocity: Vec2, heading: Vec2, drift: Vec2, age: F32 = 0 }
+// along `heading`, and y is upward. The axis itself moves away from the vent at `drift`. `ceiling`
+// is that of the aim that threw it.
+pub data Flight {
+  at: Vec2 = Vec2.zero(),
+  velocity: Vec2,
+  heading: Vec2,
+  drift: Vec2,
+  ceiling: F32,
+  age: F32 = 0,
+}
 
 // The gas brings lighter grains closer to its own speed, so a mixture sorts itself into rings, and
 // grit lands close by. `time` is how long the vent has been open.
@@ -95,6 +103,7 @@ fn launch(aim: Aim, pace: F32, outward: F32, around: F32) -> Flight {
     velocity: vec2(sin(angle), cos(angle)) * (aim.rise() * pace),
     heading: direction(around * tau),
     drift: aim.drift() * pace,
+    ceiling: aim.ceiling(),
   }
 }
 

@@ -12,8 +12,12 @@ pub fn count(grains: [Grain], material: Material) -> Int {
 }
 
 // Fine specks jostle each other as they go. Grit is too heavy to notice them.
-pub fn fly(edit grains: List<Grain>, ceiling: F32, seconds: F32, edit rng: Rng) {
+pub fn fly(edit grains: List<Grain>, seconds: F32, edit rng: Rng) {
   claim every material: Material { count(grains, material) == count(old grains, material) }
+
+  // The vent may have been steered, so the canopy is made to fit the grains themselves.
+  var ceiling: F32 = 0
+  for grain in grains { ceiling = max(ceiling, grain.flight.ceiling) }
 
   (across, up) = rng.float32_pair()
   var canopy = Canopy(ceiling, vec2(across, up))

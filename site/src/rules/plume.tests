@@ -10,7 +10,7 @@ fn erupt(material: Material, aim: Aim) -> Outcome {
       flying.push(Grain { material, flight: Flight(material, aim, F32(step) / 20, edit rng) })
     }
 
-    fly(edit flying, aim.ceiling(), 0.05, edit rng)
+    fly(edit flying, 0.05, edit rng)
     landed.append(take_landed(edit flying))
   }
 
@@ -51,6 +51,7 @@ test "a falling speck and a rising one slow each other, and keep their momentum"
     velocity: vec2(0, 50),
     heading: vec2(1, 0),
     drift: vec2(0, 0),
+    ceiling: 200,
   }
 
   falling = Flight { ..rising, velocity: vec2(0, -50) }
@@ -61,7 +62,7 @@ test "a falling speck and a rising one slow each other, and keep their momentum"
     Grain { material: :grit, flight: rising },
   ]
 
-  fly(edit grains, 200, 0.01, edit rng)
+  fly(edit grains, 0.01, edit rng)
   speeds = grains.map(grain => grain.flight.velocity.y + flight.gravity * 0.01)
   expect 0 < speeds[0] < 40 and (speeds[0] + speeds[1]).abs() < 0.001
   expect (speeds[2] - 50).abs() < 0.001

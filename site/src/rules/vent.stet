@@ -108,9 +108,7 @@ pub fn Vent.fly(edit self, seconds: F32, edit rng: Rng) {
   claim identical(self, Vent { ..old self, grains: @grains, age: @age })
 
   @age += seconds
-  if not @grains.is_empty() {
-    plume.fly(edit @grains, @recipe.aim.ceiling(), seconds, edit rng)
-  }
+  if not @grains.is_empty() { plume.fly(edit @grains, seconds, edit rng) }
 }
 
 // Counts the grains that have come down as landed, and returns them, marked with its `number`.
