@@ -4,6 +4,10 @@ import shading { vec2 }
 import ui_model
 import ./controls
 import ./presets { Preset }
+import ./report { Report }
+import ./rules/flight { Aim }
+import ./rules/materials { Material }
+import ./rules/vent { Recipe }
 import ./world { World }
 
 test "a finger on an old vent doesn't change the recipe of one that another has just opened" {
@@ -18,4 +22,51 @@ test "a finger on an old vent doesn't change the recipe of one that another has 
   })
 
   expect world.reports()[3].recipe == Preset.frost.recipe()
+}
+
+type Act = choose(Preset) | select(u8) | let_go | aim(Aim) | mix(Material, u8) | open(i8) | clear
+
+data Outcome { vents: List<Report>, selected: Size?, recipe: Recipe }
+
+// Each act comes with whether a frame follows it. Time stands still.
+fn perform(edit world: World, acts: [(Act, Bool)]) -> Outcome {
+  ui_model.run(() => {
+    world.clear()
+    var vents = 0
+    for (act, has_frame) in acts {
+      match act {
+        :choose(preset) => controls.choose(preset)
+        :select(lot) => if vents > 0 { controls.select(lot % vents) }
+        :let_go => controls.select(none)
+        :aim(aim) => controls.set_aim(aim)
+        :mix(material, parts) => controls.set_parts(material, parts)
+        :open(east) => {
+          controls.open(vec2(F32(east), 0))
+          vents += 1
+        }
+        :clear => {
+          controls.clear()
+          vents = 0
+        }
+      }
+
+      if has_frame { controls.advance(edit world, 0) }
+    }
+
+    controls.advance(edit world, 0)
+    Outcome { vents: world.reports(), selected: controls.selected, recipe: controls.recipe }
+  })
+}
+
+test "what a person's acts do doesn't depend on where the frames fall" (
+  sessions: [[(Act, Bool); 16]; 20],
+) {
+  set_time_limit(240s)
+
+  // A World is slow to make, so each is used for many sessions.
+  var world = World(1)
+  for acts in sessions {
+    unhurried = perform(edit world, acts.map(((act, _)) => (act, true)))
+    expect perform(edit world, acts) == unhurried
+  }
 }
