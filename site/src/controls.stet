@@ -9,6 +9,7 @@ import ./rules/flight { Aim }
 import ./rules/ground { Cell }
 import ./rules/history { History }
 import ./rules/materials { Material }
+import ./rules/vent { Recipe, Vent }
 import ./world { World }
 
 // What a press does.
@@ -16,10 +17,12 @@ pub type Tool = open | read
 
 pub var tool = Tool.open
 
+// These already show any orders that are waiting for a frame.
+pub var vents: List<Report> = []
+
 // This is the selected vent's recipe, and the one that the next vent will have.
 pub var recipe = Preset.target.recipe()
 pub var selected: Size? = none
-pub var vents: List<Report> = []
 pub var books: Books? = none
 pub live selected_vent: Report? = @vents.first_where(vent => vent.number == @selected)
 pub live can_steer = @selected_vent?.state != :sealed
@@ -34,9 +37,12 @@ var touched = vec2(102, -81)
 pub live spot = @hovered else @touched
 pub var history = History {}
 
+// An order says all that it means, since the controls may change again before it's carried out.
+type Order = open(Cell, Recipe) | steer(Size, Recipe)
+
 // What the next frame is to do.
 var is_clearing = false
-var openings: List<Cell> = []
+var orders: List<Order> = []
 
 pub fn take_up(chosen: Tool) { @tool = chosen }
 
@@ -51,12 +57,20 @@ pub fn select(number: Size?) {
   if @selected_vent is some(vent) { @recipe = vent.recipe }
 }
 
-pub fn set_aim(aim: Aim) {
-  if @can_steer { @recipe.aim = aim }
-}
+pub fn set_aim(aim: Aim) { set_recipe(Recipe { ..@recipe, aim }) }
 
 pub fn set_parts(material: Material, parts: Int) {
-  @recipe.mixture.add(material, parts - @recipe.mixture.get(material))
+  var mixture = @recipe.mixture
+  mixture.add(material, parts - mixture.get(material))
+  set_recipe(Recipe { ..@recipe, mixture })
+}
+
+fn set_recipe(changed: Recipe) {
+  if not @can_steer { return }
+  @recipe = changed
+  number = @selected else return
+  @vents[number].recipe = changed
+  @orders.push(:steer(number, changed))
 }
 
 pub fn touch(place: Vec2) {
@@ -67,24 +81,39 @@ pub fn touch(place: Vec2) {
 pub fn hover(place: Vec2?) { @hovered = place }
 
 pub fn open(place: Vec2) {
-  @selected = none
-  @openings.push(Cell.at(place))
+  (number, cell) = (@vents.size, Cell.at(place))
+  @vents.push(Report(number, Vent(cell, @recipe)))
+  @selected = number
+  @orders.push(:open(cell, @recipe))
 }
 
-pub fn clear() { @is_clearing = true }
+pub fn clear() {
+  @is_clearing = true
+  @orders = []
+  @vents = []
+  @selected = none
+}
 
-pub fn advance(edit world: World, seconds: F32) {
+// If Io may open vents by itself, `restless_area` is the size of the map that it has for them.
+pub fn advance(edit world: World, seconds: F32, restless_area: Vec2? = none) {
   claim if not old @is_clearing { world.has_kept(old world) }
 
   if @is_clearing {
     world.clear()
-    @selected = none
     @is_clearing = false
   }
 
-  for cell in @openings { @selected = world.open(cell, @recipe) }
-  @openings = []
-  if @selected is some(number) { world.steer(number, @recipe) }
+  for order in @orders {
+    match order {
+      :open(cell, chosen) => _ = world.open(cell, chosen)
+      :steer(number, chosen) => world.steer(number, chosen)
+    }
+  }
+
+  @orders = []
+
+  // This comes after the orders, whose vents have already been given their numbers.
+  if restless_area is some(map_size) { world.stir(map_size) }
   if seconds > 0 { world.step(seconds) }
   observe(world)
 }

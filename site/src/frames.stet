@@ -38,16 +38,23 @@ pub fn play(canvas: HTMLCanvasElement) {
   claim World.new.calls.size <= 1
 
   var world = World(Random.below(1 << 30))
+
+  // A press can come before the first frame, so the controls learn of the first vents now.
+  controls.advance(edit world, 0)
   var last_frame = await Window.next_frame()
   var last_reading = last_frame
   loop {
     now = await Window.next_frame()
     @stage = Stage(F32(canvas.client_width), F32(canvas.client_height))
 
-    if playback.is_restless and not playback.is_paused { world.stir(@stage.map_size()) }
-
     // A hidden tab gets no frames, so the gap is limited.
-    controls.advance(edit world, F32(min((now - last_frame) / 1000.0, 0.1)) * playback.pace)
+    seconds = F32(min((now - last_frame) / 1000.0, 0.1)) * playback.pace
+    is_stirring = playback.is_restless and not playback.is_paused
+    controls.advance(
+      edit world,
+      seconds,
+      restless_area: if is_stirring { @stage.map_size() } else { none },
+    )
     last_frame = now
     if now - last_reading > milliseconds_between_readings {
       controls.take_readings(world)
