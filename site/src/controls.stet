@@ -10,12 +10,16 @@ import ./rules/ground { Cell }
 import ./rules/history { History }
 import ./rules/materials { Material }
 import ./rules/vent { Recipe, Vent }
+import ./scene/stage { Stage }
 import ./world { World }
 
 // What a press does.
 pub type Tool = open | read
 
 pub var tool = Tool.open
+
+// The canvas's layout, with `pixel` as the size of one of CSS's.
+pub var stage = Stage(800, 600)
 
 // These already show any orders that are waiting for a frame.
 pub var vents: List<Report> = []
@@ -43,6 +47,8 @@ type Order = open(Cell, Recipe) | steer(Size, Recipe)
 // What the next frame is to do.
 var is_clearing = false
 var orders: List<Order> = []
+
+pub fn fit(measured: Stage) { @stage = measured }
 
 pub fn take_up(chosen: Tool) { @tool = chosen }
 
@@ -94,8 +100,8 @@ pub fn clear() {
   @selected = none
 }
 
-// If Io may open vents by itself, `restless_area` is the size of the map that it has for them.
-pub fn advance(edit world: World, seconds: F32, restless_area: Vec2? = none) {
+// `is_stirring` lets Io open a vent by itself.
+pub fn advance(edit world: World, seconds: F32, is_stirring: Bool = false) {
   claim if not old @is_clearing { world.has_kept(old world) }
 
   if @is_clearing {
@@ -113,7 +119,7 @@ pub fn advance(edit world: World, seconds: F32, restless_area: Vec2? = none) {
   @orders = []
 
   // This comes after the orders, whose vents have already been given their numbers.
-  if restless_area is some(map_size) { world.stir(map_size) }
+  if is_stirring { world.stir(@stage.map_size()) }
   if seconds > 0 { world.step(seconds) }
   observe(world)
 }

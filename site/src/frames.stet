@@ -13,9 +13,6 @@ const milliseconds_between_readings = 90.0
 
 pub var has_gpu: Bool? = none
 
-// The canvas's layout, with `pixel` as the size of one of CSS's.
-pub var stage = Stage(800, 600)
-
 var scene: Scene? = none
 
 // A browser may take its GPU away, as after a long sleep, and then have none for a while. Only the
@@ -39,22 +36,19 @@ pub fn play(canvas: HTMLCanvasElement) {
 
   var world = World(Random.below(1 << 30))
 
-  // A press can come before the first frame, so the controls learn of the first vents now.
+  // A press can come before the first frame, so the controls are made ready now.
+  measure(canvas)
   controls.advance(edit world, 0)
   var last_frame = await Window.next_frame()
   var last_reading = last_frame
   loop {
     now = await Window.next_frame()
-    @stage = Stage(F32(canvas.client_width), F32(canvas.client_height))
+    measure(canvas)
 
     // A hidden tab gets no frames, so the gap is limited.
     seconds = F32(min((now - last_frame) / 1000.0, 0.1)) * playback.pace
     is_stirring = playback.is_restless and not playback.is_paused
-    controls.advance(
-      edit world,
-      seconds,
-      restless_area: if is_stirring { @stage.map_size() } else { none },
-    )
+    controls.advance(edit world, seconds, is_stirring)
     last_frame = now
     if now - last_reading > milliseconds_between_readings {
       controls.take_readings(world)
@@ -63,6 +57,10 @@ pub fn play(canvas: HTMLCanvasElement) {
 
     if @has_gpu == true { draw(canvas, world) }
   }
+}
+
+fn measure(canvas: HTMLCanvasElement) {
+  controls.fit(Stage(F32(canvas.client_width), F32(canvas.client_height)))
 }
 
 fn draw(canvas: HTMLCanvasElement, world: World) {

@@ -2,7 +2,6 @@
 import shading { Vec2, vec2 }
 import widgets/shortcuts { Command }
 import ./controls
-import ./frames
 import ./playback
 import ./pointing
 
@@ -50,5 +49,5 @@ pub fn press_in_picture(event: KeyEvent) {
 }
 
 fn step_toward(way: Vec2) {
-  controls.touch(frames.stage.nearest_on_map(controls.spot + way * stride))
+  controls.touch(controls.stage.nearest_on_map(controls.spot + way * stride))
 }

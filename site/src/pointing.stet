@@ -1,7 +1,6 @@
 // What a mouse or a finger does in the picture.
 import shading { Vec2 }
 import ./controls
-import ./frames
 import ./report { Report }
 import ./rules/flight { Aim }
 
@@ -11,8 +10,10 @@ const grip: F32 = 20
 const slack: F32 = 10
 const pixels_per_degree: F32 = 3
 
-// `place` is on Io, and `on_screen` is in pixels.
-pub data Pointer { id: Int, place: Vec2, on_screen: Vec2 }
+// `on_screen` is in pixels from the picture's top left corner.
+pub data Pointer { id: Int, on_screen: Vec2 }
+
+fn Pointer.place(self) -> Vec2 { controls.stage.place_under(@on_screen) }
 
 // A vent leans by how far the pointer is from `pivot`. Only the latest finger drags.
 data Drag { pointer: Int, pivot: Vec2, has_moved: Bool = false }
@@ -23,8 +24,8 @@ var drag: Drag? = none
 pub fn handle_of(aim: Aim) -> Vec2 { aim.lean() * pixels_per_degree }
 
 pub fn press(pointer: Pointer) {
-  handle = handle_at(pointer.place)
-  if handle is none { tap(pointer.place) }
+  handle = handle_at(pointer.place())
+  if handle is none { tap(pointer.place()) }
   @drag = Drag { pointer: pointer.id, pivot: pointer.on_screen - (handle else Vec2.zero()) }
 }
 
@@ -35,9 +36,9 @@ pub fn tap(place: Vec2) {
 }
 
 pub fn move(pointer: Pointer) {
-  held = @drag else return controls.hover(pointer.place)
+  held = @drag else return controls.hover(pointer.place())
   if held.pointer != pointer.id { return }
-  if controls.tool == :read { return controls.touch(pointer.place) }
+  if controls.tool == :read { return controls.touch(pointer.place()) }
 
   pull = pointer.on_screen - held.pivot
   if held.has_moved or pull.length() > slack {
@@ -50,7 +51,7 @@ pub fn release(id: Int) {
   if @drag?.pointer == id { @drag = none }
 }
 
-fn pixels_from(vent: Report, place: Vec2) -> Vec2 { (place - vent.place) / frames.stage.pixel }
+fn pixels_from(vent: Report, place: Vec2) -> Vec2 { (place - vent.place) / controls.stage.pixel }
 
 // The selected vent's handle, if its tip is at this place.
 fn handle_at(place: Vec2) -> Vec2? {

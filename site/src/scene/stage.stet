@@ -51,10 +51,10 @@ pub fn Stage.place_seen_at(self, point: Vec2) -> Vec2 {
   vec2(point.x, @map_top() + nearness * @map_size().y)
 }
 
-// The place that a pointer means, where `uv` runs from 0 to 1 across and down the picture. In the
-// sky, that's the place below it on the map's middle line.
-pub fn Stage.place_under(self, uv: Vec2) -> Vec2 {
-  point = @camera().top_left + vec2(uv.x * @size.x, uv.y * @size.y)
+// The place that a pointer means, where `on_screen` is in pixels from the picture's top left. In
+// the sky, that's the place below it on the map's middle line.
+pub fn Stage.place_under(self, on_screen: Vec2) -> Vec2 {
+  point = @camera().top_left + on_screen * @pixel
   if point.y > @map_top() { return point }
   if point.y < @horizon(point.x) { return vec2(point.x, 0) }
   @nearest_on_map(@place_seen_at(point))
@@ -87,5 +87,5 @@ test "a pointer means a place whether it's on the map, on the edge-on ground or 
   stage = Stage(600, 500)
   (y, south) =
     each((F32(455), F32(300)), (F32(158), F32(0)), (F32(205), F32(422)), (F32(20), F32(0)))
-  expect (stage.place_under(vec2(0.375, y / 500)) - vec2(-225, south)).length() < 6
+  expect (stage.place_under(vec2(225, y)) - vec2(-225, south)).length() < 6
 }

@@ -10,11 +10,7 @@ import ../rules/flight { time_lapse }
 import ./overlay { Overlay }
 
 fn pointer_of(event: PointerEvent) -> Pointer {
-  Pointer {
-    id: event.id,
-    place: frames.stage.place_under(vec2(F32(event.x / event.width), F32(event.y / event.height))),
-    on_screen: vec2(F32(event.x), F32(event.y)),
-  }
+  Pointer { id: event.id, on_screen: vec2(F32(event.x), F32(event.y)) }
 }
 
 pub view Picture() {
@@ -31,7 +27,7 @@ pub view Picture() {
       on.pointerup={pointing.release(event.id)}
       on.pointercancel={pointing.release(event.id)}
     ></canvas>
-    <Overlay stage={frames.stage}/>
+    <Overlay stage={controls.stage}/>
     <hgroup>
       <h1>"Umbrellas of Io"</h1>
       <p>
