@@ -57,6 +57,15 @@ test "a drag tilts a vent toward the pointer, but a shaky press doesn't" {
   expect tab.texts(css(".reading"))[1..3] == ["10°", "90° E"] and tab.count(css(".vent")) == 4
 }
 
+test "a shaky press on a vent that leans a little leaves its aim alone" {
+  set_time_limit(120s)
+  tab = open_unseen()
+  looking.press(tab, 203, 355)
+  tab.type("Tilt", "5")
+  drag(tab, (203, 355), (200, 360))
+  expect tab.texts(css(".reading"))[1..3] == ["5°", "90° E"]
+}
+
 test "two fingers open two vents, and one doesn't tilt the other's" {
   set_time_limit(120s)
   tab = open_unseen()
