@@ -16,7 +16,7 @@ pub data Pointer { id: Int, on_screen: Vec2 }
 fn Pointer.place(self) -> Vec2 { controls.stage.place_under(@on_screen) }
 
 // A vent leans by how far the pointer is from `pivot`. Only the latest finger drags.
-data Drag { pointer: Int, pivot: Vec2, has_moved: Bool = false }
+data Drag { pointer: Int, start: Vec2, pivot: Vec2, has_moved: Bool = false }
 
 var drag: Drag? = none
 
@@ -26,7 +26,11 @@ pub fn handle_of(aim: Aim) -> Vec2 { aim.lean() * pixels_per_degree }
 pub fn press(pointer: Pointer) {
   handle = handle_at(pointer.place())
   if handle is none { tap(pointer.place()) }
-  @drag = Drag { pointer: pointer.id, pivot: pointer.on_screen - (handle else Vec2.zero()) }
+  @drag = Drag {
+    pointer: pointer.id,
+    start: pointer.on_screen,
+    pivot: pointer.on_screen - (handle else Vec2.zero()),
+  }
 }
 
 pub fn tap(place: Vec2) {
@@ -41,7 +45,7 @@ pub fn move(pointer: Pointer) {
   if controls.tool == :read { return controls.touch(pointer.place()) }
 
   pull = pointer.on_screen - held.pivot
-  if held.has_moved or pull.length() > slack {
+  if held.has_moved or (pointer.on_screen - held.start).length() > slack {
     @drag = Drag { ..held, has_moved: true }
     controls.set_aim(controls.recipe.aim.with_lean(pull / pixels_per_degree))
   }
