@@ -19,6 +19,13 @@ test "each vent keeps its own recipe, and a press on one selects it" {
   expect tab.count(css(".vent")) == 4
 }
 
+test "a press on a vent's glow in the edge-on view selects it" {
+  set_time_limit(120s)
+  tab = open_unseen()
+  looking.press(tab, 203, 155)
+  expect tab.count(css(".vent")) == 3 and tab.value("Vent") == "1"
+}
+
 test "a preset leaves the selected vent as it was" {
   set_time_limit(120s)
   tab = open_unseen()
