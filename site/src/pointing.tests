@@ -43,3 +43,55 @@ test "a press that only slips never changes an aim, wherever on the handle it is
     expect controls.vents.all(other => other.recipe.aim == aim)
   })
 }
+
+fn mouth_of(vent: Report, is_edge_on: Bool) -> Vec2 {
+  on_screen(if is_edge_on { controls.stage.edge_on(vent.place, 0) } else { vent.place })
+}
+
+test "a press near where a vent is drawn selects it, in either view" (
+  setting: Setting,
+  is_edge_on: Bool,
+  miss: (Slip, Slip),
+) {
+  ui_model.run(() => {
+    vent = setting.open_vent(Aim { speed: 400 })
+    controls.select(none)
+    stroke(mouth_of(vent, is_edge_on) + vec2(F32(miss.0), F32(miss.1)) * 2, Vec2.zero())
+    expect controls.selected == 0 and controls.vents.size == 1
+  })
+}
+
+test "a press that's well clear of a vent opens another, in either view" (
+  setting: Setting,
+  is_edge_on: Bool,
+) {
+  ui_model.run(() => {
+    vent = setting.open_vent(Aim { speed: 400 })
+    stroke(
+      mouth_of(vent, is_edge_on) + vec2(if setting.east > 0 { -25 } else { 25 }, 0),
+      Vec2.zero(),
+    )
+    expect controls.selected == 1 and controls.vents.size == 2
+  })
+}
+
+test "a press right on a vent selects it, even if a neighbor's handle is close by" (
+  setting: Setting,
+  aim: Aim,
+  is_edge_on: Bool,
+) {
+  ui_model.run(() => {
+    neighbor = setting.open_vent(aim)
+    place = neighbor.place + (handle_of(aim) + vec2(15, 0)) * controls.stage.pixel
+    controls.open(controls.stage.nearest_on_map(place))
+    vent = controls.vents[1]
+
+    // No press could tell two things apart that are drawn on top of each other.
+    apart = (vent.place - neighbor.place) / controls.stage.pixel
+    if apart.length() < 2 or (apart - handle_of(aim)).length() < 2 { return }
+
+    controls.select(0)
+    stroke(mouth_of(vent, is_edge_on), Vec2.zero())
+    expect controls.selected == 1 and controls.vents.size == 2
+  })
+}
