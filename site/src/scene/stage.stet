@@ -51,10 +51,12 @@ pub fn Stage.place_seen_at(self, point: Vec2) -> Vec2 {
   vec2(point.x, @map_top() + nearness * @map_size().y)
 }
 
-// The place that a pointer means, where `on_screen` is in pixels from the picture's top left. In
-// the sky, that's the place below it on the map's middle line.
-pub fn Stage.place_under(self, on_screen: Vec2) -> Vec2 {
-  point = @camera().top_left + on_screen * @pixel
+// The point that's this many pixels from the picture's top left corner.
+pub fn Stage.point_at(self, on_screen: Vec2) -> Vec2 { @camera().top_left + on_screen * @pixel }
+
+// The place that a pointer means at a point. In the sky, that's the place below it on the map's
+// middle line.
+pub fn Stage.place_under(self, point: Vec2) -> Vec2 {
   if point.y > @map_top() { return point }
   if point.y < @horizon(point.x) { return vec2(point.x, 0) }
   @nearest_on_map(@place_seen_at(point))
@@ -87,5 +89,5 @@ test "a pointer means a place whether it's on the map, on the edge-on ground or 
   stage = Stage(600, 500)
   (y, south) =
     each((F32(455), F32(300)), (F32(158), F32(0)), (F32(205), F32(422)), (F32(20), F32(0)))
-  expect (stage.place_under(vec2(225, y)) - vec2(-225, south)).length() < 6
+  expect (stage.place_under(stage.point_at(vec2(225, y))) - vec2(-225, south)).length() < 6
 }
