@@ -15,6 +15,19 @@ test "the keyboard alone can open a vent, and read the ground without opening on
   expect tab.count(css(".vent")) == 4
 }
 
+test "after a drag out of the picture, Enter still opens a vent in sight" {
+  set_time_limit(120s)
+  tab = open_unseen()
+  tab.click("Read the ground")
+  tab.point_at(css("canvas"), 500, 355)
+  tab.pointer_down()
+  tab.point_at(css("canvas"), 800, 355)
+  tab.pointer_up()
+  tab.click("Open vents")
+  tab.press_in(css("canvas"), "enter")
+  expect tab.bounding_box(css(".handle")).overlaps(tab.bounding_box(css("canvas")))
+}
+
 test "keys stop time, hurry it, and explain the world" {
   set_time_limit(120s)
   tab = open_unseen()
