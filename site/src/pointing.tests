@@ -95,3 +95,20 @@ test "a press right on a vent selects it, even if a neighbor's handle is close b
     expect controls.selected == 1 and controls.vents.size == 2
   })
 }
+
+test "the marked spot stays in sight, wherever it's dragged and however the window changes" (
+  first: (Pixels, Pixels),
+  second: (Pixels, Pixels),
+  pull: (i16, i16),
+) {
+  ui_model.run(() => {
+    controls.fit(Stage(F32(first.0), F32(first.1)))
+    controls.take_up(:read)
+    stroke(vec2(100, 100), vec2(F32(pull.0), F32(pull.1)))
+    for (width, height) in [first, second] {
+      controls.fit(Stage(F32(width), F32(height)))
+      marker = on_screen(controls.spot)
+      expect 0 < marker.x < F32(width) and F32(height) * 0.42 < marker.y < F32(height)
+    }
+  })
+}
