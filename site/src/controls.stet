@@ -38,7 +38,7 @@ var last_read: Report? = none
 // the first rings cross.
 var hovered: Vec2? = none
 var touched = vec2(102, -81)
-pub live spot = @hovered else @touched
+pub live spot = @stage.nearest_on_map(@hovered else @touched)
 pub var history = History {}
 
 // An order says all that it means, since the controls may change again before it's carried out.

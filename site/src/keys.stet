@@ -48,6 +48,4 @@ pub fn press_in_picture(event: KeyEvent) {
   event.prevent_default()
 }
 
-fn step_toward(way: Vec2) {
-  controls.touch(controls.stage.nearest_on_map(controls.spot + way * stride))
-}
+fn step_toward(way: Vec2) { controls.touch(controls.spot + way * stride) }

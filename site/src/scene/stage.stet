@@ -63,7 +63,7 @@ pub fn Stage.place_under(self, point: Vec2) -> Vec2 {
 }
 
 pub fn Stage.nearest_on_map(self, place: Vec2) -> Vec2 {
-  corner = @map_size() / 2 * 0.97
+  corner = (@map_size() - @pixel) / 2
   place.min(corner).max(-corner)
 }
 
@@ -88,6 +88,6 @@ test "in any window, the map fits in the region and its corners are in the edge-
 test "a pointer means a place whether it's on the map, on the edge-on ground or in the sky" {
   stage = Stage(600, 500)
   (y, south) =
-    each((F32(455), F32(300)), (F32(158), F32(0)), (F32(205), F32(422)), (F32(20), F32(0)))
+    each((F32(455), F32(300)), (F32(158), F32(0)), (F32(205), F32(434)), (F32(20), F32(0)))
   expect (stage.place_under(stage.point_at(vec2(225, y))) - vec2(-225, south)).length() < 6
 }
