@@ -15,6 +15,21 @@ test "the keyboard alone can open a vent, and read the ground without opening on
   expect tab.count(css(".vent")) == 4
 }
 
+test "the keyboard can open a vent on the very next spot" {
+  set_time_limit(120s)
+  tab = open_unseen()
+  for key in ["shift+right", "enter"] { tab.press_in(css("canvas"), key) }
+  expect tab.attribute(css(".vent:has(.handle)"), "transform") == "translate(37 -27)"
+}
+
+test "the keyboard can find out what Restless Io means" {
+  set_time_limit(120s)
+  tab = open_unseen()
+  tab.press_in("About", "tab")
+  wait(1s)
+  expect tab.texts(css("[role=tooltip]")) == ["Io opens vents by itself when it goes quiet"]
+}
+
 test "after a drag out of the picture, Enter still opens a vent in sight" {
   set_time_limit(120s)
   tab = open_unseen()
