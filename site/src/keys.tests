@@ -30,6 +30,38 @@ test "the keyboard can find out what Restless Io means" {
   expect tab.texts(css("[role=tooltip]")) == ["Io opens vents by itself when it goes quiet"]
 }
 
+test "the keyboard reads what the mouse does, at every spot between two of its strides" {
+  set_time_limit(120s)
+  tab = open_unseen()
+  tab.click("Pause")
+  var by_keys = Map<(Int, Int), List<Text>>()
+  for south in 0..5 {
+    for east in 0..5 {
+      wait(100ms)
+      by_keys[(east, south)] = tab.texts(css("section li"))
+      tab.press_in(css("canvas"), "shift+right")
+    }
+
+    for key in ["left", "shift+down"] { tab.press(key) }
+  }
+
+  for offset, read in by_keys {
+    tab.point_at(css("canvas"), F64(335 + 2 * offset.0), F64(328 + 2 * offset.1))
+    wait(100ms)
+    expect tab.texts(css("section li")) == read
+  }
+
+  expect Set.of(by_keys.values()).size > 20
+}
+
+test "every tooltip is on a control that can have the focus" {
+  set_time_limit(120s)
+  tab = open_unseen()
+  tab.type("Vent", "Pele · Erupting")
+  reachable = css(":is(button, input)[data-tip], [data-tip]:has(input[data-tip])")
+  expect tab.count(css("[data-tip]")) == tab.count(reachable) and tab.count(reachable) > 0
+}
+
 test "after a drag out of the picture, Enter still opens a vent in sight" {
   set_time_limit(120s)
   tab = open_unseen()
