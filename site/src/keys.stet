@@ -4,8 +4,9 @@ import widgets/shortcuts { Command }
 import ./controls
 import ./playback
 import ./pointing
+import ./rules/ground { cell_km }
 
-// How far an arrow key moves the marked spot, in kilometers.
+// How far an arrow key moves the marked spot, in kilometers. With Shift it moves by one cell.
 const stride: F32 = 30
 
 pub type Action = open | read | pause | hurry | explain
@@ -36,11 +37,12 @@ pub fn press_anywhere(event: KeyEvent) {
 
 pub fn press_in_picture(event: KeyEvent) {
   if event.alt or event.ctrl or event.meta { return }
+  km: F32 = if event.shift { cell_km } else { stride }
   match event.key {
-    "ArrowLeft" => step_toward(vec2(-1, 0))
-    "ArrowRight" => step_toward(vec2(1, 0))
-    "ArrowUp" => step_toward(vec2(0, -1))
-    "ArrowDown" => step_toward(vec2(0, 1))
+    "ArrowLeft" => move_spot(vec2(-km, 0))
+    "ArrowRight" => move_spot(vec2(km, 0))
+    "ArrowUp" => move_spot(vec2(0, -km))
+    "ArrowDown" => move_spot(vec2(0, km))
     "Enter" => pointing.tap(controls.spot)
     else => return
   }
@@ -48,4 +50,4 @@ pub fn press_in_picture(event: KeyEvent) {
   event.prevent_default()
 }
 
-fn step_toward(way: Vec2) { controls.touch(controls.spot + way * stride) }
+fn move_spot(by: Vec2) { controls.touch(controls.spot + by) }

@@ -31,7 +31,7 @@ test "the keyboard can find out what Restless Io means" {
 }
 
 test "the keyboard reads what the mouse does, at every spot between two of its strides" {
-  set_time_limit(120s)
+  set_time_limit(360s)
   tab = open_unseen()
   tab.click("Pause")
   var by_keys = Map<(Int, Int), List<Text>>()

@@ -20,7 +20,10 @@ pub view About(on.close) {
       "a spray of cinders onto a neighbor to bury it."
     </p>
     <shortcuts.Sheet commands={keys.commands}/>
-    <p class="hint">"In the picture, the arrow keys move the ◇ and Enter presses there."</p>
+    <p class="hint">
+      "In the picture, the arrow keys move the ◇ and Enter presses there. Hold Shift for small "
+      "steps."
+    </p>
     <footer><button class="primary" on.click={on.close()}>"Back to Io"</button></footer>
   </dialog.Dialog>
 }

@@ -5,6 +5,9 @@ import ../controls
 import ../keys
 import ../playback
 
+// The label shows this to a mouse, and its box to the keyboard.
+const restless_tip = "Io opens vents by itself when it goes quiet"
+
 // Someone who wants bare ground wants to paint it themselves, so Io is told to keep still.
 fn ask_to_clear() {
   if await dialog.confirm(
@@ -36,9 +39,10 @@ pub view Toolbar() {
     <IconButton label="About" on.click={keys.set_explaining(true)}>
       <Icon name={icons.info}/>
     </IconButton>
-    <label data-tip="Io opens vents by itself when it goes quiet">
+    <label data-tip={restless_tip}>
       <input
         type="checkbox"
+        data-tip={restless_tip}
         checked={playback.is_restless}
         on.change={playback.set_restless(checked)}
       />
