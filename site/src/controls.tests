@@ -174,6 +174,14 @@ test "the controls fit on a laptop's screen and across a phone's" {
   expect supply.x + supply.width <= 340 and not tab.overflows_horizontally(css("aside"))
 }
 
+test "the picture is still there on a laptop that's zoomed to 400%" {
+  set_time_limit(120s)
+  tab = open_unseen()
+  tab.resize(340, 170)
+  panel = tab.bounding_box(css("aside"))
+  expect panel.x > 100 or panel.y > 100
+}
+
 test "time can be stopped and hurried" {
   set_time_limit(120s)
   tab = open_unseen()
