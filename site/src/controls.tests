@@ -182,6 +182,19 @@ test "the picture is still there on a laptop that's zoomed to 400%" {
   expect panel.x > 100 or panel.y > 100
 }
 
+test "in a window of any shape, the picture has room and the controls fit across" {
+  set_time_limit(240s)
+  tab = open_unseen()
+  for width in [340, 450, 560, 561, 900, 901, 2000] {
+    for height in [170, 320, 700, 1400] {
+      tab.resize(width, height)
+      (picture, panel) = (tab.bounding_box(css("canvas")), tab.bounding_box(css("aside")))
+      expect picture.width > 200 and picture.height > 120 and panel.height > 120
+      expect not picture.overlaps(panel) and not tab.overflows_horizontally(css("html"))
+    }
+  }
+}
+
 test "time can be stopped and hurried" {
   set_time_limit(120s)
   tab = open_unseen()
