@@ -27,3 +27,9 @@ aside > * { flex: none; margin: 0; }
   main { grid-template: min(60dvh, 120vw) minmax(0, 1fr) / minmax(0, 1fr); }
   aside { border-left: 0; }
 }
+
+/* A window that's both narrow and low, as at a high zoom, scrolls as a whole. */
+@media (max-width: 560px) and (orientation: landscape) {
+  main { grid-template: 80dvh auto / minmax(0, 1fr); height: auto; }
+  aside { border-left: 0; }
+}
