@@ -2,6 +2,7 @@
 // can happen before the next one, as they do with two fingers or on a slow screen.
 import shading { vec2 }
 import ui_model
+import ./consent { Consent }
 import ./controls
 import ./presets { Preset }
 import ./report { Report }
@@ -24,7 +25,14 @@ test "a finger on an old vent doesn't change the recipe of one that another has 
   expect world.reports()[3].recipe == Preset.frost.recipe()
 }
 
-type Act = choose(Preset) | select(u8) | let_go | aim(Aim) | mix(Material, u8) | open(i8) | clear
+type Act =
+  | choose(Preset)
+  | select(u8)
+  | let_go
+  | aim(Aim)
+  | mix(Material, u8)
+  | open(i8)
+  | clear(Consent)
 
 data Outcome { vents: List<Report>, selected: Size?, recipe: Recipe }
 
@@ -44,8 +52,8 @@ fn perform(edit world: World, acts: [(Act, Bool)]) -> Outcome {
           controls.open(vec2(F32(east), 0))
           vents += 1
         }
-        :clear => {
-          controls.clear()
+        :clear(leave) => {
+          controls.clear(leave)
           vents = 0
         }
       }

@@ -2,6 +2,7 @@
 // and lends it to `advance`.
 import shading { Vec2, vec2 }
 import widgets/toasts
+import ./consent { Consent }
 import ./presets { Preset }
 import ./report { Report }
 import ./rules/books { Books }
@@ -45,7 +46,7 @@ pub var history = History {}
 type Order = open(Cell, Recipe) | steer(Size, Recipe)
 
 // What the next frame is to do.
-var is_clearing = false
+var clearing: Consent? = none
 var orders: List<Order> = []
 
 pub fn fit(measured: Stage) { @stage = measured }
@@ -93,8 +94,8 @@ pub fn open(place: Vec2) {
   @orders.push(:open(cell, @recipe))
 }
 
-pub fn clear() {
-  @is_clearing = true
+pub fn clear(leave: Consent) {
+  @clearing = leave
   @orders = []
   @vents = []
   @selected = none
@@ -102,11 +103,11 @@ pub fn clear() {
 
 // `is_stirring` lets Io open a vent by itself.
 pub fn advance(edit world: World, seconds: F32, is_stirring: Bool = false) {
-  claim if not old @is_clearing { world.has_kept(old world) }
+  claim if (old @clearing) is none { world.has_kept(old world) }
 
-  if @is_clearing {
+  if @clearing is not none {
     world.clear()
-    @is_clearing = false
+    @clearing = none
   }
 
   for order in @orders {

@@ -1,6 +1,6 @@
 // The buttons that act on the whole moon.
 import icons { Icon }
-import widgets/dialog
+import ../consent
 import ../controls
 import ../keys
 import ../playback
@@ -10,15 +10,9 @@ const restless_tip = "Io opens vents by itself when it goes quiet"
 
 // Someone who wants bare ground wants to paint it themselves, so Io is told to keep still.
 fn ask_to_clear() {
-  if await dialog.confirm(
-    "Start again on bare ground?",
-    detail: "Every vent and ring will be gone.",
-    accept: "Clear it",
-    is_destructive: true,
-  ) {
-    controls.clear()
-    playback.set_restless(false)
-  }
+  leave = await consent.ask() else return
+  controls.clear(leave)
+  playback.set_restless(false)
 }
 
 pub view Toolbar() {
