@@ -25,6 +25,19 @@ test "a finger on an old vent doesn't change the recipe of one that another has 
   expect world.reports()[3].recipe == Preset.frost.recipe()
 }
 
+test "a vent that Io is due to open gives way to one that the person has just opened" {
+  set_time_limit(120s)
+  var world = World(1)
+  world.clear()
+  ui_model.run(() => {
+    controls.open(vec2(0, 0))
+    controls.set_aim(Aim { speed: 400 })
+    controls.advance(edit world, 0, is_stirring: true)
+    expect controls.vents.size == 1 and controls.selected_vent?.place == vec2(3, 3)
+    expect controls.selected_vent?.recipe.aim.speed == 400
+  })
+}
+
 type Act =
   | choose(Preset)
   | select(u8)
