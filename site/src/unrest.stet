@@ -18,6 +18,9 @@ const fine_materials = [Material.yellow_sulfur, Material.red_sulfur, Material.fr
 pub fn stir(edit moon: Moon, map_size: Vec2, edit rng: Rng) {
   claim moon.has_kept(old moon) and identical(moon.land, old moon.land)
 
+  // It never steers a vent that's already there.
+  claim every number, was in old moon.vents { identical(moon.vents[number], was) }
+
   // Left alone, Io never has more than 60 vents.
   claim moon.vents.size <= max(old moon.vents.size, 60)
 

@@ -74,7 +74,12 @@ export fn World.steer(edit self, number: Size, recipe: Recipe) {
   @moon.steer(number, recipe)
 }
 
-export fn World.stir(edit self, map_size: Vec2) { unrest.stir(edit @moon, map_size, edit @rng) }
+export fn World.stir(edit self, map_size: Vec2) {
+  claim @moon.vents.size <= max(old @moon.vents.size, 60)
+  claim every number, was in old @moon.vents { identical(@moon.vents[number], was) }
+
+  unrest.stir(edit @moon, map_size, edit @rng)
+}
 
 export fn World.step(edit self, seconds: F32) {
   claim @moon.vents.size == old @moon.vents.size
