@@ -89,6 +89,27 @@ test "a vent that runs dry isn't sealed, and a new mixture wakes it" {
   expect moon.vents[0].is_erupting()
 }
 
+test "one vent's mixture sorts itself on the ground: grit, then yellow, red and frost" {
+  set_time_limit(120s)
+  var moon = Moon()
+  _ = moon.open(middle, Recipe { aim: Aim { speed: 1000 }, mixture: Tally.by(_ => 1) })
+  run(edit moon, 15)
+
+  var km = Tally {}
+  for column in -90..=90 {
+    for row in -90..=90 {
+      cell = Cell { column, row }
+      for deposit in moon.land.pile(cell) {
+        km.add(ground.material_of(deposit), cell.center().length().to_int_clamped())
+      }
+    }
+  }
+
+  mean = Tally.by(material => km.get(material) / moon.vents[0].landed.get(material))
+  expect mean.grit < 100
+    and 170 < mean.yellow_sulfur < 270 < mean.red_sulfur < 360 < mean.frost < 460
+}
+
 test "slowing a vent doesn't blur the ring of the specks that it has already thrown" {
   set_time_limit(120s)
   var moon = Moon()
