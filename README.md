@@ -9,9 +9,21 @@ three minutes the sun goes behind Jupiter, and the plumes glow in the dark.
 
 - **Press** to open a vent, and **drag** to tilt it. Start from a preset, or set its speed, tilt and
   mixture with the sliders, which steer it while it erupts.
-- **Press a vent** to see where all its grains are, and how near it is to sealing.
+- **Press a vent**, in either view, to see where all its grains are, and how near it is to sealing.
 - **Hover** over a spot, or touch it under "Read the ground", to see which eruptions covered it.
 - Pause, fast forward, or start again on bare ground. `?` lists the keys.
+
+## Questions for the owner
+
+- **Should a painting outlast a reload?** Nothing is saved, and the page doesn't warn before it goes.
+  It could warn, or save the ground, which grows by about 200 MB an hour.
+- **Does "in order" mean by first arrival?** It does here. So an eruption that began later is listed
+  on top even if it left one grain, and an older one has since buried that. They could go by their
+  newest grains instead.
+- **Should Io go still after 60 vents?** It does, to limit memory, and "Restless Io" stays checked
+  with no word of why. The page could say so. A person's own vents have no limit.
+- **Should the color be exactly that of the spot?** The picture blurs each spot with its neighbors,
+  and deeper piles count for more. Without that, the cells would show as squares.
 
 ## The rules
 
@@ -22,26 +34,29 @@ is. They hold of `World`, which is what the page calls, unless the last column s
 |-|-|-|
 | For each vent and material, the supply equals the grains below, plus those flying, plus those that really lie on the ground. None of these is ever negative, and every grain came from a vent that exists. | `moon`, `vent` | |
 | The ground keeps every fall. Opening, steering and the passing of time remove no vent, and remove or reorder no grain. | `ground`, `moon`, `world` | Starting again removes them all. |
-| A frame keeps all of that unless a clearing has been asked for. | `controls`, `frames`, `app` | That it's only asked for after a yes is tested. |
+| A frame keeps all of that unless the viewer has said yes to starting again. | `consent`, `controls`, `frames`, `app` | That one yes clears only once is tested. |
 | A vent is sealed if the grains on it outweigh its pressure, and only then. A seal is for good, and a sealed vent throws nothing and can't be steered. | `moon`, `vent`, `world` | |
 | Opening adds one full vent, with the spot and recipe that it's given. Steering changes just that vent's recipe. No vent throws what isn't in its mixture. | `moon`, `world` | Which spot, vent and recipe the controls pass is tested. |
-| A grain lands just if a step has taken it below the ground, and goes on top of the pile that's under it. | `plume`, `vent` | This is proved of `take_landed` and `lay`. That each step calls them, with the vent's place, is tested. |
+| No grain flies on below the ground. | `moon` | |
+| No grain lands in mid-air. Each goes on top of the pile at its landing place, and a step's grains are laid in the order of their landing times. | `plume`, `vent`, `ground` | This is proved of `take_landed`, `falls_of` and `receive_all`. That each step calls them, and the places and times themselves, are tested. |
 | Each pixel in the picture of the deposits is up to date. Its color depends only on its spot's top eight grains, and is scaled by the pile's depth. | `surface`, `paint`, `world` | The colors, their mixing, the scale and the drawing are tested. |
 | A spot's history has each eruption that left a grain there, once, in the order in which they first reached it, and no other. Its counts are those of the whole pile. | `history`, `world`, `controls` | Its stripes, and finding the spot under the pointer, are tested. |
 | Each figure for the ledger and the gauge is the selected vent's own when it's read. Every vent is reported, with its own place, recipe and state. | `books`, `report`, `world`, `controls` | When they're read, and how the views print them, are tested. |
 | There are as many specks to draw as there are flying grains. | `speck`, `world` | Their places and materials are tested. |
-| Io opens no vent by itself once there are 60. | `unrest` | This is proved of `unrest.stir`. That it does open them is tested. |
+| Io opens no vent by itself once there are 60, and never steers one. | `unrest`, `world` | That it does open them is tested. |
 
 A world in which time stood still would keep all of those. So these matter too, and are only tested:
 
 - That every vent erupts, with its share of the flow, in the proportions of its mixture, and that
   its grains all come down. `site/src/world.tests` has seventy vents, and a pile of over 300 grains.
 - Flight: parabolas under Io's gravity, the canopy, the rings and their order, grit landing close
-  by, and what a tilt does.
+  by, and what a tilt does. `site/src/rules/landing.tests` compares where and when grit lands with a
+  model, for frames of any length.
 - The small helpers that the claims share with the code, such as `Tally.get`, `Ground.pile`,
   `Cell.at` and `Cell.center`.
 - All that's written on the page, and the controls. `site/src/views/panel.tests` reads the figures
-  back frame by frame.
+  back frame by frame, `pointing.tests` presses in windows of any size, and `between_frames.tests`
+  does several things within one frame.
 - All that's drawn. `site/src/app.tests` looks in the picture for specks, mist, rings, grit, lava,
   Jupiter, the sun and an eclipse. It uses a software GPU, and the page hasn't been tried on a real
   one.
@@ -51,11 +66,12 @@ proved that those checks always pass, and one that failed in a frame would stop 
 
 ## What the brief left open
 
-- Eruptions that go on together mix their grains, so "in order" means by first arrival. The stripes
-  beside each name show where its grains lie in the pile.
+- Eruptions that go on together mix their grains. The stripes beside each name show where its grains
+  lie in the pile.
 - A spot is a square 6 km wide. The ground is flat and has no edge, so what falls out of sight is
   kept too. The horizon's curve, the sky and the bedrock are scenery.
-- Rock shows through a pile of fewer than eight grains. A pile's depth changes only how it's lit.
+- Rock can show through a pile of fewer than eight grains. A pile's depth changes how it's lit, and
+  how much it tints its neighbors.
 - Specks meet only those of their own plume. That frost outflies red sulfur, and red outflies
   yellow, is this world's invention, so that a mixture sorts itself into rings.
 - A vent's pressure is 1 for every 200 grains below it. A grain of frost weighs 1, sulfur 2 and
@@ -67,7 +83,7 @@ proved that those checks always pass, and one that failed in a frame would stop 
 - When fewer than two vents are erupting, and none has opened for 15 seconds, Io opens one itself,
   unless "Restless Io" is off. Starting again turns that off. Memory grows with every grain, so Io
   rests once there are 60 vents, which takes about an hour and 200 MB. You can still open more.
-- Nothing is saved. A reload begins with the same three vents.
+- Every visit begins with the same three vents.
 
 ## The code
 
