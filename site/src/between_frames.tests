@@ -38,6 +38,12 @@ test "a vent that Io is due to open gives way to one that the person has just op
   })
 }
 
+test "a vent that's opened just before starting again goes with the rest" (leave: Consent) {
+  set_time_limit(120s)
+  var world = World(1)
+  expect perform(edit world, [(:open(0), false), (:clear(leave), false)]).vents.is_empty()
+}
+
 type Act =
   | choose(Preset)
   | select(u8)

@@ -96,6 +96,25 @@ test "a press right on a vent selects it, even if a neighbor's handle is close b
   })
 }
 
+test "a press just above the map selects a vent at its north edge" {
+  ui_model.run(() => {
+    vent = Setting { width: 200, height: 200, east: 0, south: -80 }.open_vent(Aim { speed: 400 })
+    controls.select(none)
+    stroke(on_screen(vent.place) - vec2(0, 12), Vec2.zero())
+    expect controls.selected == 0
+  })
+}
+
+test "a vent that's 15 pixels from the selected one can be pressed" {
+  ui_model.run(() => {
+    controls.fit(Stage(600, 500))
+    controls.open(vec2(3, 3))
+    controls.open(vec2(48, 3))
+    stroke(on_screen(vec2(3, 3)), Vec2.zero())
+    expect controls.selected == 0
+  })
+}
+
 test "the marked spot stays in sight, wherever it's dragged and however the window changes" (
   first: (Pixels, Pixels),
   second: (Pixels, Pixels),
