@@ -34,7 +34,7 @@ is. They hold of `World`, which is what the page calls, unless the last column s
 |-|-|-|
 | For each vent and material, the supply equals the grains below, plus those flying, plus those that really lie on the ground. None of these is ever negative, and every grain came from a vent that exists. | `moon`, `vent` | |
 | The ground keeps every fall. Opening, steering and the passing of time remove no vent, and remove or reorder no grain. | `ground`, `moon`, `world` | Starting again removes them all. |
-| A frame keeps all of that unless the viewer has said yes to starting again. | `consent`, `controls`, `frames`, `app` | That one yes clears only once is tested. |
+| A frame keeps all of that unless the viewer has said yes to starting again. | `consent`, `choices`, `controls`, `frames`, `app` | That one yes clears only once is tested. |
 | A vent is sealed if the grains on it outweigh its pressure, and only then. A seal is for good, and a sealed vent throws nothing and can't be steered. | `moon`, `vent`, `world` | |
 | Opening adds one full vent, with the spot and recipe that it's given. Steering changes just that vent's recipe. No vent throws what isn't in its mixture. | `moon`, `world` | Which spot, vent and recipe the controls pass is tested. |
 | No grain flies on below the ground. | `moon` | |
@@ -88,7 +88,8 @@ proved that those checks always pass, and one that failed in a frame would stop 
 ## The code
 
 `rules/` is the simulation. `world.stet` wraps it and runs as Wasm, `scene/` draws it, and `views/`
-is the page around the picture. `frames.stet` has the loop that joins them.
+is the page around the picture. `choices.stet` has what the viewer has asked for, and `frames.stet`
+has the loop that joins them all.
 
 The page uses Stet's look, icons, data table, tabs, dialog, toasts, tooltips and shortcuts. It
 leaves out extra/panes, since the two views are one canvas at one scale, and zoomable and gestures,

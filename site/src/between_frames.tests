@@ -1,9 +1,8 @@
-// A page test has a frame after each step. These call the controls directly, so that several things
+// A page test has a frame after each step. These make the choices directly, so that several things
 // can happen before the next one, as they do with two fingers or on a slow screen.
 import shading { vec2 }
-import ui_model
 import ./consent { Consent }
-import ./controls
+import ./choices { Choices }
 import ./presets { Preset }
 import ./report { Report }
 import ./rules/flight { Aim }
@@ -14,13 +13,12 @@ import ./world { World }
 test "a finger on an old vent doesn't change the recipe of one that another has just opened" {
   set_time_limit(120s)
   var world = World(1)
-  ui_model.run(() => {
-    controls.advance(edit world, 0)
-    controls.choose(:frost)
-    controls.open(vec2(0, 0))
-    controls.select(1)
-    controls.advance(edit world, 0)
-  })
+  var chosen = Choices()
+  chosen.advance(edit world, 0)
+  chosen.choose(:frost)
+  chosen.open(vec2(0, 0))
+  chosen.select(1)
+  chosen.advance(edit world, 0)
 
   expect world.reports()[3].recipe == Preset.frost.recipe()
 }
@@ -29,13 +27,12 @@ test "a vent that Io is due to open gives way to one that the person has just op
   set_time_limit(120s)
   var world = World(1)
   world.clear()
-  ui_model.run(() => {
-    controls.open(vec2(0, 0))
-    controls.set_aim(Aim { speed: 400 })
-    controls.advance(edit world, 0, is_stirring: true)
-    expect controls.vents.size == 1 and controls.selected_vent?.place == vec2(3, 3)
-    expect controls.selected_vent?.recipe.aim.speed == 400
-  })
+  var chosen = Choices()
+  chosen.open(vec2(0, 0))
+  chosen.set_aim(Aim { speed: 400 })
+  chosen.advance(edit world, 0, is_stirring: true)
+  expect chosen.vents.size == 1 and chosen.selected_vent()?.place == vec2(3, 3)
+  expect chosen.selected_vent()?.recipe.aim.speed == 400
 }
 
 test "a vent that's opened just before starting again goes with the rest" (leave: Consent) {
@@ -57,32 +54,31 @@ data Outcome { vents: List<Report>, selected: Size?, recipe: Recipe }
 
 // Each act comes with whether a frame follows it. Time stands still.
 fn perform(edit world: World, acts: [(Act, Bool)]) -> Outcome {
-  ui_model.run(() => {
-    world.clear()
-    var vents = 0
-    for (act, has_frame) in acts {
-      match act {
-        :choose(preset) => controls.choose(preset)
-        :select(lot) => if vents > 0 { controls.select(lot % vents) }
-        :let_go => controls.select(none)
-        :aim(aim) => controls.set_aim(aim)
-        :mix(material, parts) => controls.set_parts(material, parts)
-        :open(east) => {
-          controls.open(vec2(F32(east), 0))
-          vents += 1
-        }
-        :clear(leave) => {
-          controls.clear(leave)
-          vents = 0
-        }
+  var chosen = Choices()
+  world.clear()
+  var vents = 0
+  for (act, has_frame) in acts {
+    match act {
+      :choose(preset) => chosen.choose(preset)
+      :select(lot) => if vents > 0 { chosen.select(lot % vents) }
+      :let_go => chosen.select(none)
+      :aim(aim) => chosen.set_aim(aim)
+      :mix(material, parts) => chosen.set_parts(material, parts)
+      :open(east) => {
+        chosen.open(vec2(F32(east), 0))
+        vents += 1
       }
-
-      if has_frame { controls.advance(edit world, 0) }
+      :clear(leave) => {
+        chosen.clear(leave)
+        vents = 0
+      }
     }
 
-    controls.advance(edit world, 0)
-    Outcome { vents: world.reports(), selected: controls.selected, recipe: controls.recipe }
-  })
+    if has_frame { chosen.advance(edit world, 0) }
+  }
+
+  chosen.advance(edit world, 0)
+  Outcome { vents: world.reports(), selected: chosen.selected, recipe: chosen.recipe }
 }
 
 test "what a person's acts do doesn't depend on where the frames fall" (

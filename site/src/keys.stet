@@ -3,7 +3,6 @@ import shading { Vec2, vec2 }
 import widgets/shortcuts { Command }
 import ./controls
 import ./playback
-import ./pointing
 import ./rules/ground { cell_km }
 
 // How far an arrow key moves the marked spot, in kilometers. With Shift it moves by one cell.
@@ -43,7 +42,7 @@ pub fn press_in_picture(event: KeyEvent) {
     "ArrowRight" => move_spot(vec2(km, 0))
     "ArrowUp" => move_spot(vec2(0, -km))
     "ArrowDown" => move_spot(vec2(0, km))
-    "Enter" => pointing.tap(controls.spot)
+    "Enter" => controls.tap(controls.spot)
     else => return
   }
 

@@ -1,7 +1,8 @@
 // The controls beside the picture.
 import icons { Icon }
 import widgets/tabs
-import ../controls { Tool }
+import ../choices { Tool }
+import ../controls
 import ./core { Core }
 import ./ledger { Gauge, Ledger }
 import ./recipe { Presets, Sliders, VentChooser }

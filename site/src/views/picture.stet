@@ -21,11 +21,11 @@ pub view Picture() {
       aria-label="Io, edge on and from above"
       on.mount={await frames.play(element)}
       on.keydown={keys.press_in_picture(event)}
-      on.pointerdown={if event.button == 0 { pointing.press(pointer_of(event)) }}
-      on.pointermove={pointing.move(pointer_of(event))}
+      on.pointerdown={if event.button == 0 { controls.press(pointer_of(event)) }}
+      on.pointermove={controls.move(pointer_of(event))}
       on.pointerleave={controls.hover(none)}
-      on.pointerup={pointing.release(event.id)}
-      on.pointercancel={pointing.release(event.id)}
+      on.pointerup={controls.release(event.id)}
+      on.pointercancel={controls.release(event.id)}
     ></canvas>
     <Overlay stage={controls.stage}/>
     <hgroup>

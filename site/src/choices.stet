@@ -1,0 +1,114 @@
+// What the viewer has chosen, and what the next frame is to do about it.
+import shading { Vec2, vec2 }
+import ./consent { Consent }
+import ./presets { Preset }
+import ./report { Report }
+import ./rules/flight { Aim }
+import ./rules/ground { Cell }
+import ./rules/materials { Material }
+import ./rules/vent { Recipe, Vent }
+import ./scene/stage { Stage }
+import ./world { World }
+
+// What a press does.
+pub type Tool = open | read
+
+// An order says all that it means, since the choices may change again before it's carried out.
+type Order = open(Cell, Recipe) | steer(Size, Recipe)
+
+pub type Choices {
+  pub tool: Tool = :open,
+  // The canvas's layout, with `pixel` as the size of one of CSS's.
+  pub stage: Stage,
+  // These already show any orders that are waiting for a frame.
+  pub readonly vents: List<Report> = [],
+  pub readonly selected: Size? = none,
+  // This is the selected vent's recipe, and the one that the next vent will have.
+  pub readonly recipe: Recipe,
+  pub hovered: Vec2? = none,
+  touched: Vec2,
+  clearing: Consent? = none,
+  orders: List<Order> = [],
+}
+
+// The marked spot begins where two of the first rings cross.
+pub fn Choices.new() -> Choices {
+  Choices { stage: Stage(800, 600), recipe: Preset.target.recipe(), touched: vec2(102, -81) }
+}
+
+pub fn Choices.selected_vent(self) -> Report? {
+  @vents.first_where(vent => vent.number == @selected)
+}
+
+pub fn Choices.can_steer(self) -> Bool { @selected_vent()?.state != :sealed }
+
+// The ground is read under the mouse, or else where it was last touched.
+pub fn Choices.spot(self) -> Vec2 { @stage.nearest_on_map(@hovered else @touched) }
+
+pub spec fn Choices.has_consent(self) -> Bool { @clearing is not none }
+
+// A preset is for the next vent, so the selected one is let go.
+pub fn Choices.choose(edit self, preset: Preset) {
+  @selected = none
+  @recipe = preset.recipe()
+}
+
+pub fn Choices.select(edit self, number: Size?) {
+  @selected = number
+  if @selected_vent() is some(vent) { @recipe = vent.recipe }
+}
+
+pub fn Choices.set_aim(edit self, aim: Aim) { @set_recipe(Recipe { ..@recipe, aim }) }
+
+pub fn Choices.set_parts(edit self, material: Material, parts: Int) {
+  var mixture = @recipe.mixture
+  mixture.add(material, parts - mixture.get(material))
+  @set_recipe(Recipe { ..@recipe, mixture })
+}
+
+fn Choices.set_recipe(edit self, recipe: Recipe) {
+  if not @can_steer() { return }
+  @recipe = recipe
+  number = @selected else return
+  @vents[number].recipe = recipe
+  @orders.push(:steer(number, recipe))
+}
+
+pub fn Choices.touch(edit self, place: Vec2) {
+  @touched = place
+  @hovered = none
+}
+
+pub fn Choices.open(edit self, place: Vec2) {
+  (number, cell) = (@vents.size, Cell.at(place))
+  @vents.push(Report(number, Vent(cell, @recipe)))
+  @selected = number
+  @orders.push(:open(cell, @recipe))
+}
+
+pub fn Choices.clear(edit self, leave: Consent) {
+  @clearing = leave
+  @orders = []
+  @vents = []
+  @selected = none
+}
+
+// `is_stirring` lets Io open a vent by itself.
+pub fn Choices.advance(edit self, edit world: World, seconds: F32, is_stirring: Bool = false) {
+  claim if not old @has_consent() { world.has_kept(old world) }
+
+  if @clearing.take() is not none { world.clear() }
+  for order in @orders {
+    match order {
+      :open(cell, recipe) => _ = world.open(cell, recipe)
+      :steer(number, recipe) => world.steer(number, recipe)
+    }
+  }
+
+  @orders = []
+
+  // This comes after the orders, whose vents have already been given their numbers.
+  if is_stirring { world.stir(@stage.map_size()) }
+  if seconds > 0 { world.step(seconds) }
+  @vents = world.reports()
+}
