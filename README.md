@@ -13,17 +13,22 @@ three minutes the sun goes behind Jupiter, and the plumes glow in the dark.
 - **Hover** over a spot, or touch it under "Read the ground", to see which eruptions covered it.
 - Pause, fast forward, or start again on bare ground. `?` lists the keys.
 
-## Questions for the owner
+## The owner's rules
 
-- **Should a painting outlast a reload?** Nothing is saved, and the page doesn't warn before it goes.
-  It could warn, or save the ground, which grows by about 200 MB an hour.
-- **Does "in order" mean by first arrival?** It does here. So an eruption that began later is listed
-  on top even if it left one grain, and an older one has since buried that. They could go by their
-  newest grains instead.
-- **Should Io go still after 60 vents?** It does, to limit memory, and "Restless Io" stays checked
-  with no word of why. The page could say so. A person's own vents have no limit.
-- **Should the color be exactly that of the spot?** The picture blurs each spot with its neighbors,
-  and deeper piles count for more. Without that, the cells would show as squares.
+- **The page warns, and doesn't save.** The browser asks before a reload, a close or a move to
+  another address, just when you have work of your own on the moon. You have from the moment that
+  you open a vent, or change the speed, tilt, bearing or mixture of one that exists, even while
+  paused, and even if you then change it back or it seals. Nothing else is work, and only a yes to
+  "Start again" ends it. If you stay, you lose nothing. Some phones never ask, so "About" says that
+  nothing is saved.
+- **"In order" means by first arrival,** so that rows don't jump about, and a list that has rows says
+  so. Exactly one row says "at the surface": that of the eruption that left the pile's top grain,
+  when the counts beside it were read. Nothing else shifts when that mark moves.
+- **Io rests at 60 vents, and says so** by "Restless Io", just when that's checked and the moon has
+  60 vents or more. Every vent counts, sealed or not, whoever opened it. The box stays checked and
+  usable, and your own vents have no limit.
+- **The blur is wanted.** The picture blurs each spot with its neighbors, and deeper piles count for
+  more. Without that, the cells would show as squares.
 
 ## The rules
 
