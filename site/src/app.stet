@@ -1,4 +1,5 @@
 // The page: Io's picture, and a panel of controls.
+import router
 import site
 import widgets/dialog
 import widgets/toasts
@@ -12,6 +13,12 @@ import ./views/toolbar
 import ./world { World }
 
 const config = site.Config { wasm: ["site/src/world"] }
+
+task ask_before_losing_work {
+  run while controls.has_work
+
+  await router.ask_before_leaving("Leave Io? Your painting isn't saved.")
+}
 
 view Page() {
   // There's one way to clear the moon, and it goes through the toolbar's question.

@@ -41,6 +41,29 @@ test "a vent that's opened just before starting again goes with the rest" (leave
   expect perform(edit world, [(:open(0), false), (:clear(leave), false)]).vents.is_empty()
 }
 
+test "a vent that's opened just after starting again is work, once the frame has cleared the rest" (
+  leave: Consent,
+) {
+  set_time_limit(120s)
+  var world = World(1)
+  outcome = perform(edit world, [(:clear(leave), false), (:open(0), false)])
+  expect outcome.vents.size == 1 and outcome.has_work
+}
+
+test "asking for the recipe that a vent already has isn't work, but changing it and back is" {
+  set_time_limit(120s)
+  var world = World(1)
+  var chosen = Choices()
+  chosen.advance(edit world, 0)
+  chosen.select(1)
+  chosen.set_aim(Aim { speed: 1100 })
+  chosen.set_parts(:frost, 15)
+  expect not chosen.has_work
+
+  for parts in [16, 15] { chosen.set_parts(:frost, parts) }
+  expect chosen.has_work
+}
+
 type Act =
   | choose(Preset)
   | select(u8)
@@ -50,7 +73,7 @@ type Act =
   | open(i8)
   | clear(Consent)
 
-data Outcome { vents: List<Report>, selected: Size?, recipe: Recipe }
+data Outcome { vents: List<Report>, selected: Size?, recipe: Recipe, has_work: Bool }
 
 // Each act comes with whether a frame follows it. Time stands still.
 fn perform(edit world: World, acts: [(Act, Bool)]) -> Outcome {
@@ -78,7 +101,12 @@ fn perform(edit world: World, acts: [(Act, Bool)]) -> Outcome {
   }
 
   chosen.advance(edit world, 0)
-  Outcome { vents: world.reports(), selected: chosen.selected, recipe: chosen.recipe }
+  Outcome {
+    vents: world.reports(),
+    selected: chosen.selected,
+    recipe: chosen.recipe,
+    has_work: chosen.has_work,
+  }
 }
 
 test "what a person's acts do doesn't depend on where the frames fall" (

@@ -25,6 +25,8 @@ pub type Choices {
   pub readonly selected: Size? = none,
   // This is the selected vent's recipe, and the one that the next vent will have.
   pub readonly recipe: Recipe,
+  // Whether the viewer has opened or changed a vent since the moon was last cleared.
+  pub readonly has_work: Bool = false,
   pub hovered: Vec2? = none,
   touched: Vec2,
   clearing: Consent? = none,
@@ -70,7 +72,11 @@ fn Choices.set_recipe(edit self, recipe: Recipe) {
   if not @can_steer() { return }
   @recipe = recipe
   number = @selected else return
+
+  // A drag can ask for the aim that a vent already has, and that isn't work.
+  if recipe == @vents[number].recipe { return }
   @vents[number].recipe = recipe
+  @has_work = true
   @orders.push(:steer(number, recipe))
 }
 
@@ -83,6 +89,7 @@ pub fn Choices.open(edit self, place: Vec2) {
   (number, cell) = (@vents.size, Cell.at(place))
   @vents.push(Report(number, Vent(cell, @recipe)))
   @selected = number
+  @has_work = true
   @orders.push(:open(cell, @recipe))
 }
 
@@ -91,6 +98,7 @@ pub fn Choices.clear(edit self, leave: Consent) {
   @orders = []
   @vents = []
   @selected = none
+  @has_work = false
 }
 
 // `is_stirring` lets Io open a vent by itself.

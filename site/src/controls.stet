@@ -26,6 +26,7 @@ pub live selected = @chosen.selected
 pub live selected_vent = @chosen.selected_vent()
 pub live can_steer = @chosen.can_steer()
 pub live spot = @chosen.spot()
+pub live has_work = @chosen.has_work
 
 pub var history = History {}
 pub var books: Books? = none

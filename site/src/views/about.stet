@@ -19,6 +19,7 @@ pub view About(on.close) {
       "Press a vent to steer it as it erupts. Try slowing one to paint a smaller ring, or leaning "
       "a spray of cinders onto a neighbor to bury it."
     </p>
+    <p>"Nothing is saved. If you reload, close or leave this page, your painting is gone."</p>
     <shortcuts.Sheet commands={keys.commands}/>
     <p class="hint">
       "In the picture, the arrow keys move the ◇ and Enter presses there. Hold Shift for small "
