@@ -9,12 +9,12 @@ const most_bands = 48
 pub data Stripe { key band: Int, material: Material }
 
 // One eruption's part of a pile. Eruptions that went on together have grains between each other's.
-pub data Layer { key vent: Int, grains: Int, stripes: List<Stripe> }
+pub data Layer { key vent: Int, grains: Int, stripes: List<Stripe>, is_at_surface: Bool }
 
 pub data History { grains: Int = 0, bands: Int = 0, layers: List<Layer> = [] }
 
 pub spec fn History.tells_of(self, pile: [Deposit]) -> Bool {
-  @is_complete(pile) and @is_in_order(pile) and @has_true_counts(pile)
+  @is_complete(pile) and @is_in_order(pile) and @has_true_counts(pile) and @has_true_surface(pile)
 }
 
 // Every eruption that left a grain here is listed, and no other is.
@@ -35,6 +35,13 @@ spec fn History.is_in_order(self, pile: [Deposit]) -> Bool {
 spec fn History.has_true_counts(self, pile: [Deposit]) -> Bool {
   @grains == pile.size and every layer in @layers {
     layer.grains == pile.count(deposit => vent_of(deposit) == layer.vent)
+  }
+}
+
+// The eruption that left the top grain is marked, and no other is.
+spec fn History.has_true_surface(self, pile: [Deposit]) -> Bool {
+  every layer in @layers {
+    layer.is_at_surface == (pile.size > 0 and layer.vent == vent_of(pile[pile.size - 1]))
   }
 }
 
@@ -77,6 +84,7 @@ fn layer_of(pile: [Deposit], vent: Int, bands: Int) -> Layer {
     vent,
     grains: pile.count(deposit => vent_of(deposit) == vent),
     stripes: stripes_of(pile, vent, bands),
+    is_at_surface: pile.last() is some(top) and vent_of(top) == vent,
   }
 }
 

@@ -17,6 +17,20 @@ test "a single grain in a deep pile still has a stripe" {
   expect layers[1].stripes == [Stripe { band: 24, material: :red_sulfur }]
 }
 
+test "the mark goes to whichever eruption left the top grain, and the order stays" {
+  (amirani, pele, loki) = (0, 1, 3)
+  var pile = [pele, amirani, loki, amirani].map(vent => deposit_of(vent, :frost))
+  expect rows_of(pile) == [(loki, 1, false), (amirani, 2, true), (pele, 1, false)]
+
+  pile.push(deposit_of(pele, :grit))
+  expect rows_of(pile) == [(loki, 1, false), (amirani, 2, false), (pele, 2, true)]
+}
+
+// From the top, as the page lists them.
+fn rows_of(pile: [Deposit]) -> List<(Int, Int, Bool)> {
+  History(pile).layers.reversed().map(layer => (layer.vent, layer.grains, layer.is_at_surface))
+}
+
 // With few vents, a generated pile often has one come back.
 type FewVents = Int where 0 <= it < 4
 

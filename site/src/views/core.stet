@@ -1,4 +1,4 @@
-// The eruptions that have covered a spot, with the latest on top, as on the ground.
+// The eruptions that have covered a spot, with the last to arrive on top.
 import ../report { name_of }
 import ../rules/history { History, Layer }
 
@@ -8,6 +8,7 @@ pub view Core(history: History) {
     if history.layers.is_empty() {
       <p class="hint">"No eruption has reached this spot yet."</p>
     } else {
+      <p class="hint">"In the order they first arrived"</p>
       <ol reversed>
         for order, layer in reverse history.layers {
           <Row order={order + 1} layer={layer} bands={history.bands}/>
@@ -21,6 +22,7 @@ pub view Core(history: History) {
 view Row(order: Int, layer: Layer, bands: Int) {
   <li>
     <span class="eruption">"{order}. {name_of(layer.vent)}"</span>
+    if layer.is_at_surface { <span class="surface">"at the surface"</span> }
     <svg viewBox="0 0 {bands} 1" preserveAspectRatio="none" aria-hidden="true">
       for stripe in layer.stripes {
         <rect class="of-{stripe.material.name}" x={stripe.band} width="0.88" height="1"/>

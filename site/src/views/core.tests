@@ -1,0 +1,111 @@
+// These read back the mark on the eruption that's at a spot's surface.
+import test_tabs { BrowserTab, becomes_true, css, wait }
+import ../looking { numbers, open_unseen }
+
+with test_tabs
+
+const order_words = "In the order they first arrived"
+
+fn open_bare() -> BrowserTab {
+  tab = open_unseen()
+  tab.click("Start again")
+  tab.click("Clear it")
+  wait(200ms)
+  tab
+}
+
+// The rows that have the mark. It's within its row, and not hidden from a screen reader.
+fn marked(tab: BrowserTab) -> List<Text> {
+  marks = tab.texts(css("li > .surface:not([aria-hidden], [aria-hidden] *)"))
+  rows = tab.texts(css("li:has(.surface) .eruption"))
+  expect marks == List.filled(rows.size, Text("at the surface"))
+  rows
+}
+
+test "a bare spot has no mark and no words about order, and a lone eruption has both" {
+  set_time_limit(120s)
+  tab = open_bare()
+  expect tab.is_visible("No eruption has reached this spot yet.")
+  expect not tab.is_visible(order_words) and not tab.is_visible("at the surface")
+
+  tab.click("Gold halo")
+  looking.press(tab, 200, 355)
+  tab.click("Read the ground")
+  looking.press(tab, 282, 355)
+  tab.click("Fast forward")
+  expect becomes_true(10s, () => tab.count(css(".eruption")) > 0)
+  expect tab.texts(css(".eruption")) == ["1. Amirani"] and marked(tab) == ["1. Amirani"]
+  expect tab.is_visible(order_words) and tab.is_visible("at the surface")
+}
+
+// A pixel is 3 km.
+test "an older eruption that has buried a newer one is listed below it, and has the mark" {
+  set_time_limit(360s)
+  tab = open_bare()
+  tab.click("Gold halo")
+  looking.press(tab, 201, 356)
+  wait(10s)
+  tab.click("Cinders")
+  looking.press(tab, 261, 356)
+  tab.click("Fast forward")
+  wait(30s)
+  tab.click("Read the ground")
+  looking.press(tab, 283, 356)
+  expect tab.texts(css(".eruption")) == ["2. Pele", "1. Amirani"]
+  expect marked(tab) == ["1. Amirani"]
+}
+
+// Two like vents, on either side of the spot that's read.
+fn open_between_twins() -> BrowserTab {
+  tab = open_bare()
+  tab.click("Gold halo")
+  for x in [218, 382] { looking.press(tab, x, 355) }
+  tab.click("Read the ground")
+  looking.press(tab, 300, 355)
+  tab.resize(390, 1000)
+  expect becomes_true(60s, () => tab.count(css(".eruption")) == 2)
+  tab
+}
+
+test "while two plumes fall together, the mark keeps up with the counts, and nothing else shifts" {
+  set_time_limit(360s)
+  tab = open_between_twins()
+  others = css("section, section p, li, li > :not(.surface), aside footer")
+  (rows, layout) = (tab.texts(css(".eruption")), tab.bounding_boxes(others))
+  var counts = numbers(tab, ".grains"), mark = marked(tab), moves = 0
+  for _ in 0..600 {
+    wait(100ms)
+    (new_counts, new_mark) = (numbers(tab, ".grains"), marked(tab))
+    gainers = [0, 1].filter(row => new_counts[row] > counts[row]).map(row => rows[row])
+    expect new_mark.size == 1
+      and if gainers.is_empty() { new_mark == mark } else { gainers.has(new_mark[0]) }
+    expect tab.texts(css(".eruption")) == rows and tab.bounding_boxes(others) == layout
+    if new_mark != mark { moves += 1 }
+    counts = new_counts
+    mark = new_mark
+    if moves == 4 { break }
+  }
+
+  expect moves == 4
+}
+
+test "on a phone, the mark fits beside a long name and covers nothing" {
+  set_time_limit(240s)
+  tab = open_bare()
+  tab.click("Pause")
+  for material in ["Red sulfur", "Frost", "Grit"] { tab.type(material, "0") }
+  for at in 0..26 { looking.press(tab, 20 + at % 7 * 22, 250 + at / 7 * 22) }
+  tab.click("Gold halo")
+  looking.press(tab, 382, 355)
+  tab.click("Read the ground")
+  looking.press(tab, 300, 355)
+  tab.click("Fast forward")
+  tab.resize(390, 1000)
+  expect becomes_true(20s, () => marked(tab) == ["1. Prometheus 2"])
+
+  (mark, row) = (tab.bounding_box(css(".surface")), tab.bounding_box(css("li")))
+  expect mark.x >= 0 and mark.x + mark.width <= 390 and mark.y + mark.height <= row.y + row.height
+  expect not tab.bounding_boxes(css("li > :not(.surface)")).any(other => other.overlaps(mark))
+  expect not tab.overflows_horizontally(css("aside"))
+    and not tab.overflows_horizontally(css(".surface"))
+}
