@@ -22,6 +22,9 @@ aside > * { flex: none; margin: 0; }
 .tool { display: grid; grid-template-columns: minmax(0, 1fr); gap: 0.6rem; padding: 0; }
 .hint { margin: 0; font-size: 0.8rem; color: var(--muted-foreground); }
 
+/* A control that gets the focus is scrolled clear of the toolbar, and of its line about resting. */
+.tool :is(button, select, input) { scroll-margin-bottom: 4.5rem; }
+
 /* On a phone the picture stays in sight while the controls scroll below it. */
 @media (max-width: 900px) and (orientation: portrait) {
   main { grid-template: min(60dvh, 120vw) minmax(0, 1fr) / minmax(0, 1fr); }

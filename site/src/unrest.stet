@@ -8,7 +8,7 @@ import ./rules/moon { Moon }
 import ./rules/vent { Recipe, Vent }
 
 // The ground keeps every grain, so a page that's left alone has to stop adding them at some point.
-const most_vents = 60
+pub const most_vents = 60
 
 const fewest_erupting = 2
 const seconds_between: F32 = 15
@@ -32,8 +32,11 @@ pub fn stir(edit moon: Moon, map_size: Vec2, edit rng: Rng) {
   _ = moon.open(Cell.at(place), choose_recipe(chief, edit rng))
 }
 
+// The page asks this too, so that it says Io is resting just when it is.
+pub fn is_at_limit(vent_count: Int) -> Bool { vent_count >= most_vents }
+
 fn is_due(vents: [Vent]) -> Bool {
-  vents.size < most_vents
+  not is_at_limit(vents.size)
     and vents.count(vent => vent.is_erupting()) < fewest_erupting
     and vents.all(vent => vent.age > seconds_between)
 }

@@ -4,6 +4,7 @@ import ../consent
 import ../controls
 import ../keys
 import ../playback
+import ../unrest
 
 // The label shows this to a mouse, and its box to the keyboard.
 const restless_tip = "Io opens vents by itself when it goes quiet"
@@ -16,7 +17,15 @@ fn ask_to_clear() {
 }
 
 pub view Toolbar() {
+  live is_resting = playback.is_restless and unrest.is_at_limit(controls.vents.size)
+
   <footer>
+    // This is above the box, so that the box stays under the pointer as the words come and go.
+    <p class="hint" role="status">
+      if @is_resting {
+        "Io rests after {unrest.most_vents} vents. You can still open your own."
+      }
+    </p>
     <IconButton label="Pause" aria-pressed={playback.is_paused} on.click={playback.toggle_pause()}>
       <Icon name={icons.pause}/>
     </IconButton>
