@@ -32,9 +32,22 @@ pub type Choices {
   clearing: Consent? = none,
   orders: List<Order> = [],
 }
+  // No order is ever on its way to the moon without counting as work.
+  claim @has_work or @orders.is_empty()
+  // Work begins just when the viewer adds a vent or changes a recipe, and only a yes ends it.
+  claim every method except [clear, advance] {
+    @has_work == (old @has_work or not have_same_recipes(@vents, old @vents))
+  }
+
+spec fn have_same_recipes(vents: [Report], earlier: [Report]) -> Bool {
+  vents.size == earlier.size
+    and every number, vent in vents { vent.recipe == earlier[number].recipe }
+}
 
 // The marked spot begins where two of the first rings cross.
 pub fn Choices.new() -> Choices {
+  claim not result.has_work
+
   Choices { stage: Stage(800, 600), recipe: Preset.target.recipe(), touched: vec2(102, -81) }
 }
 
@@ -94,6 +107,8 @@ pub fn Choices.open(edit self, place: Vec2) {
 }
 
 pub fn Choices.clear(edit self, leave: Consent) {
+  claim not @has_work and @has_consent()
+
   @clearing = leave
   @orders = []
   @vents = []
@@ -104,6 +119,11 @@ pub fn Choices.clear(edit self, leave: Consent) {
 // `is_stirring` lets Io open a vent by itself.
 pub fn Choices.advance(edit self, edit world: World, seconds: F32, is_stirring: Bool = false) {
   claim if not old @has_consent() { world.has_kept(old world) }
+  claim world.is_reported_by(@vents)
+
+  // Nothing that the moon does is work or ends it, and nothing is done for someone who has none.
+  claim @has_work == old @has_work
+  claim if not old @has_work { World.open never called and World.steer never called }
 
   if @clearing.take() is not none { world.clear() }
   for order in @orders {

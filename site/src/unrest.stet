@@ -24,6 +24,12 @@ pub fn stir(edit moon: Moon, map_size: Vec2, edit rng: Rng) {
   // Left alone, Io never has more than 60 vents.
   claim moon.vents.size <= max(old moon.vents.size, 60)
 
+  // Below that it never rests: if nothing erupts and no vent is new, it opens one.
+  claim if old moon.vents.size < 60
+      and every vent in old moon.vents { not vent.is_erupting() and vent.age > 15 } {
+    moon.vents.size == old moon.vents.size + 1
+  }
+
   if not is_due(moon.vents) { return }
 
   // The materials take turns, so that each ring stands out from the last.
@@ -33,7 +39,11 @@ pub fn stir(edit moon: Moon, map_size: Vec2, edit rng: Rng) {
 }
 
 // The page asks this too, so that it says Io is resting just when it is.
-pub fn is_at_limit(vent_count: Int) -> Bool { vent_count >= most_vents }
+pub fn is_at_limit(vent_count: Int) -> Bool {
+  claim result == (vent_count >= 60)
+
+  vent_count >= most_vents
+}
 
 fn is_due(vents: [Vent]) -> Bool {
   not is_at_limit(vents.size)

@@ -90,7 +90,7 @@ export fn World.step(edit self, seconds: F32) {
   @paint.refresh(dusted, @moon.land)
 }
 
-spec fn World.is_reported_by(self, reports: [Report]) -> Bool {
+pub spec fn World.is_reported_by(self, reports: [Report]) -> Bool {
   reports.size == @moon.vents.size
     and every number, vent in @moon.vents { reports[number].tells_of(number, vent) }
 }

@@ -48,6 +48,9 @@ spec fn History.has_true_surface(self, pile: [Deposit]) -> Bool {
 pub fn History.new(pile: [Deposit]) -> History {
   claim result.tells_of(pile)
 
+  // A list that has rows never lacks the mark, and never has two.
+  claim pile.is_empty() or result.layers.count(layer => layer.is_at_surface) == 1
+
   bands = min(pile.size, most_bands)
   vents = vents_in(pile)
   layers = vents.map(vent => layer_of(pile, vent, bands))
