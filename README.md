@@ -16,11 +16,11 @@ three minutes the sun goes behind Jupiter, and the plumes glow in the dark.
 ## The owner's rules
 
 - **The page warns, and doesn't save.** The browser asks before a reload, a close or a move to
-  another address, just when you have work of your own on the moon. You have from the moment that
+  another address, just when you have work of your own on the moon. Work begins the moment that
   you open a vent, or change the speed, tilt, bearing or mixture of one that exists, even while
-  paused, and even if you then change it back or it seals. Nothing else is work, and only a yes to
-  "Start again" ends it. If you stay, you lose nothing. Some phones never ask, so "About" says that
-  nothing is saved.
+  paused. It lasts if you change that back, or the vent seals. Nothing else is work, and only a yes
+  to "Start again" ends it. If you stay, you lose nothing. Some phones never ask, so "About" says
+  that nothing is saved.
 - **"In order" means by first arrival,** so that rows don't jump about, and a list that has rows says
   so. Exactly one row says "at the surface": that of the eruption that left the pile's top grain,
   when the counts beside it were read. Nothing else shifts when that mark moves.
@@ -40,15 +40,18 @@ is. They hold of `World`, which is what the page calls, unless the last column s
 | For each vent and material, the supply equals the grains below, plus those flying, plus those that really lie on the ground. None of these is ever negative, and every grain came from a vent that exists. | `moon`, `vent` | |
 | The ground keeps every fall. Opening, steering and the passing of time remove no vent, and remove or reorder no grain. | `ground`, `moon`, `world` | Starting again removes them all. |
 | A frame keeps all of that unless the viewer has said yes to starting again. | `consent`, `choices`, `controls`, `frames`, `app` | That one yes clears only once is tested. |
+| You have work of your own from when you add a vent or change one's recipe, until a yes to starting again, and at no other time. Nothing that the moon does begins or ends it. | `choices` | This is proved of `Choices`. What each control does to that, and that the browser then asks, are tested. That staying loses nothing was only tried by hand, in Chromium. |
 | A vent is sealed if the grains on it outweigh its pressure, and only then. A seal is for good, and a sealed vent throws nothing and can't be steered. | `moon`, `vent`, `world` | |
 | Opening adds one full vent, with the spot and recipe that it's given. Steering changes just that vent's recipe. No vent throws what isn't in its mixture. | `moon`, `world` | Which spot, vent and recipe the controls pass is tested. |
 | No grain flies on below the ground. | `moon` | |
 | No grain lands in mid-air. Each goes on top of the pile at its landing place, and a step's grains are laid in the order of their landing times. | `plume`, `vent`, `ground` | This is proved of `take_landed`, `falls_of` and `receive_all`. That each step calls them, and the places and times themselves, are tested. |
 | Each pixel in the picture of the deposits is up to date. Its color depends only on its spot's top eight grains, and is scaled by the pile's depth. | `surface`, `paint`, `world` | The colors, their mixing, the scale and the drawing are tested. |
 | A spot's history has each eruption that left a grain there, once, in the order in which they first reached it, and no other. Its counts are those of the whole pile. | `history`, `world`, `controls` | Its stripes, and finding the spot under the pointer, are tested. |
+| Unless a spot is bare, exactly one eruption in its history is marked as at the surface: the one that left the top grain of the pile that was counted. | `history`, `world`, `controls` | That the mark is printed in that row, fits and shifts nothing is tested. |
 | Each figure for the ledger and the gauge is the selected vent's own when it's read. Every vent is reported, with its own place, recipe and state. | `books`, `report`, `world`, `controls` | When they're read, and how the views print them, are tested. |
 | There are as many specks to draw as there are flying grains. | `speck`, `world` | Their places and materials are tested. |
 | Io opens no vent by itself once there are 60, and never steers one. | `unrest`, `world` | That it does open them is tested. |
+| The limit that the page tells of is 60 vents, and after each frame it counts all that the moon has. With fewer, Io opens one if it's stirred while none is erupting or new. | `unrest`, `choices` | This is proved of `is_at_limit`, `stir` and `Choices.advance`. That the words show just then, with the box checked, and cover no control, is tested. |
 
 A world in which time stood still would keep all of those. So these matter too, and are only tested:
 
@@ -61,7 +64,8 @@ A world in which time stood still would keep all of those. So these matter too, 
   `Cell.at` and `Cell.center`.
 - All that's written on the page, and the controls. `site/src/views/panel.tests` reads the figures
   back frame by frame, `pointing.tests` presses in windows of any size, and `between_frames.tests`
-  does several things within one frame.
+  does several things within one frame. `leaving.tests` reloads with and without work,
+  `views/core.tests` follows the mark, and `views/toolbar.tests` opens 60 vents.
 - All that's drawn. `site/src/app.tests` looks in the picture for specks, mist, rings, grit, lava,
   Jupiter, the sun and an eclipse. It uses a software GPU, and the page hasn't been tried on a real
   one.
@@ -87,7 +91,7 @@ proved that those checks always pass, and one that failed in a frame would stop 
 - All the vents share a flow of about 8,000 grains a second, so many at once are each thinner.
 - When fewer than two vents are erupting, and none has opened for 15 seconds, Io opens one itself,
   unless "Restless Io" is off. Starting again turns that off. Memory grows with every grain, so Io
-  rests once there are 60 vents, which takes about an hour and 200 MB. You can still open more.
+  rests once there are 60 vents, which takes about an hour and 200 MB.
 - Every visit begins with the same three vents.
 
 ## The code
