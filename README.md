@@ -11,6 +11,7 @@ three minutes the sun goes behind Jupiter, and the plumes glow in the dark.
   mixture with the sliders, which steer it while it erupts.
 - **Press a vent**, in either view, to see where all its grains are, and how near it is to sealing.
 - **Hover** over a spot, or touch it under "Read the ground", to see which eruptions covered it.
+- **Look back** with the slider, or by the time in a spot's list, to see Io as it was.
 - Pause, fast forward, or start again on bare ground. `?` lists the keys.
 
 ## The owner's rules
@@ -29,6 +30,26 @@ three minutes the sun goes behind Jupiter, and the plumes glow in the dark.
   usable, and your own vents have no limit.
 - **The blur is wanted.** The picture blurs each spot with its neighbors, and deeper piles count for
   more. Without that, the cells would show as squares.
+
+## Looking back
+
+- **The clock** shows the moon's age, rounded down. It runs four times as fast in fast forward, and
+  stops while paused. A visit opens at 0:50, and "Start again" sets it to 0:00.
+- **Each whole second is a stop:** the moon at the end of the step that first reached that second.
+  Stop 0:00 is bare, with no vents. Every stop is kept until "Start again", and none between visits.
+- **"Look back" runs through every stop,** and ends at "Now". At a stop, the ground, the vents, the
+  ledger, the gauge and "What fell here" are all of that moment. It's daylight, with no specks or mist.
+- **The past can't be changed.** A press or Enter reads the ground or selects a vent, and the presets
+  and recipe sliders are disabled. A selected vent that hadn't opened yet has no figures.
+- **The present waits,** just as if you had paused, and no sealing is announced. "Back to now", Escape
+  in the picture, or the slider's end returns, to the selection and the recipe that you left. Pause,
+  fast forward and "Restless Io" apply on return. Looking back isn't work, and doesn't end it. A yes
+  to "Start again" returns to now, and a no stays at the stop.
+- **Each row of "What fell here" says "after 2:05":** the latest stop at which the spot had none of
+  that eruption's grains. Pressing it looks back to that stop, and leaves the marked spot alone.
+- **It costs little.** After an hour of restless Io, any stop has to show within a quarter of a
+  second, with at most half as much memory again as without stops. While nothing erupts or flies,
+  memory doesn't grow.
 
 ## The rules
 
