@@ -1,4 +1,5 @@
-// The ground, which keeps every grain that falls on it, in order. It has no edges.
+// The ground, which keeps every grain that falls on it, in order, and when it fell. It has no
+// edges.
 import shading { Vec2, vec2 }
 import ./materials { Material }
 
@@ -34,30 +35,46 @@ pub fn material_of(deposit: Deposit) -> Material { Material.all[deposit % materi
 // A grain that came down during a step. `time` is in microseconds, and is 0 at the step's end.
 pub data Fall { cell: Cell, deposit: Deposit, time: Int }
 
-pub type Ground { piles: Map<Cell, List<Deposit>> = Map() }
+// A whole second of the moon's age, which the viewer can look back to.
+pub type Stop = u32
+
+// A grain in a pile. `after` is the last stop before it landed. The two fields together take only
+// as much room as an Int, so the ground's past costs no memory.
+pub data Dated { deposit: u32, after: Stop }
+
+pub type Ground { piles: Map<Cell, List<Dated>> = Map(), pub readonly last_stop: Stop = 0 }
 
 pub fn Ground.new() -> Ground { Ground {} }
 
 // All that has fallen on a cell, from the bottom up.
-pub fn Ground.pile(self, cell: Cell) -> [Deposit] {
+pub fn Ground.pile(self, cell: Cell) -> [Dated] {
   pile = @piles.get(cell) else return []
   pile
 }
 
+// The pile as it was at a stop.
+pub fn Ground.pile_at(self, cell: Cell, stop: Stop) -> [Dated] {
+  pile = @pile(cell)
+  pile[..pile.partition_point(grain => grain.after < stop)]
+}
+
+// The new stop has all that has fallen so far, and nothing that falls later.
+pub fn Ground.make_stop(edit self) { @last_stop += 1 }
+
 // How many such grains there are on the whole moon.
 pub spec fn Ground.count(self, deposit: Deposit) -> Int {
-  @piles.values().sum(pile => pile.count(other => other == deposit))
+  @piles.values().sum(pile => pile.count(grain => grain.deposit == deposit))
 }
 
 pub fn Ground.weight_on(self, cell: Cell) -> Int {
   // Every grain counts, however deep it lies and whichever vent threw it.
-  claim result == @pile(cell).sum(deposit => match material_of(deposit) {
+  claim result == @pile(cell).sum(grain => match material_of(grain.deposit) {
     :frost => 1
     :red_sulfur | :yellow_sulfur => 2
     :grit => 12
   })
 
-  @pile(cell).sum(deposit => material_of(deposit).weight)
+  @pile(cell).sum(grain => material_of(grain.deposit).weight)
 }
 
 // Each pile still begins with all that it had, in the same order, and so is no lighter.
@@ -71,17 +88,19 @@ pub spec fn Ground.differs_only_at(self, earlier: Ground, cells: [Cell]) -> Bool
   every cell: Cell { cells.has(cell) or @pile(cell) == earlier.pile(cell) }
 }
 
-// This is the only way to change the ground, so nothing is ever removed or reordered.
+// This is the only way to change a pile, so nothing is ever removed or reordered.
 pub fn Ground.receive(edit self, cell: Cell, deposit: Deposit) {
-  claim @pile(cell) == old @pile(cell) + [deposit]
+  claim @pile(cell) == old @pile(cell) + [dated(deposit, @last_stop)]
   claim every other: Cell { other == cell or @pile(other) == (old self).pile(other) }
   claim @has_kept(old self)
   claim every kind: Deposit {
     @count(kind) == (old self).count(kind) + (if kind == deposit { 1 } else { 0 })
   }
 
-  @piles.get_or_insert(cell, []).push(deposit)
+  @piles.get_or_insert(cell, []).push(dated(deposit, @last_stop))
 }
+
+pub fn dated(deposit: Deposit, after: Stop) -> Dated { Dated { deposit: u32(deposit), after } }
 
 // Each grain in turn goes on top of its cell's pile. Returns those cells.
 pub fn Ground.receive_all(edit self, falls: [Fall]) -> List<Cell> {
@@ -89,7 +108,8 @@ pub fn Ground.receive_all(edit self, falls: [Fall]) -> List<Cell> {
   proved require every at in 1..falls.size { falls[at - 1].time <= falls[at].time }
   claim every cell: Cell {
     @pile(cell)
-      == (old self).pile(cell) + falls.filter(fall => fall.cell == cell).map(fall => fall.deposit)
+      == (old self).pile(cell)
+        + falls.filter(fall => fall.cell == cell).map(fall => dated(fall.deposit, @last_stop))
   }
 
   claim @has_kept(old self) and @differs_only_at(old self, result)

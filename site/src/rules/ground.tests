@@ -16,8 +16,24 @@ test "a pile keeps its grains in order, and weighs what they do" {
   ground.receive(here, deposit_of(0, :frost))
   ground.receive(here, deposit_of(2, :red_sulfur))
 
-  expect ground.pile(here).map(vent_of) == [7, 0, 2]
+  expect ground.pile(here).map(grain => vent_of(grain.deposit)) == [7, 0, 2]
   expect ground.weight_on(here) == 12 + 1 + 2
   expect ground.weight_on(Cell { column: 0, row: 0 }) == 0
   claim ground.count(deposit_of(7, :grit)) == 2
+}
+
+test "a stop has the grains that fell before it was made, however many have fallen since" (
+  seconds: List<List<u8>>,
+) {
+  here = Cell { column: 3, row: -2 }
+  var ground = Ground(), piles: List<List<Dated>> = [[]]
+  for vents in seconds {
+    for vent in vents { ground.receive(here, deposit_of(vent, :frost)) }
+    ground.make_stop()
+    piles.push(ground.pile(here))
+  }
+
+  ground.receive(here, deposit_of(0, :grit))
+  expect ground.last_stop == seconds.size
+  for stop, pile in piles { expect ground.pile_at(here, Stop(stop)) == pile }
 }

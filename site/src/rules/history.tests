@@ -1,7 +1,11 @@
-import ./ground { deposit_of }
+import ./ground { Stop, dated, deposit_of }
+
+fn grain_of(vent: Size, material: Material, after: Stop = 0) -> Dated {
+  dated(deposit_of(vent, material), after)
+}
 
 test "eruptions that overlap are each listed once, with stripes that show how they took turns" {
-  (early, late) = (deposit_of(5, :frost), deposit_of(2, :grit))
+  (early, late) = (grain_of(5, :frost), grain_of(2, :grit))
   layers = History([early, late, late, early]).layers
   expect layers.map(layer => (layer.vent, layer.grains)) == [(5, 2), (2, 2)]
   expect layers[0].stripes.map(stripe => stripe.band) == [0, 3]
@@ -10,8 +14,8 @@ test "eruptions that overlap are each listed once, with stripes that show how th
 }
 
 test "a single grain in a deep pile still has a stripe" {
-  var pile = List.filled(999, deposit_of(0, :frost))
-  pile.insert(500, deposit_of(1, :red_sulfur))
+  var pile = List.filled(999, grain_of(0, :frost))
+  pile.insert(500, grain_of(1, :red_sulfur))
   layers = History(pile).layers
   expect layers[0].stripes.size == 48
   expect layers[1].stripes == [Stripe { band: 24, material: :red_sulfur }]
@@ -19,15 +23,15 @@ test "a single grain in a deep pile still has a stripe" {
 
 test "the mark goes to whichever eruption left the top grain, and the order stays" {
   (amirani, pele, loki) = (0, 1, 3)
-  var pile = [pele, amirani, loki, amirani].map(vent => deposit_of(vent, :frost))
+  var pile = [pele, amirani, loki, amirani].map(vent => grain_of(vent, :frost))
   expect rows_of(pile) == [(loki, 1, false), (amirani, 2, true), (pele, 1, false)]
 
-  pile.push(deposit_of(pele, :grit))
+  pile.push(grain_of(pele, :grit))
   expect rows_of(pile) == [(loki, 1, false), (amirani, 2, false), (pele, 2, true)]
 }
 
 // From the top, as the page lists them.
-fn rows_of(pile: [Deposit]) -> List<(Int, Int, Bool)> {
+fn rows_of(pile: [Dated]) -> List<(Int, Int, Bool)> {
   History(pile).layers.reversed().map(layer => (layer.vent, layer.grains, layer.is_at_surface))
 }
 
@@ -37,8 +41,7 @@ type FewVents = Int where 0 <= it < 4
 test "each band has a stripe for each eruption in it, colored by its highest grain there" (
   runs: List<(FewVents, Material, u8)>,
 ) {
-  pile =
-    runs.flat_map(((vent, material, grains)) => List.filled(grains, deposit_of(vent, material)))
+  pile = runs.flat_map(((vent, material, grains)) => List.filled(grains, grain_of(vent, material)))
   history = History(pile)
   expect history.bands == min(pile.size, 48)
   expect history.layers.sum(layer => layer.grains) == pile.size
@@ -48,8 +51,9 @@ test "each band has a stripe for each eruption in it, colored by its highest gra
     for band in 0..history.bands {
       bottom = (band * pile.size).ceil_div(history.bands)
       top = ((band + 1) * pile.size).ceil_div(history.bands)
-      if pile[bottom..top].last_where(deposit => vent_of(deposit) == layer.vent) is some(highest) {
-        stripes.push(Stripe { band, material: material_of(highest) })
+      if pile[bottom..top].last_where(grain => vent_of(grain.deposit) == layer.vent)
+          is some(highest) {
+        stripes.push(Stripe { band, material: material_of(highest.deposit) })
       }
     }
 

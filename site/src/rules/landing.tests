@@ -32,7 +32,7 @@ test "of two vents that are alike, the older isn't the first to reach more spots
   var firsts = [0, 0]
   for column in -8..=8 {
     for row in -8..=8 {
-      firsts[vent_of(moon.land.pile(Cell { column, row })[0])] += 1
+      firsts[vent_of(moon.land.pile(Cell { column, row })[0].deposit)] += 1
     }
   }
 
@@ -99,9 +99,9 @@ test "grains lie where they came down, and in that order, however long the frame
     expect moon.land.pile(cell).size == pile.size
 
     // Rounding can swap two grains that land within a millisecond.
-    for at, deposit in moon.land.pile(cell) {
+    for at, grain in moon.land.pile(cell) {
       expect pile.any(
-        touchdown => touchdown.vent == vent_of(deposit)
+        touchdown => touchdown.vent == vent_of(grain.deposit)
           and (touchdown.time - pile[at].time).abs() < 0.001
       )
     }

@@ -83,6 +83,8 @@ pub fn Moon.steer(edit self, number: Size, recipe: Recipe) {
   @vents[number].steer(recipe)
 }
 
+pub fn Moon.make_stop(edit self) { @land.make_stop() }
+
 // Returns the cells on which something fell.
 pub fn Moon.step(edit self, seconds: F32, edit rng: Rng) -> List<Cell> {
   claim @vents.size == old @vents.size

@@ -99,8 +99,8 @@ test "one vent's mixture sorts itself on the ground: grit, then yellow, red and 
   for column in -90..=90 {
     for row in -90..=90 {
       cell = Cell { column, row }
-      for deposit in moon.land.pile(cell) {
-        km.add(ground.material_of(deposit), cell.center().length().to_int_clamped())
+      for grain in moon.land.pile(cell) {
+        km.add(ground.material_of(grain.deposit), cell.center().length().to_int_clamped())
       }
     }
   }

@@ -1,6 +1,6 @@
 // A picture of the deposits, with a pixel for each cell of the region that can be seen.
 import shading { Rgba, sqrt, transparent }
-import ../rules/ground { Cell, Deposit, Ground, cell_km }
+import ../rules/ground { Cell, Dated, Ground, cell_km }
 import ../rules/materials { Material, Tally }
 import ../rules/surface
 import ./colors
@@ -47,7 +47,7 @@ fn position_of(cell: Cell) -> Int? {
   if 0 <= column < columns and 0 <= row < rows { row * columns + column } else { none }
 }
 
-fn pixel_of(pile: [Deposit]) -> u32 {
+fn pixel_of(pile: [Dated]) -> u32 {
   // However deep a pile is, its color is that of the grains that show. Depth only scales it.
   claim result == (color_of(surface.showing(pile)) * thickness(pile.size)).to_bytes()
 

@@ -1,8 +1,8 @@
-import ../rules/ground { deposit_of }
+import ../rules/ground { dated, deposit_of }
 
 // Each run is a number of grains of one material, from the bottom up.
-fn pile_of(runs: [(Material, Int)]) -> List<Deposit> {
-  runs.flat_map(((material, grains)) => List.filled(grains, deposit_of(0, material)))
+fn pile_of(runs: [(Material, Int)]) -> List<Dated> {
+  runs.flat_map(((material, grains)) => List.filled(grains, dated(deposit_of(0, material), 0)))
 }
 
 // Red, green, blue and alpha, from 0 to 255.
