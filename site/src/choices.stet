@@ -4,7 +4,7 @@ import ./consent { Consent }
 import ./presets { Preset }
 import ./report { Report }
 import ./rules/flight { Aim }
-import ./rules/ground { Cell }
+import ./rules/ground { Cell, Stop }
 import ./rules/materials { Material }
 import ./rules/vent { Recipe, Vent }
 import ./scene/stage { Stage }
@@ -27,6 +27,8 @@ pub type Choices {
   pub readonly recipe: Recipe,
   // Whether the viewer has opened or changed a vent since the moon was last cleared.
   pub readonly has_work: Bool = false,
+  // The moon's age, rounded down.
+  pub readonly last_stop: Stop = 0,
   pub hovered: Vec2? = none,
   touched: Vec2,
   clearing: Consent? = none,
@@ -114,6 +116,7 @@ pub fn Choices.clear(edit self, leave: Consent) {
   @vents = []
   @selected = none
   @has_work = false
+  @last_stop = 0
 }
 
 // `is_stirring` lets Io open a vent by itself.
@@ -139,4 +142,5 @@ pub fn Choices.advance(edit self, edit world: World, seconds: F32, is_stirring: 
   if is_stirring { world.stir(@stage.map_size()) }
   if seconds > 0 { world.step(seconds) }
   @vents = world.reports()
+  @last_stop = world.last_stop()
 }

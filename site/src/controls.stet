@@ -27,6 +27,7 @@ pub live selected_vent = @chosen.selected_vent()
 pub live can_steer = @chosen.can_steer()
 pub live spot = @chosen.spot()
 pub live has_work = @chosen.has_work
+pub live last_stop = @chosen.last_stop
 
 pub var history = History {}
 pub var books: Books? = none

@@ -1,5 +1,5 @@
 import test_tabs { BrowserTab, becomes_true, css, wait }
-import ./looking { numbers, open_unseen }
+import ./looking { clock, numbers, open_unseen }
 
 with test_tabs
 
@@ -235,4 +235,29 @@ test "nothing is cleared while the question is open, or if the answer is no" {
   wait(300ms)
   expect tab.count(css(".vent")) == 3 and tab.is_checked("Restless Io")
   expect tab.texts(css(".eruption")).last() == "1. Amirani"
+}
+
+test "the clock opens at 0:50, keeps to the pace, rounds down, and starts again from 0:00" {
+  set_time_limit(120s)
+  tab = looking.open_paused(frame_rate: 10)
+  wait(3s)
+  expect clock(tab) == "0:50"
+
+  tab.click("Pause")
+  wait(2.8s)
+  expect clock(tab) == "0:52"
+  tab.click("Fast forward")
+  wait(2.5s)
+  expect clock(tab) == "1:02"
+
+  // The part of a second that had passed goes too.
+  tab.click("Fast forward")
+  tab.click("Pause")
+  tab.click("Start again")
+  tab.click("Clear it")
+  tab.click("Pause")
+  wait(800ms)
+  expect clock(tab) == "0:00"
+  wait(300ms)
+  expect clock(tab) == "0:01"
 }

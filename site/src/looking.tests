@@ -25,6 +25,19 @@ pub fn open_unseen() -> BrowserTab {
   tab
 }
 
+// It's paused before its first frame, so its world is still the same as any new one.
+pub fn open_paused(frame_rate: Int = 60) -> BrowserTab {
+  tab = open_blank_tab()
+  tab.resize(940, 500)
+  tab.set_frame_rate(frame_rate)
+  tab.visit("/")
+  tab.click("Pause")
+  wait(200ms)
+  tab
+}
+
+pub fn clock(tab: BrowserTab) -> Text { tab.texts(css("[role=timer]")).join("") }
+
 // Drawing in software is slow, so it's only on for the frames that a test looks at.
 pub fn draw(tab: BrowserTab) {
   tab.set_gpu_drawing(true)

@@ -5,7 +5,7 @@ import shading { Vec2, vec2 }
 import ./report { Report }
 import ./rules/books { Books }
 import ./rules/flight { Aim }
-import ./rules/ground { Cell }
+import ./rules/ground { Cell, Stop }
 import ./rules/history { History }
 import ./rules/materials { Tally }
 import ./rules/moon { Moon }
@@ -14,8 +14,9 @@ import ./scene/paint { Paint }
 import ./speck
 import ./unrest
 
-// `time` is in seconds since the first picture.
-pub unique type World { time: F64, moon: Moon, paint: Paint, rng: Rng }
+// `time` is in seconds since the first picture, and only turns the sky. The moon's age is its last
+// stop, plus `since_stop`.
+pub unique type World { time: F64, since_stop: F64 = 0, moon: Moon, paint: Paint, rng: Rng }
   // The picture of the deposits is never out of date.
   claim @paint.shows(@moon.land)
   // Only starting again loses a fall, a vent or a seal.
@@ -58,6 +59,7 @@ fn World.run_for(edit self, seconds: Int) {
 export fn World.clear(edit self) {
   claim @moon.vents.is_empty() and every cell: Cell { @moon.land.pile(cell).is_empty() }
 
+  @since_stop = 0
   @moon = Moon()
   @paint = Paint()
 }
@@ -88,7 +90,15 @@ export fn World.step(edit self, seconds: F32) {
   @time += F64(seconds)
   dusted = @moon.step(seconds, edit @rng)
   @paint.refresh(dusted, @moon.land)
+
+  @since_stop += F64(seconds)
+  while @since_stop >= 1 {
+    @since_stop -= 1
+    @moon.make_stop()
+  }
 }
+
+export fn World.last_stop(self) -> Stop { @moon.land.last_stop }
 
 pub spec fn World.is_reported_by(self, reports: [Report]) -> Bool {
   reports.size == @moon.vents.size

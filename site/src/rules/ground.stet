@@ -1,5 +1,4 @@
-// The ground, which keeps every grain that falls on it, in order, and when it fell. It has no
-// edges.
+// The ground, which keeps every grain that falls on it, in order and dated. It has no edges.
 import shading { Vec2, vec2 }
 import ./materials { Material }
 

@@ -1,23 +1,12 @@
 // No claim says what a view draws, so these read the panel back, and compare it with a World.
-import test_tabs { BrowserTab, css, open_blank_tab, wait }
-import ../looking { numbers }
+import test_tabs { css, wait }
+import ../looking { numbers, open_paused }
 import ../world { World }
 
 with test_tabs
 
 // A little over one frame, which is much less than the time between readings.
 const frame = 20ms
-
-// It's paused before its first frame, so its world is still the same as any new one.
-fn open_paused() -> BrowserTab {
-  tab = open_blank_tab()
-  tab.resize(940, 500)
-  tab.set_frame_rate(60)
-  tab.visit("/")
-  tab.click("Pause")
-  wait(200ms)
-  tab
-}
 
 test "from the first frame after a vent is chosen, every figure is that vent's own" {
   set_time_limit(120s)

@@ -1,6 +1,7 @@
 // The canvas, and what's written over it.
 import browser
 import shading { vec2 }
+import ../age
 import ../controls
 import ../frames
 import ../keys
@@ -38,6 +39,7 @@ pub view Picture() {
           "{(playback.pace * time_lapse).to_fixed(0)}× time lapse"
         }
       </p>
+      <p>"Age " <span role="timer" aria-label="Io's age">{age.text_of(controls.last_stop)}</span></p>
     </hgroup>
     <p class="above">"From above"</p>
     if frames.has_gpu == false { <p class="alert danger">"This page needs WebGPU."</p> }
