@@ -2,6 +2,7 @@
 // runs as Wasm, which keeps the World and gives the page a handle to it.
 import random { Rng }
 import shading { Vec2, vec2 }
+import ./diary { Diary }
 import ./report { Report }
 import ./rules/books { Books }
 import ./rules/flight { Aim }
@@ -16,7 +17,14 @@ import ./unrest
 
 // `time` is in seconds since the first picture, and only turns the sky. The moon's age is its last
 // stop, plus `since_stop`.
-pub unique type World { time: F64, since_stop: F64 = 0, moon: Moon, paint: Paint, rng: Rng }
+pub unique type World {
+  time: F64,
+  since_stop: F64 = 0,
+  moon: Moon,
+  paint: Paint,
+  diary: Diary = Diary(),
+  rng: Rng,
+}
   // The picture of the deposits is never out of date.
   claim @paint.shows(@moon.land)
   // Only starting again loses a fall, a vent or a seal.
@@ -62,6 +70,7 @@ export fn World.clear(edit self) {
   @since_stop = 0
   @moon = Moon()
   @paint = Paint()
+  @diary = Diary()
 }
 
 export fn World.open(edit self, cell: Cell, recipe: Recipe) -> Size {
@@ -95,6 +104,7 @@ export fn World.step(edit self, seconds: F32) {
   while @since_stop >= 1 {
     @since_stop -= 1
     @moon.make_stop()
+    @diary.record(@moon)
   }
 }
 
@@ -135,5 +145,26 @@ export fn World.snapshot(self) -> Snapshot {
     vents: @reports(),
     specks: speck.pack(@moon.vents),
     paint: @paint.pixels,
+  }
+}
+
+export fn World.reports_at(self, stop: Stop) -> List<Report> { @diary.reports(stop) }
+
+// This is none if the vent hadn't opened yet.
+export fn World.books_at(self, number: Size, stop: Stop) -> Books? {
+  @diary.note(number, stop)?.books
+}
+
+export fn World.history_at(self, cell: Cell, stop: Stop) -> History {
+  History(@moon.land.pile_at(cell, stop))
+}
+
+// Every stop has the first picture's sky, which is in daylight.
+export fn World.snapshot_at(self, stop: Stop) -> Snapshot {
+  Snapshot {
+    time: 0,
+    vents: @reports_at(stop),
+    specks: [],
+    paint: paint.pixels_at(@moon.land, stop),
   }
 }

@@ -1,5 +1,6 @@
 // The claims say what a step can't lose. These tests see that it does something, in worlds that are
 // larger and deeper than the page's tests can wait for.
+import ./presets { Preset }
 import ./rules/materials { Material }
 import ./scene/paint
 
@@ -136,4 +137,125 @@ test "every visit begins with the same three vents and rings, and then goes its 
   one.step(0.1)
   other.step(0.1)
   expect one.snapshot().specks != other.snapshot().specks
+}
+
+test "while nothing erupts or flies, an hour's stops add nothing to keep" {
+  set_time_limit(120s)
+  var world = bare_world()
+  _ = world.open(middle, Recipe { aim: gentle, mixture: Tally { grit: 1 } })
+  _ = world.open(Cell { column: 90, row: 0 }, Recipe { aim: gentle, mixture: Tally {} })
+  world.run_for(20)
+  expect world.reports().map(vent => vent.state) == [:sealed, :dry]
+
+  kept = copy world.diary
+  world.run_for(3600)
+  expect world.last_stop() == 3620 and world.diary == kept
+  expect world.books_at(0, 3000) == world.books(0) and world.reports_at(3000).size == 2
+}
+
+// A stop has to show what was there. The model is a copy of all that the world showed at the time.
+data Sight { vents: List<Report>, books: List<Books?>, spots: List<History>, paint: List<u32> }
+
+const spots = List.filled_by(40, at => Cell { column: at - 20, row: 0 })
+
+// Only a vent that's erupting is drawn by its age.
+fn as_drawn(vent: Report) -> Report {
+  if vent.state == :erupting { vent } else { Report { ..vent, age: 0 } }
+}
+
+// Both of these also ask for the books of one vent too many.
+fn sight_of(world: World) -> Sight {
+  vents = world.reports()
+  Sight {
+    vents: vents.map(as_drawn),
+    books: vents.map(vent => some(world.books(vent.number))) + [none],
+    spots: spots.map(cell => world.history(cell)),
+    paint: world.snapshot().paint,
+  }
+}
+
+fn sight_at(world: World, stop: Stop) -> Sight {
+  snapshot = world.snapshot_at(stop)
+  expect snapshot.specks.is_empty() and snapshot.vents == world.reports_at(stop)
+  Sight {
+    vents: snapshot.vents.map(as_drawn),
+    books: List.filled_by(snapshot.vents.size + 1, number => world.books_at(number, stop)),
+    spots: spots.map(cell => world.history_at(cell, stop)),
+    paint: snapshot.paint,
+  }
+}
+
+// The vents are slow and close together, so that they soon cover and seal each other.
+type Column = Int where -3 <= it <= 3
+type Mixture = nothing | frost | cinders
+type Act = wait | open(Column, Mixture) | steer(u8, Mixture, is_tilted: Bool)
+
+// These are exact as floats. The longest step passes two stops at once.
+type Sixteenths = Int where 0 <= it <= 40
+
+fn recipe_of(kind: Mixture, is_tilted: Bool = false) -> Recipe {
+  mixture = match kind {
+    :nothing => Tally {}
+    :frost => Tally { frost: 1 }
+    :cinders => Tally { red_sulfur: 1, grit: 9 }
+  }
+
+  Recipe { aim: Aim { speed: 400, tilt: if is_tilted { 20 } else { 0 } }, mixture }
+}
+
+test "every stop shows just what the world showed then, whatever has happened since" (
+  acts: [(Act, Sixteenths); 16],
+) {
+  set_time_limit(240s)
+  var world = bare_world(), age = 0
+  var seen: List<Sight> = [sight_of(world)]
+  _ = world.open(middle, recipe_of(:cinders))
+  for (act, length) in acts {
+    match act {
+      :wait => {}
+      :open(column, kind) => _ = world.open(Cell { column, row: 0 }, recipe_of(kind))
+      :steer(lot, kind, is_tilted) =>
+        world.steer(lot % world.reports().size, recipe_of(kind, is_tilted))
+    }
+
+    world.step(F32(length) / 16)
+    age += length
+    while seen.size <= age / 16 { seen.push(sight_of(world)) }
+    expect world.last_stop() == age / 16
+  }
+
+  for stop, sight in seen { expect sight_at(world, Stop(stop)) == sight }
+}
+
+test "a new visit has fifty seconds of stops, and starting again leaves only a bare one" {
+  set_time_limit(120s)
+  var world = World(1)
+  expect world.last_stop() == 50 and sight_at(world, 50) == sight_of(world)
+  expect [0, 1, 25, 26].map(stop => world.reports_at(Stop(stop)).size) == [0, 1, 1, 3]
+  first = sight_at(world, 0)
+
+  world.clear()
+  expect world.last_stop() == 0 and sight_of(world) == first
+  _ = world.open(middle, recipe_of(:frost))
+  world.step(1)
+  expect sight_at(world, 0) == first and sight_at(world, 1) == sight_of(world)
+}
+
+test "a cinder cone that has sealed is still erupting at 0:05, and its books add up at every stop" {
+  set_time_limit(120s)
+  var world = bare_world()
+  _ = world.open(middle, Preset.cinder.recipe())
+  for _ in 0..300 { world.step(0.1) }
+  expect world.reports()[0].state == :sealed
+  expect world.books(0).accounts.all(account => account.flying == 0)
+
+  expect world.reports_at(5)[0].state == :erupting
+  expect world.books_at(0, 5) is some(early)
+    and 9500 < early.accounts[Int(Material.grit)].flying < 9900
+  for stop in 1..=world.last_stop() {
+    books = world.books_at(0, stop) else panic("it opened before the first stop")
+    expect books.accounts.map(row => row.below + row.flying + row.landed)
+      == [200_000, 200_000, 200_000, 60_000]
+    expect (world.reports_at(stop)[0].state == :sealed) == (books.load > books.pressure)
+  }
 }

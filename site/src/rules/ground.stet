@@ -41,7 +41,10 @@ pub type Stop = u32
 // as much room as an Int, so the ground's past costs no memory.
 pub data Dated { deposit: u32, after: Stop }
 
-pub type Ground { piles: Map<Cell, List<Dated>> = Map(), pub readonly last_stop: Stop = 0 }
+pub type Ground {
+  pub readonly piles: Map<Cell, List<Dated>> = Map(),
+  pub readonly last_stop: Stop = 0,
+}
 
 pub fn Ground.new() -> Ground { Ground {} }
 
@@ -51,9 +54,10 @@ pub fn Ground.pile(self, cell: Cell) -> [Dated] {
   pile
 }
 
-// The pile as it was at a stop.
-pub fn Ground.pile_at(self, cell: Cell, stop: Stop) -> [Dated] {
-  pile = @pile(cell)
+pub fn Ground.pile_at(self, cell: Cell, stop: Stop) -> [Dated] { fallen_by(@pile(cell), stop) }
+
+// The part of a pile that was there at a stop.
+pub fn fallen_by(pile: [Dated], stop: Stop) -> [Dated] {
   pile[..pile.partition_point(grain => grain.after < stop)]
 }
 

@@ -1,6 +1,6 @@
 // A picture of the deposits, with a pixel for each cell of the region that can be seen.
 import shading { Rgba, sqrt, transparent }
-import ../rules/ground { Cell, Dated, Ground, cell_km }
+import ../rules/ground { Cell, Dated, Ground, Stop, cell_km, fallen_by }
 import ../rules/materials { Material, Tally }
 import ../rules/surface
 import ./colors
@@ -27,6 +27,20 @@ spec fn cell_at(position: Int) -> Cell {
 }
 
 pub fn Paint.new() -> Paint { Paint { pixels: List.filled(columns * rows, pixel_of([])) } }
+
+// The picture as it was at a stop. It's made afresh from the piles, since keeping one for each
+// second would take gigabytes.
+pub fn pixels_at(land: Ground, stop: Stop) -> List<u32> {
+  var pixels = List.filled(columns * rows, pixel_of([]))
+
+  // Going through the piles is much quicker than looking up each pixel's.
+  for cell, pile in land.piles {
+    at = position_of(cell) else continue
+    pixels[at] = pixel_of(fallen_by(pile, stop))
+  }
+
+  pixels
+}
 
 pub fn Paint.refresh(edit self, cells: [Cell], land: Ground) {
   claim every at in 0..@pixels.size {

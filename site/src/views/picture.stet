@@ -39,7 +39,9 @@ pub view Picture() {
           "{(playback.pace * time_lapse).to_fixed(0)}× time lapse"
         }
       </p>
-      <p>"Age " <span role="timer" aria-label="Io's age">{age.text_of(controls.last_stop)}</span></p>
+      <p>
+        "Age " <span role="timer" aria-label="Io's age">{age.text_of(controls.last_stop)}</span>
+      </p>
     </hgroup>
     <p class="above">"From above"</p>
     if frames.has_gpu == false { <p class="alert danger">"This page needs WebGPU."</p> }
