@@ -6,6 +6,7 @@ import ./choices { Choices }
 import ./presets { Preset }
 import ./report { Report }
 import ./rules/flight { Aim }
+import ./rules/ground { Cell, Stop }
 import ./rules/materials { Material }
 import ./rules/vent { Recipe }
 import ./world { World }
@@ -72,6 +73,7 @@ type Act =
   | mix(Material, u8)
   | open(i8)
   | clear(Consent)
+  | look_back(Bool)
 
 data Outcome { vents: List<Report>, selected: Size?, recipe: Recipe, has_work: Bool }
 
@@ -89,12 +91,13 @@ fn perform(edit world: World, acts: [(Act, Bool)]) -> Outcome {
       :mix(material, parts) => chosen.set_parts(material, parts)
       :open(east) => {
         chosen.open(vec2(F32(east), 0))
-        vents += 1
+        if not chosen.is_looking_back() { vents += 1 }
       }
       :clear(leave) => {
         chosen.clear(leave)
         vents = 0
       }
+      :look_back(is_leaving) => chosen.look_at(if is_leaving { 0 } else { none })
     }
 
     if has_frame { chosen.advance(edit world, 0) }
@@ -120,4 +123,59 @@ test "what a person's acts do doesn't depend on where the frames fall" (
     unhurried = perform(edit world, acts.map(((act, _)) => (act, true)))
     expect perform(edit world, acts) == unhurried
   }
+}
+
+// Each frame is a tenth of a second, in fast forward, with Io restless.
+fn hurry(edit chosen: Choices, edit world: World, frames: Int) {
+  for _ in 0..frames { chosen.advance(edit world, 0.4, is_stirring: true) }
+}
+
+test "a moon that was looked back at goes on just as one that was paused" {
+  set_time_limit(240s)
+  var paused = World(5), recalled = World(5), idler = Choices(), looker = Choices()
+  looker.advance(edit recalled, 0)
+  looker.select(1)
+  hurry(edit idler, edit paused, 25)
+  hurry(edit looker, edit recalled, 25)
+
+  for frame in 0..600 {
+    idler.advance(edit paused, 0)
+    looker.look_at(Stop(frame % 61))
+    looker.select(frame % 3)
+    looker.set_aim(Aim { speed: 400 })
+    looker.set_parts(:grit, 100)
+    looker.choose(:cinder)
+    looker.open(vec2(0, 0))
+    hurry(edit looker, edit recalled, 1)
+  }
+
+  expect idler.last_stop == 60 and looker.last_stop == 60
+  looker.look_at(none)
+  expect looker.selected == 1 and looker.recipe == Preset.giant.recipe() and not looker.has_work
+
+  hurry(edit idler, edit paused, 300)
+  hurry(edit looker, edit recalled, 300)
+  expect looker.last_stop == 180 and looker.vents.size > 3
+  expect recalled.snapshot() == paused.snapshot()
+  expect looker.vents.all(vent => recalled.books(vent.number) == paused.books(vent.number))
+  for column in -225..225 {
+    for row in -135..135 {
+      expect recalled.history(Cell { column, row }) == paused.history(Cell { column, row })
+    }
+  }
+}
+
+test "a vent that's opened just before looking back is kept for the present, and isn't in the past" {
+  set_time_limit(120s)
+  var world = World(1), chosen = Choices()
+  chosen.advance(edit world, 0)
+  chosen.open(vec2(0, 0))
+  chosen.look_at(50)
+  hurry(edit chosen, edit world, 5)
+  expect chosen.shown_vents().size == 3 and chosen.shown_selection() == 3
+  expect chosen.shown_vent() is none and chosen.shown_recipe() is none
+
+  chosen.look_at(51)
+  expect chosen.stop() is none and chosen.shown_vent()?.number == 3 and chosen.has_work
+  expect world.reports().size == 4
 }

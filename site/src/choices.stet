@@ -16,11 +16,14 @@ pub type Tool = open | read
 // An order says all that it means, since the choices may change again before it's carried out.
 type Order = open(Cell, Recipe) | steer(Size, Recipe)
 
+// The stop that the viewer is looking back at. It has its own selection, so the present's is kept.
+data Lookback { stop: Stop, vents: List<Report>, selected: Size? }
+
 pub type Choices {
   pub tool: Tool = :open,
   // The canvas's layout, with `pixel` as the size of one of CSS's.
   pub stage: Stage,
-  // These already show any orders that are waiting for a frame.
+  // These are the present's, and already show any orders that are waiting for a frame.
   pub readonly vents: List<Report> = [],
   pub readonly selected: Size? = none,
   // This is the selected vent's recipe, and the one that the next vent will have.
@@ -29,6 +32,7 @@ pub type Choices {
   pub readonly has_work: Bool = false,
   // The moon's age, rounded down.
   pub readonly last_stop: Stop = 0,
+  lookback: Lookback? = none,
   pub hovered: Vec2? = none,
   touched: Vec2,
   clearing: Consent? = none,
@@ -57,7 +61,39 @@ pub fn Choices.selected_vent(self) -> Report? {
   @vents.first_where(vent => vent.number == @selected)
 }
 
-pub fn Choices.can_steer(self) -> Bool { @selected_vent()?.state != :sealed }
+// This is none in the present.
+pub fn Choices.stop(self) -> Stop? { @lookback?.stop }
+
+pub fn Choices.is_looking_back(self) -> Bool { @lookback is not none }
+
+// These four are of the moment that's being looked at.
+pub fn Choices.shown_vents(self) -> [Report] {
+  if @lookback is some(past) { past.vents } else { @vents }
+}
+
+pub fn Choices.shown_selection(self) -> Size? {
+  if @lookback is some(past) { past.selected } else { @selected }
+}
+
+// This is none if the selected vent hadn't opened yet, and so is the recipe.
+pub fn Choices.shown_vent(self) -> Report? { @shown_vents().get(try @shown_selection()) }
+
+pub fn Choices.shown_recipe(self) -> Recipe? {
+  if @lookback?.selected is none { @recipe } else { @shown_vent()?.recipe }
+}
+
+pub fn Choices.can_steer(self) -> Bool {
+  not @is_looking_back() and @selected_vent()?.state != :sealed
+}
+
+// Goes to a stop, or to the present, which comes after the last. The next frame fetches its vents.
+pub fn Choices.look_at(edit self, stop: Stop?) {
+  if stop is some(wanted) and wanted <= @last_stop {
+    @lookback = Lookback { stop: wanted, vents: @shown_vents(), selected: @shown_selection() }
+  } else {
+    @lookback = none
+  }
+}
 
 // The ground is read under the mouse, or else where it was last touched.
 pub fn Choices.spot(self) -> Vec2 { @stage.nearest_on_map(@hovered else @touched) }
@@ -66,11 +102,17 @@ pub spec fn Choices.has_consent(self) -> Bool { @clearing is not none }
 
 // A preset is for the next vent, so the selected one is let go.
 pub fn Choices.choose(edit self, preset: Preset) {
+  if @is_looking_back() { return }
   @selected = none
   @recipe = preset.recipe()
 }
 
 pub fn Choices.select(edit self, number: Size?) {
+  if edit @lookback is some(past) {
+    past.selected = number
+    return
+  }
+
   @selected = number
   if @selected_vent() is some(vent) { @recipe = vent.recipe }
 }
@@ -101,6 +143,7 @@ pub fn Choices.touch(edit self, place: Vec2) {
 }
 
 pub fn Choices.open(edit self, place: Vec2) {
+  if @is_looking_back() { return }
   (number, cell) = (@vents.size, Cell.at(place))
   @vents.push(Report(number, Vent(cell, @recipe)))
   @selected = number
@@ -117,6 +160,7 @@ pub fn Choices.clear(edit self, leave: Consent) {
   @selected = none
   @has_work = false
   @last_stop = 0
+  @lookback = none
 }
 
 // `is_stirring` lets Io open a vent by itself.
@@ -138,9 +182,15 @@ pub fn Choices.advance(edit self, edit world: World, seconds: F32, is_stirring: 
 
   @orders = []
 
-  // This comes after the orders, whose vents have already been given their numbers.
-  if is_stirring { world.stir(@stage.map_size()) }
-  if seconds > 0 { world.step(seconds) }
+  // The present waits while the viewer looks back.
+  if edit @lookback is some(past) {
+    past.vents = world.reports_at(past.stop)
+  } else {
+    // This comes after the orders, whose vents have already been given their numbers.
+    if is_stirring { world.stir(@stage.map_size()) }
+    if seconds > 0 { world.step(seconds) }
+  }
+
   @vents = world.reports()
   @last_stop = world.last_stop()
 }

@@ -14,8 +14,9 @@ const pixels_per_degree: F32 = 3
 // `on_screen` is in pixels from the picture's top left corner.
 pub data Pointer { id: Int, on_screen: Vec2 }
 
-// A vent leans by how far the pointer is from `pivot`. Only the latest finger drags.
-data Drag { pointer: Int, start: Vec2, pivot: Vec2, has_moved: Bool = false }
+// A vent leans by how far the pointer is from `pivot`. Only the latest finger drags. One that
+// began at a stop has no hold on the present's vent, even if the viewer returns before letting go.
+data Drag { pointer: Int, start: Vec2, pivot: Vec2, began_at_stop: Bool, has_moved: Bool = false }
 
 pub type Hand { drag: Drag? = none }
 
@@ -32,6 +33,7 @@ pub fn Hand.press(edit self, edit chosen: Choices, pointer: Pointer) {
     pointer: pointer.id,
     start: pointer.on_screen,
     pivot: pointer.on_screen - (handle else Vec2.zero()),
+    began_at_stop: chosen.is_looking_back(),
   }
 }
 
@@ -51,7 +53,7 @@ pub fn Hand.move(edit self, edit chosen: Choices, pointer: Pointer) {
   }
 
   if held.pointer != pointer.id { return }
-  if chosen.tool == :read { return chosen.touch(place) }
+  if chosen.tool == :read or held.began_at_stop { return chosen.touch(place) }
 
   pull = pointer.on_screen - held.pivot
   if held.has_moved or (pointer.on_screen - held.start).length() > slack {
@@ -78,7 +80,7 @@ fn pixels_from(vent: Report, point: Vec2, stage: Stage) -> F32 {
 // The selected vent's handle, if its tip is the nearest thing to this point.
 fn handle_at(chosen: Choices, point: Vec2) -> Vec2? {
   vent = try chosen.selected_vent()
-  if chosen.tool == :read or vent.state == :sealed { return none }
+  if chosen.tool == :read or not chosen.can_steer() { return none }
   tip = handle_of(vent.recipe.aim)
   reach = vent_at(chosen, point).map(nearest => pixels_from(nearest, point, chosen.stage)) else grip
   if ((point - vent.place) / chosen.stage.pixel - tip).length() < reach { tip } else { none }
@@ -86,7 +88,7 @@ fn handle_at(chosen: Choices, point: Vec2) -> Vec2? {
 
 // A sealed vent is harder to hit, so that old ones don't get in the way of new ones.
 fn vent_at(chosen: Choices, point: Vec2) -> Report? {
-  near = chosen.vents.filter(vent => {
+  near = chosen.shown_vents().filter(vent => {
     reach = if vent.state == :sealed { grip / 2 } else { grip }
     pixels_from(vent, point, chosen.stage) < reach
   })

@@ -130,3 +130,14 @@ test "the marked spot stays in sight, wherever it's dragged and however the wind
     expect 0 < marker.x < F32(width) and F32(height) * 0.42 < marker.y < F32(height)
   }
 }
+
+test "a drag that began at a stop tilts nothing, even after a return to the present" {
+  var chosen = Choices(), hand = Hand()
+  chosen.open(vec2(3, 3))
+  chosen.look_at(0)
+  hand.press(edit chosen, Pointer { id: 1, on_screen: vec2(100, 400) })
+  hand.move(edit chosen, Pointer { id: 1, on_screen: vec2(130, 400) })
+  chosen.look_at(none)
+  hand.move(edit chosen, Pointer { id: 1, on_screen: vec2(160, 400) })
+  expect chosen.vents.map(vent => vent.recipe.aim.tilt) == [0]
+}
