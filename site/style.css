@@ -17,13 +17,13 @@
 
 body { margin: 0; background: black; }
 main { display: grid; grid-template-columns: minmax(0, 1fr) 340px; height: 100dvh; }
-aside { display: flex; flex-direction: column; gap: 0.7rem; overflow-y: auto; padding: 0.7rem 1rem 0; border-left: 1px solid var(--border); background: var(--background); }
+aside { display: flex; flex-direction: column; gap: 0.7rem; overflow-y: auto; padding: 0 1rem; border-left: 1px solid var(--border); background: var(--background); }
 aside > * { flex: none; margin: 0; }
 .tool { display: grid; grid-template-columns: minmax(0, 1fr); gap: 0.6rem; padding: 0; }
 .hint { margin: 0; font-size: 0.8rem; color: var(--muted-foreground); }
 
-/* A control that gets the focus is scrolled clear of the toolbar, and of its line about resting. */
-.tool :is(button, select, input) { scroll-margin-bottom: 4.5rem; }
+/* A control that gets the focus is scrolled clear of "Look back", and of the toolbar and its line about resting. */
+aside > :not(label, footer) :is(button, select, input) { scroll-margin-block: 2.6rem 4.5rem; }
 
 /* On a phone the picture stays in sight while the controls scroll below it. */
 @media (max-width: 900px) and (orientation: portrait) {

@@ -1,4 +1,4 @@
-import test_tabs { css, open_tab, wait }
+import test_tabs { BrowserTab, css, open_tab, wait }
 import ./looking {
   graininess, is_dark, is_red, is_white, is_yellow, open_io, patch, pixel, press, skip,
 }
@@ -110,4 +110,35 @@ test "grit leaves its vent red hot, stays low, and lands close by" {
 
   skip(tab, 12s)
   expect is_dark(patch(tab, 38, 248)) and not is_dark(patch(tab, 30, 295))
+}
+
+test "a stop shows the ground as it was, in daylight and under an empty sky, even from an eclipse" {
+  set_time_limit(720s)
+  tab = open_io()
+  skip(tab, 60s)
+  expect is_dark(patch(tab, 560, 470)) and patch(tab, 470, 110).b > 150
+
+  // This stop was in the eclipse too.
+  show_stop(tab, 109)
+  expect not is_dark(patch(tab, 560, 470)) and is_dark(patch(tab, 470, 110))
+  expect is_red(patch(tab, 70, 355)) and is_white(patch(tab, 531, 315))
+
+  // Only Amirani had opened, and its plume stood over its grit.
+  show_stop(tab, 24)
+  expect not is_red(patch(tab, 70, 355)) and not is_white(patch(tab, 531, 315))
+  expect is_yellow(patch(tab, 363, 491)) and is_dark(patch(tab, 385, 140))
+  expect pixel(tab, 364, 409).r > 250 and pixel(tab, 203, 355).r < 200
+
+  show_stop(tab, 0)
+  expect not is_yellow(patch(tab, 363, 491)) and not is_dark(patch(tab, 355, 415))
+
+  tab.click("Back to now")
+  looking.draw(tab)
+  expect is_dark(patch(tab, 560, 470)) and patch(tab, 470, 110).b > 150
+}
+
+fn show_stop(tab: BrowserTab, stop: Int) {
+  tab.set_gpu_drawing(false)
+  looking.look_back(tab, stop)
+  looking.draw(tab)
 }

@@ -9,7 +9,7 @@ import ./presets { Preset }
 import ./report { Report }
 import ./rules/books { Books }
 import ./rules/flight { Aim }
-import ./rules/ground { Cell }
+import ./rules/ground { Cell, Stop }
 import ./rules/history { History }
 import ./rules/materials { Material }
 import ./scene/stage { Stage }
@@ -20,20 +20,25 @@ var hand = Hand()
 
 pub live tool = @chosen.tool
 pub live stage = @chosen.stage
-pub live vents = @chosen.vents
-pub live recipe = @chosen.recipe
-pub live selected = @chosen.selected
-pub live selected_vent = @chosen.selected_vent()
 pub live can_steer = @chosen.can_steer()
 pub live spot = @chosen.spot()
 pub live has_work = @chosen.has_work
 pub live last_stop = @chosen.last_stop
+pub live vents_now = @chosen.vents.size
+
+// This is none in the present. All that follows is of the moment that's being looked at.
+pub live stop = @chosen.stop()
+pub live vents: List<Report> = @chosen.shown_vents()
+pub live recipe = @chosen.shown_recipe()
+pub live selected = @chosen.shown_selection()
+pub live selected_vent = @chosen.shown_vent()
 
 pub var history = History {}
 pub var books: Books? = none
 
-// The selected vent, as it was when `books` were read.
+// The selected vent and the stop, as they were when `books` were read.
 var last_read: Report? = none
+var stop_read: Stop? = none
 
 pub fn fit(measured: Stage) { @chosen.stage = measured }
 pub fn take_up(wanted: Tool) { @chosen.tool = wanted }
@@ -43,6 +48,7 @@ pub fn set_aim(aim: Aim) { @chosen.set_aim(aim) }
 pub fn set_parts(material: Material, parts: Int) { @chosen.set_parts(material, parts) }
 pub fn touch(place: Vec2) { @chosen.touch(place) }
 pub fn hover(place: Vec2?) { @chosen.hovered = place }
+pub fn look_at(moment: Stop?) { @chosen.look_at(moment) }
 pub fn clear(leave: Consent) { @chosen.clear(leave) }
 
 pub fn tap(point: Vec2) { pointing.tap(edit @chosen, point) }
@@ -53,23 +59,38 @@ pub fn release(id: Int) { @hand.release(id) }
 pub fn advance(edit world: World, seconds: F32, is_stirring: Bool = false) {
   claim if not (old @chosen).has_consent() { world.has_kept(old world) }
 
-  was_erupting = @selected_vent?.state == :erupting
+  was_erupting = @stop is none and @selected_vent?.state == :erupting
   @chosen.advance(edit world, seconds, is_stirring)
   if was_erupting and @selected_vent is some(vent) and vent.state == :sealed {
     toasts.show("{vent.name()} has sealed.")
   }
 
-  // Figures may lag a little, but never stand beside another vent's name, or another state.
-  if @last_read?.number != @selected or @last_read?.state != @selected_vent?.state {
+  // Figures may lag a little, but never stand beside another vent's name, state or time.
+  if @last_read?.number != @selected_vent?.number
+      or @last_read?.state != @selected_vent?.state
+      or @stop_read != @stop {
     take_readings(world)
   }
 }
 
 pub fn take_readings(world: World) {
-  claim @history == world.history(Cell.at(@spot))
-  claim if @selected is some(number) { @books == world.books(number) } else { @books is none }
+  claim if @stop is some(stop) {
+    @history == world.history_at(Cell.at(@spot), stop)
+      and if @selected is some(number) { @books == world.books_at(number, stop) }
+  } else {
+    @history == world.history(Cell.at(@spot))
+      and if @selected is some(number) { @books == world.books(number) }
+  }
+
+  claim if @selected is none { @books is none }
 
   @last_read = @selected_vent
-  @history = world.history(Cell.at(@spot))
-  @books = @selected.map(number => world.books(number))
+  @stop_read = @stop
+  if @stop is some(stop) {
+    @history = world.history_at(Cell.at(@spot), stop)
+    @books = if @selected is some(number) { world.books_at(number, stop) } else { none }
+  } else {
+    @history = world.history(Cell.at(@spot))
+    @books = @selected.map(number => world.books(number))
+  }
 }

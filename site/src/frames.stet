@@ -4,12 +4,16 @@ import gpu
 import graphics
 import ./controls
 import ./playback
+import ./rules/ground { Stop }
 import ./scene/scene { Scene }
 import ./scene/stage { Stage }
-import ./world { World }
+import ./world { Snapshot, World }
 
 // Figures that changed at every frame would be hard to read, and slow to lay out.
 const milliseconds_between_readings = 90.0
+
+// A stop's picture is slow to make and never changes, so it's kept while it's looked at.
+data Still { stop: Stop, snapshot: Snapshot }
 
 pub var has_gpu: Bool? = none
 
@@ -41,6 +45,7 @@ pub fn play(canvas: HTMLCanvasElement) {
   controls.advance(edit world, 0)
   var last_frame = await Window.next_frame()
   var last_reading = last_frame
+  var still: Still? = none
   loop {
     now = await Window.next_frame()
     measure(canvas)
@@ -55,7 +60,13 @@ pub fn play(canvas: HTMLCanvasElement) {
       last_reading = now
     }
 
-    if @has_gpu == true { draw(canvas, world) }
+    if still?.stop != controls.stop {
+      still = controls.stop.map(stop => Still { stop, snapshot: world.snapshot_at(stop) })
+    }
+
+    if @has_gpu == true {
+      if still is some(past) { draw(canvas, past.snapshot) } else { draw(canvas, world.snapshot()) }
+    }
   }
 }
 
@@ -63,8 +74,8 @@ fn measure(canvas: HTMLCanvasElement) {
   controls.fit(Stage(F32(canvas.client_width), F32(canvas.client_height)))
 }
 
-fn draw(canvas: HTMLCanvasElement, world: World) {
+fn draw(canvas: HTMLCanvasElement, snapshot: Snapshot) {
   graphics.resize_to_display(canvas)
   if not (@scene?.suits(canvas) else false) { @scene = Scene(canvas) }
-  if @scene is some(scene) { scene.draw(canvas, world.snapshot()) }
+  if @scene is some(scene) { scene.draw(canvas, snapshot) }
 }

@@ -1,22 +1,8 @@
 // The browser asks before the page goes, just when the viewer has work of their own on the moon.
-import test_tabs { BrowserTab, becomes_true, css, open_blank_tab, wait }
-import ./looking { open_unseen }
+import test_tabs { becomes_true, css, open_blank_tab, wait }
+import ./looking { asks_at_reload, open_unseen, start_again }
 
 with test_tabs
-
-// The tab always agrees to go, so a new visit follows.
-fn asks_at_reload(tab: BrowserTab) -> Bool {
-  earlier = tab.browser_messages()
-  tab.reload()
-  added = tab.browser_messages()[earlier.size..]
-  expect added.is_empty() or added == ["Leave site?"]
-  not added.is_empty()
-}
-
-fn start_again(tab: BrowserTab, answer: Str) {
-  tab.click("Start again")
-  tab.click(answer)
-}
 
 test "someone who only watched isn't asked, even after Io has opened a vent" {
   set_time_limit(240s)

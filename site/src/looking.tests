@@ -60,6 +60,40 @@ pub fn press(tab: BrowserTab, x: Int, y: Int) {
   wait(100ms)
 }
 
+// The tab always agrees to go, so a new visit follows.
+pub fn asks_at_reload(tab: BrowserTab) -> Bool {
+  earlier = tab.browser_messages()
+  tab.reload()
+  added = tab.browser_messages()[earlier.size..]
+  expect added.is_empty() or added == ["Leave site?"]
+  not added.is_empty()
+}
+
+pub fn start_again(tab: BrowserTab, answer: Str) {
+  tab.click("Start again")
+  tab.click(answer)
+}
+
+pub fn look_back(tab: BrowserTab, stop: Int) {
+  tab.type("Look back", "{stop}")
+  wait(100ms)
+}
+
+// Runs a paused moon in fast forward until its clock shows that time, and pauses it again.
+pub fn run_to(tab: BrowserTab, time: Str) {
+  tab.click("Fast forward")
+  for _ in 0..1000 {
+    if clock(tab) == time { break }
+    wait(100ms)
+  }
+
+  tab.click("Pause")
+  tab.click("Fast forward")
+  tab.click("Pause")
+  wait(100ms)
+  expect clock(tab) == time
+}
+
 pub fn numbers(tab: BrowserTab, selector: Str) -> List<Int> {
   tab.texts(css(selector)).filter_map(text => text.replace(",", "").to_int())
 }

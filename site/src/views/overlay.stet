@@ -2,7 +2,6 @@
 import ../controls
 import ../pointing
 import ../report { Report }
-import ../rules/flight { Aim }
 import ../scene/stage { Stage }
 
 const ruler_km = 200
@@ -26,18 +25,18 @@ view Marker(vent: Report, km_per_pixel: F32) {
   live is_selected = controls.selected == vent.number
 
   <g class="vent" transform="translate({@at.x} {@at.y})">
-    if @is_selected { <Handle aim={vent.recipe.aim}/> }
+    if @is_selected { <Handle vent={vent}/> }
     if vent.state == :sealed { <circle class="plug" r="2.5"/> }
     if vent.state == :erupting or @is_selected { <text y="29">{vent.name()}</text> }
   </g>
 }
 
-view Handle(aim: Aim) {
-  live tip = pointing.handle_of(aim)
+view Handle(vent: Report) {
+  live tip = pointing.handle_of(vent.recipe.aim)
 
   <g class="handle">
     <circle r="14"/>
-    if aim.tilt > 0 and controls.can_steer {
+    if vent.recipe.aim.tilt > 0 and vent.state != :sealed {
       <line x2={@tip.x} y2={@tip.y}/>
       <circle cx={@tip.x} cy={@tip.y} r="3" fill="white"/>
     }

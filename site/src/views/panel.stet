@@ -3,13 +3,16 @@ import icons { Icon }
 import widgets/tabs
 import ../choices { Tool }
 import ../controls
+import ../report { name_of }
 import ./core { Core }
 import ./ledger { Gauge, Ledger }
 import ./recipe { Presets, Sliders, VentChooser }
+import ./timeline { Timeline }
 import ./toolbar { Toolbar }
 
 pub view Panel() {
   <aside aria-label="Controls">
+    <Timeline/>
     <tabs.Tabs
       id="tools"
       aria-label="What a press does"
@@ -38,9 +41,18 @@ pub view Panel() {
 }
 
 view VentControls() {
-  <p class="hint">"Press the map to open a vent, and drag to tilt it."</p>
+  <p class="hint">
+    if controls.stop is none {
+      "Press the map to open a vent, and drag to tilt it."
+    } else {
+      "You're looking back. The past can't be changed."
+    }
+  </p>
   <Presets/>
   <VentChooser/>
+  if controls.selected is some(number) and controls.selected_vent is none {
+    <p role="status">"{name_of(number)} hadn't opened yet."</p>
+  }
   <Sliders/>
   if controls.selected_vent is some(vent) and controls.books is some(books) {
     <Ledger books={books}/>

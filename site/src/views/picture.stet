@@ -9,13 +9,14 @@ import ../playback
 import ../pointing { Pointer }
 import ../rules/flight { time_lapse }
 import ./overlay { Overlay }
+import ./timeline { Banner }
 
 fn pointer_of(event: PointerEvent) -> Pointer {
   Pointer { id: event.id, on_screen: vec2(F32(event.x), F32(event.y)) }
 }
 
 pub view Picture() {
-  <div class="picture">
+  <div class="picture" on.keydown.escape={controls.look_at(none)}>
     <canvas
       role="application"
       tabindex="0"
@@ -33,7 +34,7 @@ pub view Picture() {
       <h1>"Umbrellas of Io"</h1>
       <p>
         "Edge on · "
-        if playback.is_paused {
+        if playback.is_paused or controls.stop is not none {
           "paused"
         } else {
           "{(playback.pace * time_lapse).to_fixed(0)}× time lapse"
@@ -44,6 +45,7 @@ pub view Picture() {
       </p>
     </hgroup>
     <p class="above">"From above"</p>
+    if controls.stop is some(stop) { <Banner stop={stop}/> }
     if frames.has_gpu == false { <p class="alert danger">"This page needs WebGPU."</p> }
   </div>
 }

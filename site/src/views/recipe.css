@@ -14,6 +14,9 @@
 select { flex: none; width: 100%; font-weight: 600; }
 fieldset { display: grid; gap: 0.15rem; margin: 0; padding: 0; border: 0; }
 fieldset:disabled { opacity: 0.6; }
+
+/* At a stop the readings are there to be read, so only the sliders fade. */
+fieldset.past, fieldset.past label { opacity: 1; }
 label { grid-template-columns: 5.8rem 1fr 4rem; align-items: center; gap: 0.4rem; font-weight: 400; }
 label > * { grid-column: auto; }
 input { min-width: 0; height: 1.5rem; margin: 0; background: linear-gradient(#fff3, #fff3) center / 100% 2px no-repeat; color: var(--material, #d8c7a4); }

@@ -2,9 +2,13 @@
 import ../controls
 import ../presets { Preset }
 import ../rules/flight { Aim }
-import ../rules/materials { Material }
+import ../rules/materials { Material, Tally }
+import ../rules/vent { Recipe }
 
 const compass: List<Text> = ["N", "NE", "E", "SE", "S", "SW", "W", "NW"]
+
+// The sliders rest here for a vent that hadn't opened yet, and have no readings.
+const blank = Recipe { aim: Aim { speed: 400, bearing: 0 }, mixture: Tally {} }
 
 pub view Presets() {
   <div class="presets" role="group" aria-label="Kind of vent">
@@ -12,6 +16,7 @@ pub view Presets() {
       <button
         class="small"
         aria-pressed={controls.recipe == preset.recipe()}
+        disabled={controls.stop is not none}
         data-tip={preset.hint}
         on.click={controls.choose(preset)}
       >
@@ -25,6 +30,9 @@ pub view Presets() {
 pub view VentChooser() {
   <select aria-label="Vent" value={controls.selected} on.change={controls.select(value)}>
     <option value="">"The next vent"</option>
+    if controls.selected is some(number) and controls.selected_vent is none {
+      <option value="{number}" hidden disabled>"Choose a vent"</option>
+    }
     for vent in controls.vents {
       <option value="{vent.number}">"{vent.name()} · {vent.state.label}"</option>
     }
@@ -32,10 +40,10 @@ pub view VentChooser() {
 }
 
 pub view Sliders() {
-  live aim = controls.recipe.aim
-  live mixture = controls.recipe.mixture
+  live aim = (controls.recipe else blank).aim
+  live mixture = (controls.recipe else blank).mixture
 
-  <fieldset aria-label="Speed, tilt and mixture" disabled={not controls.can_steer}>
+  <fieldset aria-label="Speed, tilt and mixture" class.past={controls.stop is not none} disabled={not controls.can_steer}>
     <Slider
       label="Speed"
       low={400}
@@ -78,17 +86,19 @@ fn percent(part: Int, whole: Int) -> Text {
 }
 
 view Slider(label: Str, high: Int, amount: Int, reading: Str, low: Int = 0, on.slide: Int) {
+  live shown = if controls.recipe is none { "–" } else { reading }
+
   <label>
     {label}
     <input
       type="range"
       aria-label={label}
-      aria-valuetext={reading}
+      aria-valuetext={@shown}
       min={low}
       max={high}
       value={amount}
       on.input={on.slide(value)}
     />
-    <span class="reading">{reading}</span>
+    <span class="reading">{@shown}</span>
   </label>
 }
