@@ -88,3 +88,12 @@ test "About says that nothing is saved" {
   tab.click("About")
   expect tab.has_text(css("dialog"), "Nothing is saved.")
 }
+
+test "About tells of looking back, and still opens at its top on a phone" {
+  set_time_limit(120s)
+  tab = open_unseen()
+  tab.resize(390, 600)
+  tab.click("About")
+  expect tab.has_text(css("dialog"), "Slide “Look back” to see a buried ring")
+  expect tab.bounding_box(css("dialog h2")).y > 0
+}

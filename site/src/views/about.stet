@@ -19,11 +19,16 @@ pub view About(on.close) {
       "Press a vent to steer it as it erupts. Try slowing one to paint a smaller ring, or leaning "
       "a spray of cinders onto a neighbor to bury it."
     </p>
+    <p>
+      "The clock shows Io's age, and every second of it is kept until you start again. Slide "
+      "“Look back” to see a buried ring, or press a time in “What fell here” to see the spot just "
+      "before that eruption reached it. The past can't be changed, and the present waits for you."
+    </p>
     <p>"Nothing is saved. If you reload, close or leave this page, your painting is gone."</p>
     <shortcuts.Sheet commands={keys.commands}/>
     <p class="hint">
       "In the picture, the arrow keys move the ◇ and Enter presses there. Hold Shift for small "
-      "steps."
+      "steps. Escape goes back to now."
     </p>
     <footer><button class="primary" on.click={on.close()}>"Back to Io"</button></footer>
   </dialog.Dialog>
