@@ -19,7 +19,7 @@ body { margin: 0; background: black; }
 main { display: grid; grid-template-columns: minmax(0, 1fr) 340px; height: 100dvh; }
 aside { display: flex; flex-direction: column; gap: 0.7rem; overflow-y: auto; padding: 0 1rem; border-left: 1px solid var(--border); background: var(--background); }
 aside > * { flex: none; margin: 0; }
-.tool { display: grid; grid-template-columns: minmax(0, 1fr); gap: 0.6rem; padding: 0; }
+.tool { display: grid; grid-template-columns: minmax(0, 1fr); gap: 0.5rem; padding: 0; }
 .hint { margin: 0; font-size: 0.8rem; color: var(--muted-foreground); }
 
 /* A control that gets the focus is scrolled clear of "Look back", and of the toolbar and its line about resting. */

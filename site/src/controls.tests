@@ -166,7 +166,7 @@ test "the controls fit on a laptop's screen and across a phone's" {
   tab.type("Vent", "Pele · Erupting")
   wait(100ms)
   last_row = tab.bounding_box(css(".ends"))
-  expect last_row.y + last_row.height < 768
+  expect last_row.y + last_row.height < tab.bounding_box(css("aside footer")).y
 
   tab.resize(340, 700)
   wait(100ms)

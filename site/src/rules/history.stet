@@ -1,5 +1,5 @@
 // Reads a pile as a geologist reads a core: which eruptions covered this spot, and in what order.
-import ./ground { Dated, material_of, vent_of }
+import ./ground { Dated, Stop, material_of, vent_of }
 import ./materials { Material }
 
 // A pile is drawn in no more bands than this, however deep it is.
@@ -9,7 +9,14 @@ const most_bands = 48
 pub data Stripe { key band: Int, material: Material }
 
 // One eruption's part of a pile. Eruptions that went on together have grains between each other's.
-pub data Layer { key vent: Int, grains: Int, stripes: List<Stripe>, is_at_surface: Bool }
+// `after` is the latest stop at which the pile had none of its grains.
+pub data Layer {
+  key vent: Int,
+  after: Stop,
+  grains: Int,
+  stripes: List<Stripe>,
+  is_at_surface: Bool,
+}
 
 pub data History { grains: Int = 0, bands: Int = 0, layers: List<Layer> = [] }
 
@@ -83,8 +90,10 @@ fn vents_in(pile: [Dated]) -> List<Int> {
 fn layer_of(pile: [Dated], vent: Int, bands: Int) -> Layer {
   claim result.vent == vent and result.grains == pile.count(grain => vent_of(grain.deposit) == vent)
 
+  first = pile.first_where(grain => vent_of(grain.deposit) == vent) else panic("it left a grain")
   Layer {
     vent,
+    after: first.after,
     grains: pile.count(grain => vent_of(grain.deposit) == vent),
     stripes: stripes_of(pile, vent, bands),
     is_at_surface: pile.last() is some(top) and vent_of(top.deposit) == vent,

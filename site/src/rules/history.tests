@@ -1,8 +1,6 @@
-import ./ground { Stop, dated, deposit_of }
+import ./ground { Cell, Ground, dated, deposit_of }
 
-fn grain_of(vent: Size, material: Material, after: Stop = 0) -> Dated {
-  dated(deposit_of(vent, material), after)
-}
+fn grain_of(vent: Size, material: Material) -> Dated { dated(deposit_of(vent, material), 0) }
 
 test "eruptions that overlap are each listed once, with stripes that show how they took turns" {
   (early, late) = (grain_of(5, :frost), grain_of(2, :grit))
@@ -59,4 +57,22 @@ test "each band has a stripe for each eruption in it, colored by its highest gra
 
     expect layer.stripes == stripes
   }
+}
+
+test "a row's time is the last stop without its eruption, and a stop has the rows of its time" {
+  (amirani, pele, spot) = (0, 1, Cell { column: 0, row: 0 })
+  var land = Ground()
+  for second in 0..20 {
+    if second is 7 | 12 { land.receive(spot, deposit_of(pele, :frost)) }
+    if second == 9 { land.receive(spot, deposit_of(amirani, :frost)) }
+    land.make_stop()
+  }
+
+  expect rows_of(land.pile(spot)) == [(amirani, 1, false), (pele, 2, true)]
+  expect History(land.pile(spot)).layers.reversed().map(layer => layer.after) == [9, 7]
+  expect rows_of(land.pile_at(spot, 13)) == rows_of(land.pile(spot))
+  expect rows_of(land.pile_at(spot, 12)) == [(amirani, 1, true), (pele, 1, false)]
+  expect rows_of(land.pile_at(spot, 9)) == [(pele, 1, true)]
+  expect rows_of(land.pile_at(spot, 8)) == [(pele, 1, true)]
+  expect rows_of(land.pile_at(spot, 7)).is_empty()
 }

@@ -1,6 +1,8 @@
 // The eruptions that have covered a spot, with the last to arrive on top.
+import ../age
 import ../report { name_of }
 import ../rules/history { History, Layer }
+import ./timeline
 
 pub view Core(history: History) {
   <section aria-label="What fell here">
@@ -29,5 +31,12 @@ view Row(order: Int, layer: Layer, bands: Int) {
       }
     </svg>
     <span class="grains">{layer.grains.with_commas()}</span>
+    <button
+      class="after"
+      data-tip="Look back to just before {name_of(layer.vent)} reached this spot"
+      on.click={timeline.jump_to(layer.after)}
+    >
+      "after {age.text_of(layer.after)}"
+    </button>
   </li>
 }

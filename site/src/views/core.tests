@@ -108,4 +108,50 @@ test "on a phone, the mark fits beside a long name and covers nothing" {
   expect not tab.bounding_boxes(css("li > :not(.surface)")).any(other => other.overlaps(mark))
   expect not tab.overflows_horizontally(css("aside"))
     and not tab.overflows_horizontally(css(".surface"))
+
+  // The time has room for hours.
+  time = tab.bounding_box(css(".after"))
+  expect time.x >= mark.x + mark.width and time.x + 2 * time.width <= 390
+}
+
+// The picture is only drawn at the end, to read the spot's color. A pixel is 3 km.
+test "a row's time looks back to just before its eruption covered the spot" {
+  set_time_limit(720s)
+  tab = looking.open_io()
+  tab.set_gpu_drawing(false)
+  tab.click("Pause")
+  looking.start_again(tab, "Clear it")
+  tab.click("Gold halo")
+  looking.press(tab, 201, 356)
+  looking.run_to(tab, "2:00")
+  tab.click("Read the ground")
+  looking.press(tab, 281, 356)
+  noted = numbers(tab, ".grains")
+  expect tab.texts(css(".eruption")) == ["1. Amirani"]
+
+  tab.click("Open vents")
+  tab.click("Frost cap")
+  looking.press(tab, 219, 356)
+  looking.run_to(tab, "3:00")
+  tab.click("Read the ground")
+  looking.press(tab, 281, 356)
+  expect tab.texts(css(".eruption")) == ["2. Pele", "1. Amirani"] and marked(tab) == ["2. Pele"]
+  looking.draw(tab)
+  expect looking.is_white(looking.pixel(tab, 281, 356))
+
+  (time, probe) = (tab.texts(css(".after"))[0], tab.bounding_box(css(".probe")))
+  expect time.starts_with("after 2:0")
+  tab.click(time)
+  wait(200ms)
+  expect tab.is_visible(time.replace("after", "Looking back at"))
+  expect looking.is_yellow(looking.pixel(tab, 281, 356))
+    and tab.bounding_box(css(".probe")) == probe
+  expect tab.texts(css(".eruption")) == ["1. Amirani"] and marked(tab) == ["1. Amirani"]
+  expect numbers(tab, ".grains") == noted
+
+  // The row has gone, and has left the focus on the slider.
+  tab.press("right")
+  wait(100ms)
+  expect tab.texts(css(".eruption")) == ["2. Pele", "1. Amirani"]
+  expect tab.texts(css(".after"))[0] == time
 }
