@@ -44,6 +44,13 @@ pub type Choices {
   claim every method except [clear, advance] {
     @has_work == (old @has_work or not have_same_recipes(@vents, old @vents))
   }
+  // Nothing that's done at a stop touches the present, or gives the moon an order.
+  claim every method except [clear, advance] {
+    if old @lookback is not none {
+      identical((@vents, @selected, @recipe), old (@vents, @selected, @recipe))
+        and identical((@orders, @clearing), old (@orders, @clearing))
+    }
+  }
 
 spec fn have_same_recipes(vents: [Report], earlier: [Report]) -> Bool {
   vents.size == earlier.size
@@ -88,6 +95,9 @@ pub fn Choices.can_steer(self) -> Bool {
 
 // Goes to a stop, or to the present, which comes after the last. The next frame fetches its vents.
 pub fn Choices.look_at(edit self, stop: Stop?) {
+  claim identical(self, Choices { ..old self, lookback: @lookback })
+  claim @stop() == (if stop is some(wanted) and wanted <= @last_stop { stop } else { none })
+
   if stop is some(wanted) and wanted <= @last_stop {
     @lookback = Lookback { stop: wanted, vents: @shown_vents(), selected: @shown_selection() }
   } else {
@@ -152,7 +162,7 @@ pub fn Choices.open(edit self, place: Vec2) {
 }
 
 pub fn Choices.clear(edit self, leave: Consent) {
-  claim not @has_work and @has_consent()
+  claim not @has_work and @has_consent() and not @is_looking_back()
 
   @clearing = leave
   @orders = []
@@ -171,6 +181,16 @@ pub fn Choices.advance(edit self, edit world: World, seconds: F32, is_stirring: 
   // Nothing that the moon does is work or ends it, and nothing is done for someone who has none.
   claim @has_work == old @has_work
   claim if not old @has_work { World.open never called and World.steer never called }
+
+  // At a stop, no time passes and Io opens nothing. Only what was asked for before it is done.
+  claim if old @is_looking_back() { World.step never called and World.stir never called }
+  claim if old @is_looking_back() and old @orders.is_empty() and not old @has_consent() {
+    identical(world, old world)
+  }
+
+  claim @stop() == old @stop() and @selected == old @selected and @recipe == old @recipe
+  claim @last_stop == world.last_stop()
+  claim if @stop() is some(stop) { identical(@shown_vents(), world.reports_at(stop)[..]) }
 
   if @clearing.take() is not none { world.clear() }
   for order in @orders {

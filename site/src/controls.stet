@@ -58,6 +58,7 @@ pub fn release(id: Int) { @hand.release(id) }
 
 pub fn advance(edit world: World, seconds: F32, is_stirring: Bool = false) {
   claim if not (old @chosen).has_consent() { world.has_kept(old world) }
+  claim if (old @chosen).is_looking_back() { toasts.show never called }
 
   was_erupting = @stop is none and @selected_vent?.state == :erupting
   @chosen.advance(edit world, seconds, is_stirring)

@@ -27,10 +27,29 @@ pub unique type World {
 }
   // The picture of the deposits is never out of date.
   claim @paint.shows(@moon.land)
-  // Only starting again loses a fall, a vent or a seal.
+  claim @diary.vent_count() <= @moon.vents.size
+  // The first stop is bare, with no vents.
+  claim every cell: Cell { @moon.land.pile_at(cell, 0).is_empty() }
+  claim every number: Size { @diary.note(number, 0) is none }
+  // Only starting again loses a fall, a vent, a seal or a stop.
   claim every method except [clear] { @has_kept(old self) }
 
-pub spec fn World.has_kept(self, earlier: World) -> Bool { @moon.has_kept(earlier.moon) }
+pub spec fn World.has_kept(self, earlier: World) -> Bool {
+  @moon.has_kept(earlier.moon) and @diary.has_kept(earlier.diary, earlier.moon.land.last_stop)
+}
+
+// A stop has the ground and the vents of `then`. `step` says which moon that is, and the methods
+// whose names end in `_at` tell of it.
+pub spec fn World.remembers(self, stop: Stop, then: Moon) -> Bool {
+  stop <= @moon.land.last_stop
+    and @diary.tells_of(stop, then)
+    and every cell: Cell { @moon.land.pile_at(cell, stop) == then.land.pile(cell) }
+}
+
+pub proof fn a_stop_never_changes(earlier: World, later: World, stop: Stop, then: Moon) {
+  require later.has_kept(earlier) and earlier.remembers(stop, then)
+  claim later.remembers(stop, then)
+}
 
 // All that's needed to draw a frame.
 pub data Snapshot { time: F32, vents: List<Report>, specks: List<F32>, paint: List<u32> }
@@ -66,6 +85,7 @@ fn World.run_for(edit self, seconds: Int) {
 
 export fn World.clear(edit self) {
   claim @moon.vents.is_empty() and every cell: Cell { @moon.land.pile(cell).is_empty() }
+  claim @last_stop() == 0
 
   @since_stop = 0
   @moon = Moon()
@@ -96,23 +116,42 @@ export fn World.step(edit self, seconds: F32) {
   claim @moon.vents.size == old @moon.vents.size
   claim every number, vent in @moon.vents { vent.has_kept_to_mixture((old @moon.vents)[number]) }
 
+  // Each stop that it reaches is the moon as this step leaves it.
+  claim every stop: Stop {
+    if old @last_stop() < stop <= @last_stop() { @remembers(stop, @moon) }
+  }
+
   @time += F64(seconds)
   dusted = @moon.step(seconds, edit @rng)
   @paint.refresh(dusted, @moon.land)
 
   @since_stop += F64(seconds)
   while @since_stop >= 1 {
+    invariant every stop: Stop {
+      if old @last_stop() < stop <= @last_stop() { @remembers(stop, @moon) }
+    }
+
     @since_stop -= 1
-    @moon.make_stop()
-    @diary.record(@moon)
+    @make_stop()
   }
+}
+
+fn World.make_stop(edit self) {
+  claim @last_stop() == old @last_stop() + 1 and @remembers(@last_stop(), @moon)
+  claim identical(@moon.vents, old @moon.vents)
+    and identical(@moon.land.piles, old @moon.land.piles)
+
+  @moon.make_stop()
+  @diary.record(@moon)
 }
 
 export fn World.last_stop(self) -> Stop { @moon.land.last_stop }
 
-pub spec fn World.is_reported_by(self, reports: [Report]) -> Bool {
-  reports.size == @moon.vents.size
-    and every number, vent in @moon.vents { reports[number].tells_of(number, vent) }
+pub spec fn World.is_reported_by(self, reports: [Report]) -> Bool { are_reports_of(reports, @moon) }
+
+spec fn are_reports_of(reports: [Report], moon: Moon) -> Bool {
+  reports.size == moon.vents.size
+    and every number, vent in moon.vents { reports[number].tells_of(number, vent) }
 }
 
 export fn World.reports(self) -> List<Report> {
@@ -148,19 +187,57 @@ export fn World.snapshot(self) -> Snapshot {
   }
 }
 
-export fn World.reports_at(self, stop: Stop) -> List<Report> { @diary.reports(stop) }
+export fn World.reports_at(self, stop: Stop) -> List<Report> {
+  claim every then: Moon {
+    if @remembers(stop, then) { are_reports_of(result, then) }
+  }
+
+  reports = @diary.reports(stop)
+  prove every then: Moon {
+    if @remembers(stop, then) {
+      reports.size >= then.vents.size and (reports.is_empty() or reports.size - 1 < then.vents.size)
+    }
+  }
+
+  reports
+}
 
 // This is none if the vent hadn't opened yet.
 export fn World.books_at(self, number: Size, stop: Stop) -> Books? {
+  claim every then: Moon {
+    if @remembers(stop, then) {
+      if result is some(books) { books.tell_of(then, number) } else { number >= then.vents.size }
+    }
+  }
+
+  // Whatever is shown at a stop adds up, and its gauge agrees with its vent's state.
+  claim if result is some(books) {
+    books.is_balanced()
+      and if @reports_at(stop).get(number) is some(vent) {
+        (vent.state == :sealed) == (books.load > books.pressure)
+      }
+  }
+
   @diary.note(number, stop)?.books
 }
 
 export fn World.history_at(self, cell: Cell, stop: Stop) -> History {
+  claim every then: Moon {
+    if @remembers(stop, then) { result.tells_of(then.land.pile(cell)) }
+  }
+
   History(@moon.land.pile_at(cell, stop))
 }
 
 // Every stop has the first picture's sky, which is in daylight.
 export fn World.snapshot_at(self, stop: Stop) -> Snapshot {
+  claim result.specks.is_empty()
+  claim every then: Moon {
+    if @remembers(stop, then) {
+      are_reports_of(result.vents, then) and paint.is_picture_of(result.paint, then.land)
+    }
+  }
+
   Snapshot {
     time: 0,
     vents: @reports_at(stop),

@@ -29,6 +29,13 @@ pub spec fn Books.tell_of(self, moon: Moon, number: Size) -> Bool {
     }
 }
 
+pub spec fn Books.is_balanced(self) -> Bool {
+  @accounts.size == Material.all.size and every row, account in @accounts {
+    account.material == Material.all[row]
+      and account.below + account.flying + account.landed == account.material.supply
+  }
+}
+
 pub fn Books.new(moon: Moon, number: Size) -> Books {
   claim result.tell_of(moon, number)
 

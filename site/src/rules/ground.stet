@@ -45,6 +45,14 @@ pub type Ground {
   pub readonly piles: Map<Cell, List<Dated>> = Map(),
   pub readonly last_stop: Stop = 0,
 }
+  claim every cell: Cell { is_in_date_order(@pile(cell)) }
+  claim every cell: Cell { @pile(cell).all(grain => grain.after <= @last_stop) }
+
+pub spec fn is_in_date_order(pile: [Dated]) -> Bool {
+  every later in 0..pile.size {
+    every earlier in 0..later { pile[earlier].after <= pile[later].after }
+  }
+}
 
 pub fn Ground.new() -> Ground { Ground {} }
 
@@ -58,11 +66,18 @@ pub fn Ground.pile_at(self, cell: Cell, stop: Stop) -> [Dated] { fallen_by(@pile
 
 // The part of a pile that was there at a stop.
 pub fn fallen_by(pile: [Dated], stop: Stop) -> [Dated] {
+  claim if is_in_date_order(pile) { result == pile.filter(grain => grain.after < stop) }
+
   pile[..pile.partition_point(grain => grain.after < stop)]
 }
 
 // The new stop has all that has fallen so far, and nothing that falls later.
-pub fn Ground.make_stop(edit self) { @last_stop += 1 }
+pub fn Ground.make_stop(edit self) {
+  claim @last_stop == old @last_stop + 1 and identical(@piles, old @piles) and @has_kept(old self)
+  claim every cell: Cell { @pile_at(cell, @last_stop) == @pile(cell) }
+
+  @last_stop += 1
+}
 
 // How many such grains there are on the whole moon.
 pub spec fn Ground.count(self, deposit: Deposit) -> Int {
@@ -80,10 +95,15 @@ pub fn Ground.weight_on(self, cell: Cell) -> Int {
   @pile(cell).sum(grain => material_of(grain.deposit).weight)
 }
 
-// Each pile still begins with all that it had, in the same order, and so is no lighter.
+// Each pile still begins with all that it had, in the same order, and so is no lighter. Each stop
+// that there was is still there, with the same piles.
 pub spec fn Ground.has_kept(self, earlier: Ground) -> Bool {
-  every cell: Cell {
-    @pile(cell).starts_with(earlier.pile(cell)) and @weight_on(cell) >= earlier.weight_on(cell)
+  @last_stop >= earlier.last_stop and every cell: Cell {
+    @pile(cell).starts_with(earlier.pile(cell))
+      and @weight_on(cell) >= earlier.weight_on(cell)
+      and every stop: Stop {
+        stop > earlier.last_stop or @pile_at(cell, stop) == earlier.pile_at(cell, stop)
+      }
   }
 }
 
@@ -95,7 +115,7 @@ pub spec fn Ground.differs_only_at(self, earlier: Ground, cells: [Cell]) -> Bool
 pub fn Ground.receive(edit self, cell: Cell, deposit: Deposit) {
   claim @pile(cell) == old @pile(cell) + [dated(deposit, @last_stop)]
   claim every other: Cell { other == cell or @pile(other) == (old self).pile(other) }
-  claim @has_kept(old self)
+  claim @has_kept(old self) and @last_stop == old @last_stop
   claim every kind: Deposit {
     @count(kind) == (old self).count(kind) + (if kind == deposit { 1 } else { 0 })
   }
@@ -116,6 +136,7 @@ pub fn Ground.receive_all(edit self, falls: [Fall]) -> List<Cell> {
   }
 
   claim @has_kept(old self) and @differs_only_at(old self, result)
+  claim @last_stop == old @last_stop
   claim every kind: Deposit {
     @count(kind) == (old self).count(kind) + falls.count(fall => fall.deposit == kind)
   }

@@ -1,5 +1,5 @@
 // Reads a pile as a geologist reads a core: which eruptions covered this spot, and in what order.
-import ./ground { Dated, Stop, material_of, vent_of }
+import ./ground { Dated, Stop, fallen_by, is_in_date_order, material_of, vent_of }
 import ./materials { Material }
 
 // A pile is drawn in no more bands than this, however deep it is.
@@ -21,7 +21,11 @@ pub data Layer {
 pub data History { grains: Int = 0, bands: Int = 0, layers: List<Layer> = [] }
 
 pub spec fn History.tells_of(self, pile: [Dated]) -> Bool {
-  @is_complete(pile) and @is_in_order(pile) and @has_true_counts(pile) and @has_true_surface(pile)
+  @is_complete(pile)
+    and @is_in_order(pile)
+    and @has_true_counts(pile)
+    and @has_true_surface(pile)
+    and @has_true_times(pile)
 }
 
 // Every eruption that left a grain here is listed, and no other is.
@@ -49,6 +53,19 @@ spec fn History.has_true_counts(self, pile: [Dated]) -> Bool {
 spec fn History.has_true_surface(self, pile: [Dated]) -> Bool {
   every layer in @layers {
     layer.is_at_surface == (pile.size > 0 and layer.vent == vent_of(pile[pile.size - 1].deposit))
+  }
+}
+
+// An eruption had no grain here at the stop that its row names, and had one at every later stop.
+spec fn History.has_true_times(self, pile: [Dated]) -> Bool {
+  every layer in @layers { layer.has_true_time(pile) }
+}
+
+spec fn Layer.has_true_time(self, pile: [Dated]) -> Bool {
+  if is_in_date_order(pile) {
+    every stop: Stop {
+      fallen_by(pile, stop).any(grain => vent_of(grain.deposit) == @vent) == (stop > @after)
+    }
   }
 }
 
@@ -89,6 +106,7 @@ fn vents_in(pile: [Dated]) -> List<Int> {
 
 fn layer_of(pile: [Dated], vent: Int, bands: Int) -> Layer {
   claim result.vent == vent and result.grains == pile.count(grain => vent_of(grain.deposit) == vent)
+  claim result.has_true_time(pile)
 
   first = pile.first_where(grain => vent_of(grain.deposit) == vent) else panic("it left a grain")
   Layer {

@@ -87,7 +87,7 @@ pub fn Moon.make_stop(edit self) { @land.make_stop() }
 
 // Returns the cells on which something fell.
 pub fn Moon.step(edit self, seconds: F32, edit rng: Rng) -> List<Cell> {
-  claim @vents.size == old @vents.size
+  claim @vents.size == old @vents.size and @land.last_stop == old @land.last_stop
   claim every number, vent in @vents { vent.has_kept_to_mixture((old @vents)[number]) }
   claim @land.differs_only_at(old @land, result)
 

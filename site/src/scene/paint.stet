@@ -17,8 +17,11 @@ pub type Paint { pub readonly pixels: List<u32> }
   claim @pixels.size == columns * rows
 
 // Every pixel is that of the pile which now lies on its cell.
-pub spec fn Paint.shows(self, land: Ground) -> Bool {
-  every at in 0..@pixels.size { @pixels[at] == pixel_of(land.pile(cell_at(at))) }
+pub spec fn Paint.shows(self, land: Ground) -> Bool { is_picture_of(@pixels, land) }
+
+pub spec fn is_picture_of(pixels: [u32], land: Ground) -> Bool {
+  pixels.size == columns * rows
+    and every at in 0..pixels.size { pixels[at] == pixel_of(land.pile(cell_at(at))) }
 }
 
 // The pixels go in rows from the north-west corner, and the map's middle is the picture's.
@@ -31,10 +34,22 @@ pub fn Paint.new() -> Paint { Paint { pixels: List.filled(columns * rows, pixel_
 // The picture as it was at a stop. It's made afresh from the piles, since keeping one for each
 // second would take gigabytes.
 pub fn pixels_at(land: Ground, stop: Stop) -> List<u32> {
+  claim result.size == columns * rows
+  claim every at in 0..result.size { result[at] == pixel_of(land.pile_at(cell_at(at), stop)) }
+
   var pixels = List.filled(columns * rows, pixel_of([]))
 
   // Going through the piles is much quicker than looking up each pixel's.
   for cell, pile in land.piles {
+    invariant pixels.size == columns * rows and every at in 0..pixels.size {
+      pixels[at]
+        == (if _rest.has(cell_at(at)) {
+          pixel_of([])
+        } else {
+          pixel_of(land.pile_at(cell_at(at), stop))
+        })
+    }
+
     at = position_of(cell) else continue
     pixels[at] = pixel_of(fallen_by(pile, stop))
   }

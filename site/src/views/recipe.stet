@@ -43,7 +43,11 @@ pub view Sliders() {
   live aim = (controls.recipe else blank).aim
   live mixture = (controls.recipe else blank).mixture
 
-  <fieldset aria-label="Speed, tilt and mixture" class.past={controls.stop is not none} disabled={not controls.can_steer}>
+  <fieldset
+    aria-label="Speed, tilt and mixture"
+    class.past={controls.stop is not none}
+    disabled={not controls.can_steer}
+  >
     <Slider
       label="Speed"
       low={400}
