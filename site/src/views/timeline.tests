@@ -195,6 +195,10 @@ test "the arrow keys move one position at a time, and the last is the present" {
     tab.press_in("Look back", key)
     expect heard(tab) == reading and tab.is_visible("Back to now") == (reading != "Now")
   }
+
+  // The shortcuts still work from the slider.
+  tab.press("p")
+  expect tab.is_visible("Edge on · 150× time lapse")
 }
 
 test "the page follows a drag of the slider before it's let go" {

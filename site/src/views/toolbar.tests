@@ -32,6 +32,11 @@ test "Io says that it rests just when it's restless and the moon has 60 vents or
     expect tab.texts(css("footer [role=status]")) == [rest_words]
   }
 
+  // The words are about the present, as the box is, even at a stop that has no vents.
+  looking.look_back(tab, 0)
+  expect tab.count(css(".vent")) == 0 and tab.is_visible(rest_words)
+  tab.click("Back to now")
+
   box = tab.bounding_box("Restless Io")
   tab.click("Restless Io")
   expect not tab.is_visible(rest_words) and tab.bounding_box("Restless Io") == box
