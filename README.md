@@ -49,7 +49,8 @@ three minutes the sun goes behind Jupiter, and the plumes glow in the dark.
   that eruption's grains. Pressing it looks back to that stop, and leaves the marked spot alone.
 - **It costs little.** After an hour of restless Io, any stop has to show within a quarter of a
   second, with at most half as much memory again as without stops. While nothing erupts or flies,
-  memory doesn't grow.
+  memory doesn't grow. Measured by hand, on the world's Wasm in Chromium, a stop then takes up to
+  76 ms to work out, and memory is 184 MB, against 182 MB before there were stops.
 
 ## The rules
 
@@ -73,6 +74,10 @@ is. They hold of `World`, which is what the page calls, unless the last column s
 | There are as many specks to draw as there are flying grains. | `speck`, `world` | Their places and materials are tested. |
 | Io opens no vent by itself once there are 60, and never steers one. | `unrest`, `world` | That it does open them is tested. |
 | The limit that the page tells of is 60 vents, and after each frame it counts all that the moon has. With fewer, Io opens one if it's stirred while none is erupting or new. | `unrest`, `choices` | This is proved of `is_at_limit`, `stir` and `Choices.advance`. That the words show just then, with the box checked, and cover no control, is tested. |
+| A stop has exactly the piles, vents, recipes, states and figures that the step which made it left, and keeps them until starting again. Its picture is of those piles, with no specks. Stop 0:00 is bare, with no vents. | `ground`, `diary`, `paint`, `world` | That a stop is made at each whole second, that it's drawn in daylight, and that the page shows the stop that's asked for, are tested. |
+| At every stop, each supply equals below plus flying plus landed, and a vent is sealed just when its load outweighs its pressure. | `diary`, `books`, `world` | |
+| A row's time is a stop at which the spot had none of that eruption's grains, and it has some at every later one. | `ground`, `history`, `world` | How the time is written, and its button, are tested. |
+| Looking back changes nothing. Once what you asked for beforehand is done, a frame at a stop leaves the world just as it was, luck included. At a stop, nothing but starting again touches the present's vents, selection, recipe or work, and no sealing is announced. | `choices`, `controls` | This is proved of `Choices` and `controls.advance`. What each control does to them, and that the moon goes on afterward, are tested. |
 
 A world in which time stood still would keep all of those. So these matter too, and are only tested:
 
@@ -86,7 +91,10 @@ A world in which time stood still would keep all of those. So these matter too, 
 - All that's written on the page, and the controls. `site/src/views/panel.tests` reads the figures
   back frame by frame, `pointing.tests` presses in windows of any size, and `between_frames.tests`
   does several things within one frame. `leaving.tests` reloads with and without work,
-  `views/core.tests` follows the mark, and `views/toolbar.tests` opens 60 vents.
+  `views/core.tests` follows the mark, `views/toolbar.tests` opens 60 vents, and
+  `views/timeline.tests` looks back.
+- The clock's pace, and that a quiet moon's stops add nothing to keep. `site/src/world.tests` also
+  compares every stop with a copy that was made at the time.
 - All that's drawn. `site/src/app.tests` looks in the picture for specks, mist, rings, grit, lava,
   Jupiter, the sun and an eclipse. It uses a software GPU, and the page hasn't been tried on a real
   one.
@@ -113,14 +121,20 @@ proved that those checks always pass, and one that failed in a frame would stop 
 - When fewer than two vents are erupting, and none has opened for 15 seconds, Io opens one itself,
   unless "Restless Io" is off. Starting again turns that off. Memory grows with every grain, so Io
   rests once there are 60 vents, which takes about an hour and 200 MB.
+- At a stop, the clock and the words about resting still tell of the present. The sky is always the
+  first picture's, and a vent that hadn't opened leaves the sliders blank.
+- A vent takes a few hundred bytes for each second in which its figures change. So 400 vents that
+  erupt together for ten minutes take 180 MB, which is twice what they would without stops.
 - Every visit begins with the same three vents.
 
 ## The code
 
 `rules/` is the simulation. `world.stet` wraps it and runs as Wasm, `scene/` draws it, and `views/`
 is the page around the picture. `choices.stet` has what the viewer has asked for, and `frames.stet`
-has the loop that joins them all.
+has the loop that joins them all. No stop is a copy of the moon: each grain on the ground is dated,
+and `diary.stet` notes a vent whenever it has changed.
 
 The page uses Stet's look, icons, data table, tabs, dialog, toasts, tooltips and shortcuts. It
 leaves out extra/panes, since the two views are one canvas at one scale, and zoomable and gestures,
-since a drag aims a vent and the map doesn't move.
+since a drag aims a vent and the map doesn't move. "Look back" is the browser's own slider, since
+range_slider is for two thumbs.
