@@ -10,6 +10,7 @@ three minutes the sun goes behind Jupiter, and the plumes glow in the dark.
 - **Press** to open a vent, and **drag** to tilt it. Start from a preset, or set its speed, tilt and
   mixture with the sliders, which steer it while it erupts.
 - **Press a vent**, in either view, to see where all its grains are, and how near it is to sealing.
+- **Remove** a vent that you didn't want, by the button beside the chooser, or by Delete.
 - **Hover** over a spot, or touch it under "Read the ground", to see which eruptions covered it.
 - **Look back** with the slider, or by the time in a spot's list, to see Io as it was.
 - Pause, fast forward, or start again on bare ground. `?` lists the keys.
@@ -18,18 +19,34 @@ three minutes the sun goes behind Jupiter, and the plumes glow in the dark.
 
 - **The page warns, and doesn't save.** The browser asks before a reload, a close or a move to
   another address, just when you have work of your own on the moon. Work begins the moment that
-  you open a vent, or change the speed, tilt, bearing or mixture of one that exists, even while
-  paused. It lasts if you change that back, or the vent seals. Nothing else is work, and only a yes
-  to "Start again" ends it. If you stay, you lose nothing. Some phones never ask, so "About" says
-  that nothing is saved.
+  you open a vent, remove one, or change the speed, tilt, bearing or mixture of one that exists,
+  even while paused. It lasts if you change that back, or the vent seals or is removed. Nothing else
+  is work, and only a yes to "Start again" ends it. If you stay, you lose nothing. Some phones never
+  ask, so "About" says that nothing is saved.
 - **"In order" means by first arrival,** so that rows don't jump about, and a list that has rows says
   so. Exactly one row says "at the surface": that of the eruption that left the pile's top grain,
   when the counts beside it were read. Nothing else shifts when that mark moves.
 - **Io rests at 60 vents, and says so** by "Restless Io", just when that's checked and the moon has
-  60 vents or more. Every vent counts, sealed or not, whoever opened it. The box stays checked and
-  usable, and your own vents have no limit.
+  60 vents or more. Every vent counts, even a sealed or a removed one, whoever opened it. The box
+  stays checked and usable, and your own vents have no limit.
+- **Notices cover no button, slider or box,** on a laptop or a phone.
 - **The blur is wanted.** The picture blurs each spot with its neighbors, and deeper piles count for
   more. Without that, the cells would show as squares.
+
+## Removing a vent
+
+- **"Remove" removes the selected vent at once,** without asking: yours or Io's, erupting, quiet or
+  sealed, and also while paused. Under "Open vents", Delete or Backspace in the picture does the
+  same. With no vent selected, the button is disabled and those keys do nothing.
+- **It never throws another grain,** and goes from both views and from the chooser. A press where it
+  stood opens a new vent. Every other vent keeps its name, place and recipe.
+- **A notice says "Pele removed."** The chooser goes to "The next vent", and the sliders keep the
+  removed vent's recipe. After the button, the focus goes to the chooser.
+- **Its name isn't given out again** until "Start again".
+- **What it has thrown stays,** since the ground keeps every fall. Its flying grains come down, its
+  rings remain, and "What fell here" still names it.
+- **It stays in the past,** since that can't be changed. The stops from before it was removed still
+  have it, and at a stop nothing can be removed.
 
 ## Looking back
 
