@@ -20,7 +20,8 @@ pub table State | label: Str {
   sealed        | "Sealed"
 }
 
-pub data Report { key number: Size, place: Vec2, recipe: Recipe, state: State, age: F32 }
+// A removed vent is reported too, so that a report's position is its number, but it isn't shown.
+pub data Report { key number: Size, place: Vec2, recipe: Recipe, state: State, is_removed: Bool, age: F32 }
 
 pub spec fn Report.tells_of(self, number: Int, vent: Vent) -> Bool {
   @number == number
@@ -28,6 +29,7 @@ pub spec fn Report.tells_of(self, number: Int, vent: Vent) -> Bool {
     and @recipe == vent.recipe
     and (@state == :sealed) == vent.is_sealed
     and (@state == :erupting) == vent.is_erupting()
+    and @is_removed == vent.is_removed
 }
 
 pub fn Report.new(number: Size, vent: Vent) -> Report {
@@ -41,7 +43,7 @@ pub fn Report.new(number: Size, vent: Vent) -> Report {
     :dry
   }
 
-  Report { number, place: vent.place(), recipe: vent.recipe, state, age: vent.age }
+  Report { number, place: vent.place(), recipe: vent.recipe, state, is_removed: vent.is_removed, age: vent.age }
 }
 
 pub fn Report.name(self) -> Text { name_of(@number) }

@@ -115,3 +115,15 @@ test "Io rests once it has had sixty vents" {
   stir(edit moon, vec2(1000, 200), edit rng)
   expect moon.vents.size == 60
 }
+
+test "Io takes a removed vent for one that has stopped, and still counts it toward sixty" {
+  var moon = Moon(), rng = random.new(1)
+  for column in 0..each(59, 60) {
+    recipe = Recipe { aim: Aim { speed: 400 }, mixture: Tally { frost: 1 } }
+    moon.remove(moon.open(Cell { column, row: 0 }, recipe))
+  }
+
+  _ = moon.step(20, edit rng)
+  stir(edit moon, vec2(1000, 200), edit rng)
+  expect moon.vents.size == 60
+}

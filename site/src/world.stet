@@ -31,7 +31,7 @@ pub unique type World {
   // The first stop is bare, with no vents.
   claim every cell: Cell { @moon.land.pile_at(cell, 0).is_empty() }
   claim every number: Size { @diary.note(number, 0) is none }
-  // Only starting again loses a fall, a vent, a seal or a stop.
+  // Only starting again loses a fall, a vent's books, a seal, a removal or a stop.
   claim every method except [clear] { @has_kept(old self) }
 
 pub spec fn World.has_kept(self, earlier: World) -> Bool {
@@ -105,6 +105,12 @@ export fn World.steer(edit self, number: Size, recipe: Recipe) {
   @moon.steer(number, recipe)
 }
 
+export fn World.remove(edit self, number: Size) {
+  claim @moon.has_removed(old @moon, number)
+
+  @moon.remove(number)
+}
+
 export fn World.stir(edit self, map_size: Vec2) {
   claim @moon.vents.size <= max(old @moon.vents.size, 60)
   claim every number, was in old @moon.vents { identical(@moon.vents[number], was) }
@@ -115,6 +121,9 @@ export fn World.stir(edit self, map_size: Vec2) {
 export fn World.step(edit self, seconds: F32) {
   claim @moon.vents.size == old @moon.vents.size
   claim every number, vent in @moon.vents { vent.has_kept_to_mixture((old @moon.vents)[number]) }
+  claim every number, vent in @moon.vents {
+    vent.is_removed == (old @moon.vents)[number].is_removed
+  }
 
   // Each stop that it reaches is the moon as this step leaves it.
   claim every stop: Stop {

@@ -144,13 +144,16 @@ test "while nothing erupts or flies, an hour's stops add nothing to keep" {
   var world = bare_world()
   _ = world.open(middle, Recipe { aim: gentle, mixture: Tally { grit: 1 } })
   _ = world.open(Cell { column: 90, row: 0 }, Recipe { aim: gentle, mixture: Tally {} })
-  world.run_for(20)
-  expect world.reports().map(vent => vent.state) == [:sealed, :dry]
+  _ = world.open(Cell { column: -90, row: 0 }, Recipe { aim: gentle, mixture: Tally { frost: 1 } })
+  world.run_for(2)
+  world.remove(2)
+  world.run_for(18)
+  expect world.reports().map(vent => vent.state) == [:sealed, :dry, :dry]
 
   kept = copy world.diary
   world.run_for(3600)
   expect world.last_stop() == 3620 and world.diary == kept
-  expect world.books_at(0, 3000) == world.books(0) and world.reports_at(3000).size == 2
+  expect world.books_at(0, 3000) == world.books(0) and world.reports_at(3000).size == 3
 }
 
 // A stop has to show what was there. The model is a copy of all that the world showed at the time.
@@ -188,7 +191,7 @@ fn sight_at(world: World, stop: Stop) -> Sight {
 // The vents are slow and close together, so that they soon cover and seal each other.
 type Column = Int where -3 <= it <= 3
 type Mixture = nothing | frost | cinders
-type Act = wait | open(Column, Mixture) | steer(u8, Mixture, is_tilted: Bool)
+type Act = wait | open(Column, Mixture) | steer(u8, Mixture, is_tilted: Bool) | remove(u8)
 
 // These are exact as floats. The longest step passes two stops at once.
 type Sixteenths = Int where 0 <= it <= 40
@@ -216,6 +219,7 @@ test "every stop shows just what the world showed then, whatever has happened si
       :open(column, kind) => _ = world.open(Cell { column, row: 0 }, recipe_of(kind))
       :steer(lot, kind, is_tilted) =>
         world.steer(lot % world.reports().size, recipe_of(kind, is_tilted))
+      :remove(lot) => world.remove(lot % world.reports().size)
     }
 
     world.step(F32(length) / 16)
@@ -258,4 +262,29 @@ test "a cinder cone that has sealed is still erupting at 0:05, and its books add
       == [200_000, 200_000, 200_000, 60_000]
     expect (world.reports_at(stop)[0].state == :sealed) == (books.load > books.pressure)
   }
+}
+
+test "a vent that's removed before time passes leaves no speck, and bare ground at 0:20" {
+  set_time_limit(120s)
+  var world = bare_world()
+  world.remove(world.open(middle, Preset.frost.recipe()))
+  for _ in 0..20 {
+    world.run_for(1)
+    expect world.snapshot().specks.is_empty()
+  }
+
+  expect world.last_stop() == 20 and world.moon.land.piles.size == 0
+}
+
+test "a removed vent's flying grains are still drawn, and only later stops have it removed" {
+  set_time_limit(120s)
+  var world = bare_world()
+  _ = world.open(middle, recipe_of(:frost))
+  world.step(1)
+  before = world.snapshot()
+  world.remove(0)
+  expect world.snapshot().specks == before.specks and not before.specks.is_empty()
+
+  world.step(1)
+  expect world.reports_at(1) == before.vents and world.reports_at(2)[0].is_removed
 }

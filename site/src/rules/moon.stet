@@ -9,7 +9,8 @@ import ./vent { Recipe, Vent }
 // When the vents want to throw more grains a second than this, they all slow down alike.
 const most_flow: F32 = 8000
 
-// A vent's number is its position in `vents`, and none is ever removed.
+// A vent's number is its position in `vents`. A removed one keeps its place there, so that no name
+// changes or comes round again, and its grains still land and are accounted for.
 pub type Moon { pub readonly vents: List<Vent> = [], pub readonly land: Ground }
   // Each vent's supply is what's below it, what's in flight, and what's really on the ground.
   claim every number in 0..@vents.size {
@@ -37,7 +38,8 @@ pub type Moon { pub readonly vents: List<Vent> = [], pub readonly land: Ground }
   // This covers a method that's added later, too.
   claim every method { @has_kept(old self) }
 
-// The ground has kept every fall, and each vent is still there, with its seal if it had one.
+// The ground has kept every fall, and each vent is still listed, and still sealed or removed if it
+// was.
 pub spec fn Moon.has_kept(self, earlier: Moon) -> Bool {
   @land.has_kept(earlier.land)
     and @vents.size >= earlier.vents.size
@@ -49,19 +51,34 @@ pub spec fn Moon.has_opened(self, earlier: Moon, cell: Cell, recipe: Recipe) -> 
   @vents.last() is some(vent)
     and vent.cell == cell
     and vent.recipe == recipe
+    and not vent.is_removed
     and (every material: Material { vent.below.get(material) == material.supply })
     and identical(@vents[..@vents.size - 1], earlier.vents[..])
     and identical(@land, earlier.land)
 }
 
-// One vent has the recipe, unless it's sealed. Nothing else differs.
+// One vent has the recipe, unless it's sealed or removed. Nothing else differs.
 pub spec fn Moon.has_steered(self, earlier: Moon, steered: Size, recipe: Recipe) -> Bool {
   identical(@land, earlier.land)
     and @vents.size == earlier.vents.size
     and every number, was in earlier.vents {
       @vents[number].differs_only_in_recipe(was)
         and @vents[number].recipe
-          == (if number == steered and not was.is_sealed { recipe } else { was.recipe })
+          == if number == steered and not was.is_sealed and not was.is_removed {
+            recipe
+          } else {
+            was.recipe
+          }
+    }
+}
+
+// One vent is removed. Nothing else differs, in it, in any other vent or on the ground.
+pub spec fn Moon.has_removed(self, earlier: Moon, removed: Size) -> Bool {
+  identical(@land, earlier.land)
+    and @vents.size == earlier.vents.size
+    and every number, was in earlier.vents {
+      @vents[number].differs_only_in_removal(was)
+        and @vents[number].is_removed == (number == removed or was.is_removed)
     }
 }
 
@@ -83,12 +100,19 @@ pub fn Moon.steer(edit self, number: Size, recipe: Recipe) {
   @vents[number].steer(recipe)
 }
 
+pub fn Moon.remove(edit self, number: Size) {
+  claim @has_removed(old self, number)
+
+  @vents[number].remove()
+}
+
 pub fn Moon.make_stop(edit self) { @land.make_stop() }
 
 // Returns the cells on which something fell.
 pub fn Moon.step(edit self, seconds: F32, edit rng: Rng) -> List<Cell> {
   claim @vents.size == old @vents.size and @land.last_stop == old @land.last_stop
   claim every number, vent in @vents { vent.has_kept_to_mixture((old @vents)[number]) }
+  claim every number, vent in @vents { vent.is_removed == (old @vents)[number].is_removed }
   claim @land.differs_only_at(old @land, result)
 
   throttle = @throttle()
@@ -115,6 +139,7 @@ fn erupt(edit vents: List<Vent>, throttle: F32, seconds: F32, edit rng: Rng) -> 
     vent.follows((old vents)[number])
       and vent.has_kept_to_mixture((old vents)[number])
       and vent.is_sealed == (old vents)[number].is_sealed
+      and vent.is_removed == (old vents)[number].is_removed
   }
 
   claim every vent in vents {

@@ -171,6 +171,29 @@ test "vents that aren't erupting take none of the shared flow" {
   expect (moon.vents[40].grains.size - 1260).abs() <= 5
 }
 
+test "a removed vent throws no more and can't be woken, but what it has thrown comes down" {
+  var moon = Moon()
+  _ = moon.open(middle, frosty)
+  run(edit moon, 2)
+  thrown = 200_000 - moon.vents[0].below.frost
+  expect moon.vents[0].flying(:frost) > 2000
+
+  moon.remove(0)
+  moon.steer(0, gritty)
+  run(edit moon, 10)
+  vent = moon.vents[0]
+  expect vent.grains.is_empty() and vent.landed == Tally { frost: thrown }
+  expect vent.recipe == frosty and not vent.is_sealed
+}
+
+test "removed vents take none of the shared flow" {
+  var moon = Moon()
+  for column in 0..40 { moon.remove(moon.open(Cell { column, row: 0 }, frosty)) }
+  expect moon.open(middle, frosty) == 40
+  run(edit moon, 1)
+  expect (moon.vents[40].grains.size - 1260).abs() <= 5
+}
+
 test "the books balance, whatever vents are opened" (plans: [(i8, Aim, [u8; 4]); 2]) {
   var moon = Moon(), rng = random.new(1)
   for plan in plans {

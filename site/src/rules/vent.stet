@@ -1,4 +1,4 @@
-// One vent, which erupts once: from when it's opened until it's sealed.
+// One vent, which erupts once: from when it's opened until it's sealed or removed.
 import random { Rng }
 import shading { Vec2 }
 import ./flight { Aim, Flight }
@@ -19,6 +19,7 @@ pub type Vent {
   pub readonly grains: List<Grain> = [],
   pub readonly landed: Tally = Tally {},
   pub readonly is_sealed: Bool = false,
+  pub readonly is_removed: Bool = false,
   pub readonly age: F32 = 0,
 }
   claim every material: Material {
@@ -31,14 +32,20 @@ pub fn Vent.new(cell: Cell, recipe: Recipe) -> Vent {
   Vent { cell, recipe, below: Tally.by(material => material.supply) }
 }
 
-// A vent never moves or gets grains back. Once it's sealed it stays so, throws nothing, and can't
-// be steered.
+// A vent never moves or gets grains back. Once it's sealed or removed it stays so, throws nothing,
+// and can't be steered.
 pub spec fn Vent.follows(self, earlier: Vent) -> Bool {
   @cell == earlier.cell
     and (every material: Material { @below.get(material) <= earlier.below.get(material) })
-    and if earlier.is_sealed {
-      @is_sealed and @below == earlier.below and @recipe == earlier.recipe
+    and (if earlier.is_sealed { @is_sealed })
+    and (if earlier.is_removed { @is_removed })
+    and if earlier.is_sealed or earlier.is_removed {
+      @below == earlier.below and @recipe == earlier.recipe
     }
+}
+
+pub spec fn Vent.differs_only_in_removal(self, earlier: Vent) -> Bool {
+  identical(self, Vent { ..earlier, is_removed: @is_removed })
 }
 
 pub spec fn Vent.differs_only_in_recipe(self, earlier: Vent) -> Bool {
@@ -72,23 +79,25 @@ pub fn Vent.is_erupting(self) -> Bool {
   // No slider goes below zero.
   claim if every material: Material { @recipe.mixture.get(material) >= 0 } {
     result
-      == (not @is_sealed and any material: Material {
+      == (not @is_sealed and not @is_removed and any material: Material {
         @recipe.mixture.get(material) > 0 and @below.get(material) > 0
       })
   }
 
-  not @is_sealed and @available().total() > 0
+  not @is_sealed and not @is_removed and @available().total() > 0
 }
 
 pub fn Vent.steer(edit self, recipe: Recipe) {
-  if not @is_sealed { @recipe = recipe }
+  if not @is_sealed and not @is_removed { @recipe = recipe }
 }
+
+pub fn Vent.remove(edit self) { @is_removed = true }
 
 // Launches that many grains, or as many as it can, spread over the `seconds` that have just passed.
 // Each one's material is drawn by lot from the mixture.
 pub fn Vent.throw(edit self, count: Int, seconds: F32, edit rng: Rng) {
   claim identical(self, Vent { ..old self, below: @below, grains: @grains })
-  claim if @is_sealed { @below == old @below }
+  claim if @is_sealed or @is_removed { @below == old @below }
   claim @grains.size == old @grains.size + max(count, 0) or not @is_erupting()
   claim @has_kept_to_mixture(old self)
 
