@@ -4,6 +4,7 @@
 :root {
   --font-size: 14px;
   --spacing: 3.5px;
+  --panel-width: 340px;
   --red_sulfur: #ec5128;
   --yellow_sulfur: #f7d040;
   --frost: #cfe2fa;
@@ -16,7 +17,7 @@
 .of-grit { --material: var(--grit); }
 
 body { margin: 0; background: black; }
-main { display: grid; grid-template-columns: minmax(0, 1fr) 340px; height: 100dvh; }
+main { display: grid; grid-template-columns: minmax(0, 1fr) var(--panel-width); height: 100dvh; }
 aside { display: flex; flex-direction: column; gap: 0.7rem; overflow-y: auto; padding: 0 1rem; border-left: 1px solid var(--border); background: var(--background); }
 aside > * { flex: none; margin: 0; }
 .tool { display: grid; grid-template-columns: minmax(0, 1fr); gap: 0.5rem; padding: 0; }
@@ -25,14 +26,20 @@ aside > * { flex: none; margin: 0; }
 /* A control that gets the focus is scrolled clear of "Look back", and of the toolbar and its line about resting. */
 aside > :not(label, footer) :is(button, select, input) { scroll-margin-block: 2.6rem 4.5rem; }
 
+/* Notices go in the picture's top right corner, which no control or dialog's button reaches. At a stop
+   there's only room for the newest above "Back to now". */
+.toasts { --toasts-inset: 0 calc(var(--panel-width) + 0.5rem) auto auto; position: absolute; width: max-content; }
+.toast { padding: 0.1rem 0.2rem 0.1rem 0.6rem; }
+main:has(.banner) .toast + .toast { display: none; }
+
 /* On a phone the picture stays in sight while the controls scroll below it. */
 @media (max-width: 900px) and (orientation: portrait) {
-  main { grid-template: min(60dvh, 120vw) minmax(0, 1fr) / minmax(0, 1fr); }
+  main { grid-template: min(60dvh, 120vw) minmax(0, 1fr) / minmax(0, 1fr); --panel-width: 0px; }
   aside { border-left: 0; }
 }
 
 /* A window that's both narrow and low, as at a high zoom, scrolls as a whole. */
 @media (max-width: 560px) and (orientation: landscape) {
-  main { grid-template: 80dvh auto / minmax(0, 1fr); height: auto; }
+  main { grid-template: 80dvh auto / minmax(0, 1fr); height: auto; --panel-width: 0px; }
   aside { border-left: 0; }
 }

@@ -1,0 +1,79 @@
+// A notice never gets in the way of a control.
+import test_tabs { BrowserTab, becomes_true, css, open_blank_tab, wait }
+import ./looking { open_paused, start_again }
+
+with test_tabs
+
+// A notice's own × is the one button that it may have under it.
+fn expect_clear(tab: BrowserTab) {
+  others = tab.bounding_boxes(css(":is(button, input, select):not(.toast *)"))
+  notices = tab.bounding_boxes(css(".toast"))
+  expect others.size > 15 and not notices.is_empty()
+  for notice in notices { expect others.filter(other => other.overlaps(notice)) == [] }
+}
+
+fn expect_in_sight(tab: BrowserTab, width: Int, height: Int) {
+  for notice in tab.bounding_boxes(css(".toast")) {
+    expect notice.x >= 0 and notice.x + notice.width <= F64(width)
+    expect notice.y >= 0 and notice.y + notice.height <= F64(height)
+  }
+
+  expect not tab.overflows_horizontally(css("html"))
+}
+
+test "a pointer that rests on Pause can still press it under a notice, and doesn't keep that up" {
+  set_time_limit(240s)
+  (width, height) = each((1280, 800), (390, 844))
+  tab = open_paused(frame_rate: 10)
+  tab.resize(width, height)
+  start_again(tab, "Clear it")
+  tab.click("Cinders")
+  looking.press(tab, 200, 400)
+  tab.click("Pause")
+  tab.point_at("Pause", 14, 14)
+  expect becomes_true(60s, () => tab.is_visible("Amirani has sealed."))
+  wait(500ms)
+  expect_in_sight(tab, width, height)
+  expect_clear(tab)
+
+  tab.pointer_down()
+  tab.pointer_up()
+  expect tab.is_visible("Edge on · paused") and tab.is_visible("Amirani has sealed.")
+  wait(6s)
+  expect not tab.is_visible("Amirani has sealed.")
+}
+
+test "three notices at once cover no control, in a dialog or at a stop either" {
+  set_time_limit(240s)
+  tab = open_blank_tab()
+  if each(false, true) { tab.add_touch_screen() }
+  tab.resize(940, 500)
+  tab.set_frame_rate(10)
+  tab.visit("/")
+  tab.click("Cinders")
+  tab.type("Speed", "400")
+  tab.click("Fast forward")
+  for earlier in 0..3 {
+    looking.press(tab, 40 + earlier * 60, 470)
+    expect becomes_true(5s, () => tab.count(css(".toast")) == earlier + 1)
+  }
+
+  // The last of these windows scrolls as a whole, down to its toolbar.
+  wait(300ms)
+  for (width, height) in [(1280, 800), (390, 844), (340, 600), (844, 390), (540, 320)] {
+    tab.resize(width, height)
+    expect tab.count(css(".toast")) == 3
+    expect_in_sight(tab, width, height)
+    expect_clear(tab)
+    for (opener, closer) in [("Start again", "Cancel"), ("About", "Back to Io")] {
+      tab.click(opener)
+      expect_clear(tab)
+      tab.click(closer)
+    }
+
+    tab.type("Look back", "10")
+    expect tab.is_visible("Back to now") and tab.is_visible("Pillan has sealed.")
+    expect_clear(tab)
+    tab.click("Back to now")
+  }
+}
