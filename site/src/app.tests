@@ -142,3 +142,28 @@ fn show_stop(tab: BrowserTab, stop: Int) {
   looking.look_back(tab, stop)
   looking.draw(tab)
 }
+
+test "a removed vent's glow goes from both views, and it leaves no specks and no ring" {
+  set_time_limit(720s)
+  tab = open_io()
+  tab.set_gpu_drawing(false)
+  tab.click("Pause")
+  looking.start_again(tab, "Clear it")
+  looking.draw(tab)
+
+  // These are its two mouths, and where its canopy and its ring would be.
+  points = [(521, 451), (521, 184), (545, 155), (585, 450)]
+  bare = points.map(((x, y)) => pixel(tab, x, y))
+  tab.click("Frost cap")
+  press(tab, 520, 450)
+  expect points[..2].all(((x, y)) => pixel(tab, x, y).r > 250)
+
+  tab.click("Remove")
+  looking.draw(tab)
+  expect points.map(((x, y)) => pixel(tab, x, y)) == bare
+
+  tab.set_gpu_drawing(false)
+  looking.run_to(tab, "0:20")
+  looking.draw(tab)
+  for at, (x, y) in points { expect (pixel(tab, x, y).b - bare[at].b).abs() < 10 }
+}

@@ -65,6 +65,23 @@ test "asking for the recipe that a vent already has isn't work, but changing it 
   expect chosen.has_work
 }
 
+test "a vent that has just been removed can't be selected, steered or removed again" {
+  set_time_limit(120s)
+  var world = World(1), chosen = Choices()
+  chosen.advance(edit world, 0)
+  below = world.books(1).accounts.map(account => account.below)
+  chosen.select(1)
+  expect chosen.remove() == 1
+  chosen.select(1)
+  chosen.set_aim(Aim { speed: 400 })
+  expect chosen.selected is none and chosen.remove() is none
+
+  // Not even the frame that carries out the order lets it throw.
+  chosen.advance(edit world, 0.4)
+  expect world.books(1).accounts.map(account => account.below) == below
+  expect chosen.vents[1].recipe == Preset.giant.recipe() and chosen.shown_vents().size == 2
+}
+
 type Act =
   | choose(Preset)
   | select(u8)
@@ -72,6 +89,7 @@ type Act =
   | aim(Aim)
   | mix(Material, u8)
   | open(i8)
+  | remove
   | clear(Consent)
   | look_back(Bool)
 
@@ -93,6 +111,7 @@ fn perform(edit world: World, acts: [(Act, Bool)]) -> Outcome {
         chosen.open(vec2(F32(east), 0))
         if not chosen.is_looking_back() { vents += 1 }
       }
+      :remove => _ = chosen.remove()
       :clear(leave) => {
         chosen.clear(leave)
         vents = 0

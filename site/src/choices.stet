@@ -14,7 +14,7 @@ import ./world { World }
 pub type Tool = open | read
 
 // An order says all that it means, since the choices may change again before it's carried out.
-type Order = open(Cell, Recipe) | steer(Size, Recipe)
+type Order = open(Cell, Recipe) | steer(Size, Recipe) | remove(Size)
 
 // The stop that the viewer is looking back at. It has its own selection, so the present's is kept.
 data Lookback { stop: Stop, vents: List<Report>, selected: Size? }
@@ -28,7 +28,7 @@ pub type Choices {
   pub readonly selected: Size? = none,
   // This is the selected vent's recipe, and the one that the next vent will have.
   pub readonly recipe: Recipe,
-  // Whether the viewer has opened or changed a vent since the moon was last cleared.
+  // Whether the viewer has opened, changed or removed a vent since the moon was last cleared.
   pub readonly has_work: Bool = false,
   // The moon's age, rounded down.
   pub readonly last_stop: Stop = 0,
@@ -40,9 +40,10 @@ pub type Choices {
 }
   // No order is ever on its way to the moon without counting as work.
   claim @has_work or @orders.is_empty()
-  // Work begins just when the viewer adds a vent or changes a recipe, and only a yes ends it.
+  // Work begins just when the viewer adds or removes a vent or changes a recipe, and only a yes
+  // ends it.
   claim every method except [clear, advance] {
-    @has_work == (old @has_work or not have_same_recipes(@vents, old @vents))
+    @has_work == (old @has_work or not are_left_alone(@vents, old @vents))
   }
   // Nothing that's done at a stop touches the present, or gives the moon an order.
   claim every method except [clear, advance] {
@@ -52,9 +53,9 @@ pub type Choices {
     }
   }
 
-spec fn have_same_recipes(vents: [Report], earlier: [Report]) -> Bool {
+spec fn are_left_alone(vents: [Report], earlier: [Report]) -> Bool {
   vents.size == earlier.size
-    and every number, vent in vents { vent.recipe == earlier[number].recipe }
+    and every number, vent in vents { vent.recipe == earlier[number].recipe and vent.is_removed == earlier[number].is_removed }
 }
 
 // The marked spot begins where two of the first rings cross.
@@ -73,17 +74,24 @@ pub fn Choices.stop(self) -> Stop? { @lookback?.stop }
 
 pub fn Choices.is_looking_back(self) -> Bool { @lookback is not none }
 
-// These four are of the moment that's being looked at.
-pub fn Choices.shown_vents(self) -> [Report] {
+// These five are of the moment that's being looked at. Only the first has the removed vents.
+pub fn Choices.reports(self) -> [Report] {
   if @lookback is some(past) { past.vents } else { @vents }
+}
+
+pub fn Choices.shown_vents(self) -> List<Report> {
+  report.standing(@reports())
 }
 
 pub fn Choices.shown_selection(self) -> Size? {
   if @lookback is some(past) { past.selected } else { @selected }
 }
 
-// This is none if the selected vent hadn't opened yet, and so is the recipe.
-pub fn Choices.shown_vent(self) -> Report? { @shown_vents().get(try @shown_selection()) }
+// This is none if the selected vent hadn't opened yet or had been removed, and so is the recipe.
+pub fn Choices.shown_vent(self) -> Report? {
+  vent = try @reports().get(try @shown_selection())
+  if vent.is_removed { none } else { vent }
+}
 
 pub fn Choices.shown_recipe(self) -> Recipe? {
   if @lookback?.selected is none { @recipe } else { @shown_vent()?.recipe }
@@ -93,13 +101,15 @@ pub fn Choices.can_steer(self) -> Bool {
   not @is_looking_back() and @selected_vent()?.state != :sealed
 }
 
+pub fn Choices.can_remove(self) -> Bool { not @is_looking_back() and @shown_vent() is not none }
+
 // Goes to a stop, or to the present, which comes after the last. The next frame fetches its vents.
 pub fn Choices.look_at(edit self, stop: Stop?) {
   claim identical(self, Choices { ..old self, lookback: @lookback })
   claim @stop() == (if stop is some(wanted) and wanted <= @last_stop { stop } else { none })
 
   if stop is some(wanted) and wanted <= @last_stop {
-    @lookback = Lookback { stop: wanted, vents: @shown_vents(), selected: @shown_selection() }
+    @lookback = Lookback { stop: wanted, vents: @reports(), selected: @shown_selection() }
   } else {
     @lookback = none
   }
@@ -123,6 +133,7 @@ pub fn Choices.select(edit self, number: Size?) {
     return
   }
 
+  if number is some(wanted) and @vents.get(wanted)?.is_removed == true { return }
   @selected = number
   if @selected_vent() is some(vent) { @recipe = vent.recipe }
 }
@@ -161,6 +172,17 @@ pub fn Choices.open(edit self, place: Vec2) {
   @orders.push(:open(cell, @recipe))
 }
 
+// Removes the selected vent, and returns its number. Its recipe is left for the next vent.
+pub fn Choices.remove(edit self) -> Size? {
+  if not @can_remove() { return none }
+  number = try @selected
+  @vents[number].is_removed = true
+  @selected = none
+  @has_work = true
+  @orders.push(:remove(number))
+  number
+}
+
 pub fn Choices.clear(edit self, leave: Consent) {
   claim not @has_work and @has_consent() and not @is_looking_back()
 
@@ -180,7 +202,7 @@ pub fn Choices.advance(edit self, edit world: World, seconds: F32, is_stirring: 
 
   // Nothing that the moon does is work or ends it, and nothing is done for someone who has none.
   claim @has_work == old @has_work
-  claim if not old @has_work { World.open never called and World.steer never called }
+  claim if not old @has_work { World.open never called and World.steer never called and World.remove never called }
 
   // At a stop, no time passes and Io opens nothing. Only what was asked for before it is done.
   claim if old @is_looking_back() { World.step never called and World.stir never called }
@@ -190,13 +212,14 @@ pub fn Choices.advance(edit self, edit world: World, seconds: F32, is_stirring: 
 
   claim @stop() == old @stop() and @selected == old @selected and @recipe == old @recipe
   claim @last_stop == world.last_stop()
-  claim if @stop() is some(stop) { identical(@shown_vents(), world.reports_at(stop)[..]) }
+  claim if @stop() is some(stop) { identical(@reports(), world.reports_at(stop)[..]) }
 
   if @clearing.take() is not none { world.clear() }
   for order in @orders {
     match order {
       :open(cell, recipe) => _ = world.open(cell, recipe)
       :steer(number, recipe) => world.steer(number, recipe)
+      :remove(number) => world.remove(number)
     }
   }
 

@@ -6,7 +6,7 @@ import ./choices { Choices, Tool }
 import ./consent { Consent }
 import ./pointing { Hand, Pointer }
 import ./presets { Preset }
-import ./report { Report }
+import ./report { Report, name_of }
 import ./rules/books { Books }
 import ./rules/flight { Aim }
 import ./rules/ground { Cell, Stop }
@@ -21,9 +21,12 @@ var hand = Hand()
 pub live tool = @chosen.tool
 pub live stage = @chosen.stage
 pub live can_steer = @chosen.can_steer()
+pub live can_remove = @chosen.can_remove()
 pub live spot = @chosen.spot()
 pub live has_work = @chosen.has_work
 pub live last_stop = @chosen.last_stop
+
+// Removed vents count too.
 pub live vents_now = @chosen.vents.size
 
 // This is none in the present. All that follows is of the moment that's being looked at.
@@ -50,6 +53,11 @@ pub fn touch(place: Vec2) { @chosen.touch(place) }
 pub fn hover(place: Vec2?) { @chosen.hovered = place }
 pub fn look_at(moment: Stop?) { @chosen.look_at(moment) }
 pub fn clear(leave: Consent) { @chosen.clear(leave) }
+
+pub fn remove() {
+  number = @chosen.remove() else return
+  toasts.show("{name_of(number)} removed.")
+}
 
 pub fn tap(point: Vec2) { pointing.tap(edit @chosen, point) }
 pub fn press(pointer: Pointer) { @hand.press(edit @chosen, pointer) }

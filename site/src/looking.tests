@@ -36,6 +36,9 @@ pub fn open_paused(frame_rate: Int = 60) -> BrowserTab {
   tab
 }
 
+// The vents that the chooser lists.
+pub fn choices(tab: BrowserTab) -> List<Text> { tab.texts(css("option:not([hidden])"))[1..] }
+
 pub fn clock(tab: BrowserTab) -> Text { tab.texts(css("[role=timer]")).join("") }
 
 // Drawing in software is slow, so it's only on for the frames that a test looks at.

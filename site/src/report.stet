@@ -46,6 +46,9 @@ pub fn Report.new(number: Size, vent: Vent) -> Report {
   Report { number, place: vent.place(), recipe: vent.recipe, state, is_removed: vent.is_removed, age: vent.age }
 }
 
+// The vents that can be seen and chosen.
+pub fn standing(vents: [Report]) -> List<Report> { vents.filter(vent => not vent.is_removed) }
+
 pub fn Report.name(self) -> Text { name_of(@number) }
 
 test "names are numbered once they've all been used" {

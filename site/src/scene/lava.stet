@@ -1,4 +1,4 @@
-// The glow at the mouth of each vent that isn't sealed.
+// The glow at the mouth of each vent that isn't sealed or removed.
 import gpu
 import graphics { RenderPass }
 import shading { Quad, Vec2, exp, noise, rgb, smoothstep, vec2 }
@@ -11,7 +11,7 @@ data Glow { at: Vec2, size: Vec2, heat: F32 }
 
 pub fn draw(edit pass: RenderPass, vents: [Report], stage: Stage) {
   var glows = List<Glow>()
-  for vent in vents {
+  for vent in report.standing(vents) {
     if vent.state == :sealed or vent.place.y < stage.map_top() { continue }
     glows.push(Glow { at: vent.place, size: vec2(130, 130), heat: heat(vent) })
     glows.push(Glow { at: stage.edge_on(vent.place, 0), size: vec2(130, 55), heat: heat(vent) })

@@ -11,7 +11,8 @@
 .ring-fan { background: radial-gradient(at 25% 60%, #222 12%, var(--yellow_sulfur) 25% 42%, var(--red_sulfur) 52%); }
 .ring-cinder { background: radial-gradient(black 25%, var(--grit)); }
 
-select { flex: none; width: 100%; font-weight: 600; }
+.chooser { display: grid; grid-template-columns: minmax(0, 1fr) auto; gap: 0.3rem; }
+select { width: 100%; font-weight: 600; }
 fieldset { display: grid; gap: 0.15rem; margin: 0; padding: 0; border: 0; }
 fieldset:disabled { opacity: 0.6; }
 

@@ -27,16 +27,25 @@ pub view Presets() {
   </div>
 }
 
+// The button is disabled once it's pressed, so the chooser takes its focus.
+fn remove_vent() {
+  controls.remove()
+  Window.focus("vent-chooser")
+}
+
 pub view VentChooser() {
-  <select aria-label="Vent" value={controls.selected} on.change={controls.select(value)}>
-    <option value="">"The next vent"</option>
-    if controls.selected is some(number) and controls.selected_vent is none {
-      <option value="{number}" hidden disabled>"Choose a vent"</option>
-    }
-    for vent in controls.vents {
-      <option value="{vent.number}">"{vent.name()} · {vent.state.label}"</option>
-    }
-  </select>
+  <div class="chooser">
+    <select id="vent-chooser" aria-label="Vent" value={controls.selected} on.change={controls.select(value)}>
+      <option value="">"The next vent"</option>
+      if controls.selected is some(number) and controls.selected_vent is none {
+        <option value="{number}" hidden disabled>"Choose a vent"</option>
+      }
+      for vent in controls.vents {
+        <option value="{vent.number}">"{vent.name()} · {vent.state.label}"</option>
+      }
+    </select>
+    <button disabled={not controls.can_remove} on.click={remove_vent()}>"Remove"</button>
+  </div>
 }
 
 pub view Sliders() {

@@ -1,7 +1,7 @@
 // Looking back, as the viewer does it.
 import test_tabs { BrowserTab, css, wait }
 import ../looking {
-  asks_at_reload, clock, look_back, numbers, open_paused, open_unseen, run_to, start_again,
+  asks_at_reload, choices, clock, look_back, numbers, open_paused, open_unseen, run_to, start_again,
 }
 import ../rules/ground { Stop }
 import ../world { World }
@@ -11,8 +11,6 @@ with test_tabs
 const why_disabled = "You're looking back. The past can't be changed."
 
 fn heard(tab: BrowserTab) -> Text? { tab.attribute("Look back", "aria-valuetext") }
-
-fn choices(tab: BrowserTab) -> List<Text> { tab.texts(css("option:not([hidden])"))[1..] }
 
 fn open_bare_with(preset: Str) -> BrowserTab {
   tab = open_paused(frame_rate: 10)
@@ -103,9 +101,10 @@ test "from the first frame at a stop, the ledger and the gauge are that stop's" 
 test "a vent that has sealed is seen erupting, and its sealing isn't announced again" {
   set_time_limit(240s)
   tab = open_bare_with("Cinders")
+  run_to(tab, "0:15")
+  expect tab.is_visible("Amirani has sealed.")
   run_to(tab, "0:30")
   expect choices(tab) == ["Amirani · Sealed"] and numbers(tab, "tr:has(.of-grit) > *")[1] == 0
-  expect tab.is_visible("Amirani has sealed.")
   wait(15s)
 
   look_back(tab, 5)

@@ -78,7 +78,7 @@ test "the words cover no control, on a laptop or a phone" {
 
     // The other controls scroll, and each comes out above the words when the keyboard reaches it.
     tab.focus("Red giant")
-    for _ in 0..13 {
+    for _ in 0..14 {
       tab.press("tab")
       control = tab.bounding_box(css(":focus"))
       expect control.y + control.height <= words.y

@@ -1,0 +1,132 @@
+// Removing a vent, as the viewer does it.
+import test_tabs { BrowserTab, css, wait }
+import ./looking { asks_at_reload, choices, numbers, open_paused, press, run_to, start_again }
+
+with test_tabs
+
+fn open_bare() -> BrowserTab {
+  tab = open_paused(frame_rate: 10)
+  start_again(tab, "Clear it")
+  tab
+}
+
+fn markers(tab: BrowserTab) -> List<Text?> {
+  List.filled_by(
+    tab.count(css(".vent")),
+    at => tab.attribute(css(".vent:nth-of-type({at + 1})"), "transform"),
+  )
+}
+
+test "a removed vent goes at once, and leaves its recipe on the sliders and the focus on the chooser" {
+  set_time_limit(120s)
+  tab = open_bare()
+  tab.click("Frost cap")
+  expect tab.is_disabled("Remove")
+  press(tab, 300, 355)
+  tab.click("Remove")
+  expect tab.is_visible("Amirani removed.") and tab.count(css(".vent, .ledger, dialog")) == 0
+  expect tab.texts(css("option")) == ["The next vent"] and tab.is_focused("Vent")
+  expect tab.texts(css(".reading"))[0] == "680 m/s" and tab.is_disabled("Remove")
+
+  // Its ring would have been here.
+  run_to(tab, "0:20")
+  tab.click("Read the ground")
+  press(tab, 365, 355)
+  expect tab.is_visible("No eruption has reached this spot yet.") and tab.count(css(".vent")) == 0
+}
+
+test "the other vents keep their names, places and recipes, and a new one takes the next name" {
+  set_time_limit(120s)
+  tab = open_bare()
+  for at, preset in ["Red giant", "Frost cap", "Gold halo"] {
+    tab.click(preset)
+    press(tab, 200 + at * 100, 355)
+  }
+
+  stood = markers(tab)
+  tab.type("Vent", "Pele · Erupting")
+  tab.click("Remove")
+  wait(100ms)
+  expect choices(tab) == ["Amirani · Erupting", "Prometheus · Erupting"]
+  expect markers(tab) == [stood[0], stood[2]]
+
+  press(tab, 300, 355)
+  expect tab.texts(css("option:checked")) == ["Loki · Erupting"] and tab.value("Speed") == "680"
+  expect markers(tab) == [stood[0], stood[2], stood[1]]
+  tab.type("Vent", "Amirani · Erupting")
+  expect tab.value("Speed") == "1100"
+  tab.type("Vent", "Prometheus · Erupting")
+  expect tab.value("Speed") == "1050"
+
+  tab.type("Speed", "900")
+  wait(100ms)
+  for (name, speed) in [("Amirani", 1100), ("Loki", 680), ("Prometheus", 900)] {
+    tab.type("Vent", "{name} · Erupting")
+    expect tab.texts(css(".reading"))[0] == "{speed} m/s"
+  }
+}
+
+test "Io's own vents can be removed, sealed, quiet or erupting, which is work and keeps their rings" {
+  set_time_limit(120s)
+  (name, state, speed) =
+    each(("Amirani", "Sealed", "1050"), ("Pele", "Erupting", "1100"), ("Pele", "Quiet", "1100"))
+  tab = open_paused(frame_rate: 10)
+  (rows, grains) = (tab.texts(css(".eruption")), numbers(tab, ".grains"))
+  if state == "Quiet" {
+    tab.type("Vent", "Pele · Erupting")
+    for material in ["Red sulfur", "Frost", "Grit"] { tab.type(material, "0") }
+    wait(100ms)
+  }
+
+  tab.type("Vent", "{name} · {state}")
+  tab.click("Remove")
+  wait(300ms)
+  expect tab.is_visible("{name} removed.") and not choices(tab).any(text => text.starts_with(name))
+  expect markers(tab).size == 2 and tab.value("Speed") == speed and tab.is_enabled("Speed")
+  expect rows.size > 1 and tab.texts(css(".eruption")) == rows and numbers(tab, ".grains") == grains
+  expect asks_at_reload(tab)
+}
+
+test "a press where a removed vent glowed edge on opens a new one" {
+  set_time_limit(120s)
+  tab = open_paused(frame_rate: 10)
+  press(tab, 203, 155)
+  tab.click("Remove")
+  press(tab, 203, 155)
+  expect choices(tab) == ["Amirani · Sealed", "Prometheus · Erupting", "Loki · Erupting"]
+}
+
+test "opening a vent and removing it leaves the first three as they were, and is still work" {
+  set_time_limit(120s)
+  tab = open_paused(frame_rate: 10)
+  (listed, stood) = (choices(tab), markers(tab))
+  press(tab, 100, 300)
+  tab.click("Remove")
+  wait(100ms)
+  expect tab.is_visible("Loki removed.") and choices(tab) == listed and markers(tab) == stood
+  for at, speed in ["1050", "1100", "800"] {
+    tab.type("Vent", listed[at])
+    expect tab.value("Speed") == speed
+  }
+
+  expect asks_at_reload(tab)
+}
+
+test "a removed vent still counts toward sixty, and the button fits beside a long name on a phone" {
+  set_time_limit(360s)
+  tab = open_bare()
+  for at in 0..60 { press(tab, 20 + at % 7 * 22, 250 + at / 7 * 22) }
+  tab.click("Restless Io")
+  tab.click("Remove")
+  wait(100ms)
+  expect tab.is_visible("Surt 3 removed.") and choices(tab).size == 59
+  expect tab.is_visible("Io rests after 60 vents. You can still open your own.")
+
+  tab.resize(390, 844)
+  tab.type("Vent", "Kanehekili 2 · Erupting")
+  (chooser, button) = (tab.bounding_box("Vent"), tab.bounding_box("Remove"))
+  expect chooser.x >= 0 and chooser.width > 220 and chooser.y == button.y
+  expect chooser.x + chooser.width <= button.x and button.x + button.width <= 390
+  expect not tab.overflows_horizontally(css("html"))
+    and not tab.overflows_horizontally(css("aside"))
+}
