@@ -56,6 +56,9 @@ pub fn clear(leave: Consent) { @chosen.clear(leave) }
 
 pub fn remove() {
   number = @chosen.remove() else return
+
+  // A drag that had hold of it would go on to tilt the recipe that it left.
+  @hand = Hand()
   toasts.show("{name_of(number)} removed.")
 }
 

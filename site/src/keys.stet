@@ -43,6 +43,7 @@ pub fn press_in_picture(event: KeyEvent) {
     "ArrowUp" => move_spot(vec2(0, -km))
     "ArrowDown" => move_spot(vec2(0, km))
     "Enter" => controls.tap(controls.spot)
+    "Delete" | "Backspace" if controls.tool == :open => controls.remove()
     else => return
   }
 

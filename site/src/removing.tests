@@ -130,3 +130,49 @@ test "a removed vent still counts toward sixty, and the button fits beside a lon
   expect not tab.overflows_horizontally(css("html"))
     and not tab.overflows_horizontally(css("aside"))
 }
+
+test "Delete and Backspace remove only under Open vents, and starting again frees the names" {
+  set_time_limit(120s)
+  tab = open_bare()
+  for x in [200, 300] { press(tab, x, 355) }
+  expect tab.is_focused(css("canvas"))
+  for key in ["r", "delete", "backspace"] { tab.press(key) }
+  expect markers(tab).size == 2 and tab.count(css(".toast")) == 0
+
+  for key in ["o", "delete", "delete"] { tab.press(key) }
+  wait(100ms)
+  expect tab.texts(css(".toast > :first-child")) == ["Pele removed."]
+  expect choices(tab) == ["Amirani · Erupting"] and tab.is_focused(css("canvas"))
+
+  // They're the picture's keys, and do nothing in the panel.
+  tab.type("Vent", "Amirani · Erupting")
+  tab.press_in("Speed", "delete")
+  expect markers(tab).size == 1
+  tab.press_in(css("canvas"), "backspace")
+  expect tab.is_visible("Amirani removed.") and choices(tab).is_empty()
+
+  start_again(tab, "Clear it")
+  press(tab, 200, 355)
+  expect choices(tab) == ["Amirani · Erupting"]
+}
+
+test "with no vent selected, those keys do nothing, and aren't work" {
+  set_time_limit(120s)
+  tab = open_paused(frame_rate: 10)
+  for key in ["delete", "backspace"] { tab.press_in(css("canvas"), key) }
+  wait(100ms)
+  expect choices(tab).size == 3 and tab.count(css(".toast")) == 0 and not asks_at_reload(tab)
+}
+
+test "a drag ends when its vent is removed" {
+  set_time_limit(120s)
+  tab = open_bare()
+  tab.point_at(css("canvas"), 100, 300)
+  tab.pointer_down()
+  tab.point_at(css("canvas"), 130, 300)
+  tab.press("delete")
+  tab.point_at(css("canvas"), 100, 360)
+  tab.pointer_up()
+  wait(100ms)
+  expect choices(tab).is_empty() and tab.texts(css(".reading"))[1..3] == ["10°", "90° E"]
+}
