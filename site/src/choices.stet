@@ -74,7 +74,7 @@ pub fn Choices.stop(self) -> Stop? { @lookback?.stop }
 
 pub fn Choices.is_looking_back(self) -> Bool { @lookback is not none }
 
-// These five are of the moment that's being looked at. Only the first has the removed vents.
+// These six are of the moment that's being looked at. Only the first has the removed vents.
 pub fn Choices.reports(self) -> [Report] {
   if @lookback is some(past) { past.vents } else { @vents }
 }
@@ -91,6 +91,10 @@ pub fn Choices.shown_selection(self) -> Size? {
 pub fn Choices.shown_vent(self) -> Report? {
   vent = try @reports().get(try @shown_selection())
   if vent.is_removed { none } else { vent }
+}
+
+pub fn Choices.is_selection_removed(self) -> Bool {
+  @shown_selection() is some(number) and @reports().get(number)?.is_removed == true
 }
 
 pub fn Choices.shown_recipe(self) -> Recipe? {

@@ -35,6 +35,7 @@ pub live vents: List<Report> = @chosen.shown_vents()
 pub live recipe = @chosen.shown_recipe()
 pub live selected = @chosen.shown_selection()
 pub live selected_vent = @chosen.shown_vent()
+pub live is_selection_removed = @chosen.is_selection_removed()
 
 pub var history = History {}
 pub var books: Books? = none

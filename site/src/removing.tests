@@ -1,6 +1,8 @@
 // Removing a vent, as the viewer does it.
 import test_tabs { BrowserTab, css, wait }
-import ./looking { asks_at_reload, choices, numbers, open_paused, press, run_to, start_again }
+import ./looking {
+  asks_at_reload, choices, look_back, numbers, open_paused, press, run_to, start_again,
+}
 
 with test_tabs
 
@@ -175,4 +177,50 @@ test "a drag ends when its vent is removed" {
   tab.pointer_up()
   wait(100ms)
   expect choices(tab).is_empty() and tab.texts(css(".reading"))[1..3] == ["10°", "90° E"]
+}
+
+test "nothing can be removed at a stop" {
+  set_time_limit(120s)
+  tab = open_paused(frame_rate: 10)
+  tab.type("Vent", "Pele · Erupting")
+  look_back(tab, 40)
+  expect tab.is_disabled("Remove")
+  for key in ["delete", "backspace"] { tab.press_in(css("canvas"), key) }
+  expect choices(tab).size == 3 and tab.count(css(".toast")) == 0
+
+  tab.click("Back to now")
+  wait(100ms)
+  expect choices(tab).size == 3 and tab.is_enabled("Remove") and not asks_at_reload(tab)
+}
+
+test "a removed vent is at the stops from before it went, and later ones say that it had gone" {
+  set_time_limit(120s)
+  tab = open_paused(frame_rate: 10)
+  tab.type("Vent", "Pele · Erupting")
+  tab.click("Remove")
+
+  // With just one vent erupting, a restless Io would open another.
+  tab.click("Restless Io")
+  run_to(tab, "0:52")
+
+  look_back(tab, 50)
+  press(tab, 203, 355)
+  expect tab.texts(css("option:checked")) == ["Pele · Erupting"] and markers(tab).size == 3
+  expect tab.count(css(".ledger, .gauge")) == 2
+
+  look_back(tab, 51)
+  expect choices(tab) == ["Amirani · Sealed", "Prometheus · Erupting"] and markers(tab).size == 2
+  expect tab.is_visible("Pele had been removed.") and tab.count(css(".ledger, .gauge")) == 0
+  expect tab.texts(css(".reading")) == List.filled(7, Text("–"))
+
+  // A vent with a later number is still itself.
+  press(tab, 440, 315)
+  expect tab.texts(css("option:checked")) == ["Prometheus · Erupting"]
+    and tab.value("Speed") == "800"
+
+  look_back(tab, 50)
+  press(tab, 203, 355)
+  tab.click("Back to now")
+  wait(100ms)
+  expect tab.texts(css("option:checked")) == ["The next vent"] and markers(tab).size == 2
 }

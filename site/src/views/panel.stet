@@ -51,7 +51,8 @@ view VentControls() {
   <Presets/>
   <VentChooser/>
   if controls.selected is some(number) and controls.selected_vent is none {
-    <p role="status">"{name_of(number)} hadn't opened yet."</p>
+    why = if controls.is_selection_removed { "had been removed" } else { "hadn't opened yet" }
+    <p role="status">"{name_of(number)} {why}."</p>
   }
   <Sliders/>
   if controls.selected_vent is some(vent) and controls.books is some(books) {

@@ -7,7 +7,7 @@ import ../rules/vent { Recipe }
 
 const compass: List<Text> = ["N", "NE", "E", "SE", "S", "SW", "W", "NW"]
 
-// The sliders rest here for a vent that hadn't opened yet, and have no readings.
+// The sliders rest here for a vent that wasn't there at a stop, and have no readings.
 const blank = Recipe { aim: Aim { speed: 400, bearing: 0 }, mixture: Tally {} }
 
 pub view Presets() {
