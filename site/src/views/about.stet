@@ -20,6 +20,10 @@ pub view About(on.close) {
       "a spray of cinders onto a neighbor to bury it."
     </p>
     <p>
+      "“Remove” takes away the selected vent at once. What it has already thrown still comes down "
+      "and stays, and you can look back to when it was there."
+    </p>
+    <p>
       "The clock shows Io's age, and every second of it is kept until you start again. Slide "
       "“Look back” to see a buried ring, or press a time in “What fell here” to see the spot just "
       "before that eruption reached it. The past can't be changed, and the present waits for you."
@@ -28,7 +32,8 @@ pub view About(on.close) {
     <shortcuts.Sheet commands={keys.commands}/>
     <p class="hint">
       "In the picture, the arrow keys move the ◇ and Enter presses there. Hold Shift for small "
-      "steps. Escape goes back to now."
+      "steps. Under “Open vents”, Delete or Backspace removes the selected vent. Escape goes back "
+      "to now."
     </p>
     <footer><button class="primary" on.click={on.close()}>"Back to Io"</button></footer>
   </dialog.Dialog>
