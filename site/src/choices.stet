@@ -54,8 +54,9 @@ pub type Choices {
   }
 
 spec fn are_left_alone(vents: [Report], earlier: [Report]) -> Bool {
-  vents.size == earlier.size
-    and every number, vent in vents { vent.recipe == earlier[number].recipe and vent.is_removed == earlier[number].is_removed }
+  vents.size == earlier.size and every number, vent in vents {
+    vent.recipe == earlier[number].recipe and vent.is_removed == earlier[number].is_removed
+  }
 }
 
 // The marked spot begins where two of the first rings cross.
@@ -80,6 +81,8 @@ pub fn Choices.reports(self) -> [Report] {
 }
 
 pub fn Choices.shown_vents(self) -> List<Report> {
+  claim identical(result, @reports().filter(vent => not vent.is_removed))
+
   report.standing(@reports())
 }
 
@@ -123,6 +126,8 @@ pub fn Choices.look_at(edit self, stop: Stop?) {
 pub fn Choices.spot(self) -> Vec2 { @stage.nearest_on_map(@hovered else @touched) }
 
 pub spec fn Choices.has_consent(self) -> Bool { @clearing is not none }
+
+pub spec fn Choices.is_removing(self, number: Size) -> Bool { @orders.has(:remove(number)) }
 
 // A preset is for the next vent, so the selected one is let go.
 pub fn Choices.choose(edit self, preset: Preset) {
@@ -178,6 +183,21 @@ pub fn Choices.open(edit self, place: Vec2) {
 
 // Removes the selected vent, and returns its number. Its recipe is left for the next vent.
 pub fn Choices.remove(edit self) -> Size? {
+  claim result == (if old @can_remove() { old @selected } else { none })
+  claim if result is some(number) {
+    @selected is none and @recipe == old @recipe and @has_work and @is_removing(number)
+  } else {
+    identical(self, old self)
+  }
+
+  // Every other vent is just as it was.
+  claim @vents.size == old @vents.size and every number, was in old @vents {
+    identical(
+      @vents[number],
+      if result == number { Report { ..was, is_removed: true } } else { was },
+    )
+  }
+
   if not @can_remove() { return none }
   number = try @selected
   @vents[number].is_removed = true
@@ -204,9 +224,18 @@ pub fn Choices.advance(edit self, edit world: World, seconds: F32, is_stirring: 
   claim if not old @has_consent() { world.has_kept(old world) }
   claim world.is_reported_by(@vents)
 
+  // A vent that the viewer has removed is gone before any time passes, so it throws nothing more.
+  claim every number: Size {
+    if (old self).is_removing(number) and not old @has_consent() {
+      world.is_removed(number) and world.thrown_by(number) == (old world).thrown_by(number)
+    }
+  }
+
   // Nothing that the moon does is work or ends it, and nothing is done for someone who has none.
   claim @has_work == old @has_work
-  claim if not old @has_work { World.open never called and World.steer never called and World.remove never called }
+  claim if not old @has_work {
+    World.open never called and World.steer never called and World.remove never called
+  }
 
   // At a stop, no time passes and Io opens nothing. Only what was asked for before it is done.
   claim if old @is_looking_back() { World.step never called and World.stir never called }
@@ -219,7 +248,14 @@ pub fn Choices.advance(edit self, edit world: World, seconds: F32, is_stirring: 
   claim if @stop() is some(stop) { identical(@reports(), world.reports_at(stop)[..]) }
 
   if @clearing.take() is not none { world.clear() }
-  for order in @orders {
+  spec before = world
+  for at, order in @orders {
+    invariant world.has_kept(before)
+    invariant every number: Size { world.thrown_by(number) == before.thrown_by(number) }
+    invariant every number: Size {
+      if @orders[..at].has(:remove(number)) { world.is_removed(number) }
+    }
+
     match order {
       :open(cell, recipe) => _ = world.open(cell, recipe)
       :steer(number, recipe) => world.steer(number, recipe)

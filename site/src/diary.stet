@@ -6,7 +6,14 @@ import ./rules/moon { Moon }
 import ./rules/vent { Recipe }
 
 // What the page would have told of a vent at a stop.
-pub type Note { cell: Cell, recipe: Recipe, state: State, is_removed: Bool, age: F32, pub readonly books: Books }
+pub type Note {
+  cell: Cell,
+  recipe: Recipe,
+  state: State,
+  is_removed: Bool,
+  age: F32,
+  pub readonly books: Books,
+}
   // At every stop, each supply is all accounted for, and a vent is sealed just when it's
   // outweighed.
   claim @books.is_balanced() and (@state == :sealed) == (@books.load > @books.pressure)
@@ -33,7 +40,14 @@ fn Note.new(moon: Moon, number: Size) -> Note {
 }
 
 fn Note.report(self, number: Size) -> Report {
-  Report { number, place: @cell.center(), recipe: @recipe, state: @state, is_removed: @is_removed, age: @age }
+  Report {
+    number,
+    place: @cell.center(),
+    recipe: @recipe,
+    state: @state,
+    is_removed: @is_removed,
+    age: @age,
+  }
 }
 
 // A note stands until the vent's next entry, so a quiet moon takes no more memory.

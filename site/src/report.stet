@@ -21,7 +21,14 @@ pub table State | label: Str {
 }
 
 // A removed vent is reported too, so that a report's position is its number, but it isn't shown.
-pub data Report { key number: Size, place: Vec2, recipe: Recipe, state: State, is_removed: Bool, age: F32 }
+pub data Report {
+  key number: Size,
+  place: Vec2,
+  recipe: Recipe,
+  state: State,
+  is_removed: Bool,
+  age: F32,
+}
 
 pub spec fn Report.tells_of(self, number: Int, vent: Vent) -> Bool {
   @number == number
@@ -43,7 +50,14 @@ pub fn Report.new(number: Size, vent: Vent) -> Report {
     :dry
   }
 
-  Report { number, place: vent.place(), recipe: vent.recipe, state, is_removed: vent.is_removed, age: vent.age }
+  Report {
+    number,
+    place: vent.place(),
+    recipe: vent.recipe,
+    state,
+    is_removed: vent.is_removed,
+    age: vent.age,
+  }
 }
 
 // The vents that can be seen and chosen.

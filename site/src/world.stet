@@ -8,7 +8,7 @@ import ./rules/books { Books }
 import ./rules/flight { Aim }
 import ./rules/ground { Cell, Stop }
 import ./rules/history { History }
-import ./rules/materials { Tally }
+import ./rules/materials { Material, Tally }
 import ./rules/moon { Moon }
 import ./rules/vent { Recipe }
 import ./scene/paint { Paint }
@@ -36,6 +36,24 @@ pub unique type World {
 
 pub spec fn World.has_kept(self, earlier: World) -> Bool {
   @moon.has_kept(earlier.moon) and @diary.has_kept(earlier.diary, earlier.moon.land.last_stop)
+}
+
+pub spec fn World.is_removed(self, number: Size) -> Bool {
+  @moon.vents.get(number) is some(vent) and vent.is_removed
+}
+
+// The grains from a vent that are in flight or on the ground. One that's yet to open has none.
+pub spec fn World.thrown_by(self, number: Size) -> Int {
+  vent = @moon.vents.get(number) else return 0
+  Material.all.sum(
+    material => vent.flying(material) + @moon.land.count(ground.deposit_of(number, material))
+  )
+}
+
+// Every method but `clear` keeps what was there, so this holds until the viewer starts again.
+pub proof fn a_removed_vent_never_throws(earlier: World, later: World, number: Size) {
+  require later.has_kept(earlier) and earlier.is_removed(number)
+  claim later.is_removed(number) and later.thrown_by(number) == earlier.thrown_by(number)
 }
 
 // A stop has the ground and the vents of `then`. `step` says which moon that is, and the methods

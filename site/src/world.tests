@@ -1,7 +1,6 @@
 // The claims say what a step can't lose. These tests see that it does something, in worlds that are
 // larger and deeper than the page's tests can wait for.
 import ./presets { Preset }
-import ./rules/materials { Material }
 import ./scene/paint
 
 const middle = Cell { column: 0, row: 0 }

@@ -35,7 +35,12 @@ fn remove_vent() {
 
 pub view VentChooser() {
   <div class="chooser">
-    <select id="vent-chooser" aria-label="Vent" value={controls.selected} on.change={controls.select(value)}>
+    <select
+      id="vent-chooser"
+      aria-label="Vent"
+      value={controls.selected}
+      on.change={controls.select(value)}
+    >
       <option value="">"The next vent"</option>
       if controls.selected is some(number) and controls.selected_vent is none {
         <option value="{number}" hidden disabled>"Choose a vent"</option>
