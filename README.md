@@ -46,7 +46,8 @@ three minutes the sun goes behind Jupiter, and the plumes glow in the dark.
 - **What it has thrown stays,** since the ground keeps every fall. Its flying grains come down, its
   rings remain, and "What fell here" still names it.
 - **It stays in the past,** since that can't be changed. The stops from before it was removed still
-  have it, and at a stop nothing can be removed.
+  have it, and at a stop nothing can be removed. If it's still selected at a later stop, the panel
+  says that it had been removed.
 
 ## Looking back
 
@@ -77,11 +78,14 @@ is. They hold of `World`, which is what the page calls, unless the last column s
 | Rule | Where | Where the proof stops |
 |-|-|-|
 | For each vent and material, the supply equals the grains below, plus those flying, plus those that really lie on the ground. None of these is ever negative, and every grain came from a vent that exists. | `moon`, `vent` | |
-| The ground keeps every fall. Opening, steering and the passing of time remove no vent, and remove or reorder no grain. | `ground`, `moon`, `world` | Starting again removes them all. |
+| The ground keeps every fall. Opening, steering and the passing of time remove no vent, and neither they nor removing a vent take away or reorder a grain. | `ground`, `moon`, `world` | Starting again removes them all. |
 | A frame keeps all of that unless the viewer has said yes to starting again. | `consent`, `choices`, `controls`, `frames`, `app` | That one yes clears only once is tested. |
-| You have work of your own from when you add a vent or change one's recipe, until a yes to starting again, and at no other time. Nothing that the moon does begins or ends it. | `choices` | This is proved of `Choices`. What each control does to that, and that the browser then asks, are tested. That staying loses nothing was only tried by hand, in Chromium. |
+| You have work of your own from when you add or remove a vent or change one's recipe, until a yes to starting again, and at no other time. Nothing that the moon does begins or ends it. | `choices` | This is proved of `Choices`. What each control does to that, and that the browser then asks, are tested. That staying loses nothing was only tried by hand, in Chromium. |
 | A vent is sealed if the grains on it outweigh its pressure, and only then. A seal is for good, and a sealed vent throws nothing and can't be steered. | `moon`, `vent`, `world` | |
-| Opening adds one full vent, with the spot and recipe that it's given. Steering changes just that vent's recipe. No vent throws what isn't in its mixture. | `moon`, `world` | Which spot, vent and recipe the controls pass is tested. |
+| Opening adds one full vent, with the spot and recipe that it's given. Steering changes just that vent's recipe, unless it's sealed or removed. No vent throws what isn't in its mixture. | `moon`, `world` | Which spot, vent and recipe the controls pass is tested. |
+| A removed vent never throws another grain, even in the frame that removes it, and stays removed until starting again. | `vent`, `moon`, `world`, `choices` | That the button and the keys remove the selected vent, and when they may, are tested. |
+| Removing a vent leaves every other vent's number, place, recipe and grains as they were. Its own number isn't given out again, and it still counts toward the 60. | `moon`, `world`, `choices` | The name that goes with each number is tested. |
+| The vents that are offered, now or at a stop, are just those that hadn't been removed. Removing one lets go of the selection and keeps the recipe. | `choices` | This is proved of `Choices`. The chooser, the two views, presses, the notice and the focus are tested. |
 | No grain flies on below the ground. | `moon` | |
 | No grain lands in mid-air. Each goes on top of the pile at its landing place, and a step's grains are laid in the order of their landing times. | `plume`, `vent`, `ground` | This is proved of `take_landed`, `falls_of` and `receive_all`. That each step calls them, and the places and times themselves, are tested. |
 | Each pixel in the picture of the deposits is up to date. Its color depends only on its spot's top eight grains, and is scaled by the pile's depth. | `surface`, `paint`, `world` | The colors, their mixing, the scale and the drawing are tested. |
@@ -108,8 +112,9 @@ A world in which time stood still would keep all of those. So these matter too, 
 - All that's written on the page, and the controls. `site/src/views/panel.tests` reads the figures
   back frame by frame, `pointing.tests` presses in windows of any size, and `between_frames.tests`
   does several things within one frame. `leaving.tests` reloads with and without work,
-  `views/core.tests` follows the mark, `views/toolbar.tests` opens 60 vents, and
-  `views/timeline.tests` looks back.
+  `views/core.tests` follows the mark, `views/toolbar.tests` opens 60 vents,
+  `views/timeline.tests` looks back, and `removing.tests` removes vents. `notices.tests` sees that
+  three notices at once cover no control, in five sizes of window.
 - The clock's pace, and that a quiet moon's stops add nothing to keep. `site/src/world.tests` also
   compares every stop with a copy that was made at the time.
 - All that's drawn. `site/src/app.tests` looks in the picture for specks, mist, rings, grit, lava,
@@ -142,6 +147,11 @@ proved that those checks always pass, and one that failed in a frame would stop 
   first picture's, and a vent that hadn't opened leaves the sliders blank.
 - A vent takes a few hundred bytes for each second in which its figures change. So 400 vents that
   erupt together for ten minutes take 180 MB, which is twice what they would without stops.
+- A removed vent isn't erupting, so a restless Io may open another at once. A vent that's opened where
+  a sealed one was removed lies under the same grains, and so may be sealed at once.
+- Removing a vent ends any drag on it.
+- Notices are in the picture's top right corner, and at a stop only the newest shows. In a window so
+  small that the whole page scrolls, they scroll with the picture.
 - Every visit begins with the same three vents.
 
 ## The code
@@ -149,7 +159,8 @@ proved that those checks always pass, and one that failed in a frame would stop 
 `rules/` is the simulation. `world.stet` wraps it and runs as Wasm, `scene/` draws it, and `views/`
 is the page around the picture. `choices.stet` has what the viewer has asked for, and `frames.stet`
 has the loop that joins them all. No stop is a copy of the moon: each grain on the ground is dated,
-and `diary.stet` notes a vent whenever it has changed.
+and `diary.stet` notes a vent whenever it has changed. A removed vent stays in the moon's list with a
+mark, so that no number changes and its grains are still accounted for.
 
 The page uses Stet's look, icons, data table, tabs, dialog, toasts, tooltips and shortcuts. It
 leaves out extra/panes, since the two views are one canvas at one scale, and zoomable and gestures,
