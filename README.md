@@ -72,33 +72,39 @@ three minutes the sun goes behind Jupiter, and the plumes glow in the dark.
 
 ## The rules
 
-These are proved for every call that returns, however many vents there are and however deep a pile
-is. They hold of `World`, which is what the page calls, unless the last column says otherwise.
+The rules in the table are proved, however many vents there are and however deep a pile is. Two
+things are only tested, for all of them:
 
-| Rule | Where | Where the proof stops |
+- **That a control does what you meant.** That's which spot, vent and recipe a press, a key or a
+  slider means, and that just that change reaches the moon at the next frame.
+- **That the page shows the answer,** in its words, its figures and its picture.
+
+The last column has any other gap. The middle one names the modules that have the claims.
+
+| Rule | Where | Also only tested |
 |-|-|-|
 | For each vent and material, the supply equals the grains below, plus those flying, plus those that really lie on the ground. None of these is ever negative, and every grain came from a vent that exists. | `moon`, `vent` | |
-| The ground keeps every fall. Opening, steering and the passing of time remove no vent, and neither they nor removing a vent take away or reorder a grain. | `ground`, `moon`, `world` | Starting again removes them all. |
-| A frame keeps all of that unless the viewer has said yes to starting again. | `consent`, `choices`, `controls`, `frames`, `app` | That one yes clears only once is tested. |
-| You have work of your own from when you add or remove a vent or change one's recipe, until a yes to starting again, and at no other time. Nothing that the moon does begins or ends it. | `choices` | This is proved of `Choices`. What each control does to that, and that the browser then asks, are tested. That staying loses nothing was only tried by hand, in Chromium. |
+| The ground keeps every fall, in order, until you start again. Removing a vent takes away no grain. Opening, steering and the passing of time remove no vent. | `ground`, `moon`, `world` | |
+| The moon is cleared only after you've said yes to starting again. | `consent`, `choices`, `controls`, `frames`, `app` | That one yes clears it only once. |
+| You have work of your own from when you add or remove a vent or change one's recipe, until a yes to starting again, and at no other time. Nothing that the moon does begins or ends it. | `choices` | That the browser then asks. That staying loses nothing was only tried by hand, in Chromium. |
 | A vent is sealed if the grains on it outweigh its pressure, and only then. A seal is for good, and a sealed vent throws nothing and can't be steered. | `moon`, `vent`, `world` | |
-| Opening adds one full vent, with the spot and recipe that it's given. Steering changes just that vent's recipe, unless it's sealed or removed. No vent throws what isn't in its mixture. | `moon`, `world` | Which spot, vent and recipe the controls pass is tested. |
-| A removed vent never throws another grain, even in the frame that removes it, and stays removed until starting again. | `vent`, `moon`, `world`, `choices` | That the button and the keys remove the selected vent, and when they may, are tested. |
-| Removing a vent leaves every other vent's number, place, recipe and grains as they were. Its own number isn't given out again, and it still counts toward the 60. | `moon`, `world`, `choices` | The name that goes with each number is tested. |
-| The vents that are offered, now or at a stop, are just those that hadn't been removed. Removing one lets go of the selection and keeps the recipe. | `choices` | This is proved of `Choices`. The chooser, the two views, presses, the notice and the focus are tested. |
+| Opening adds one full vent, with the spot and recipe that it's given. Steering changes just that vent's recipe, unless it's sealed or removed. No vent throws what isn't in its mixture. | `moon`, `world` | |
+| A removed vent never throws another grain, even in the frame that removes it, and stays removed until you start again. | `vent`, `moon`, `world`, `choices` | When a vent may be removed, and that a removal isn't lost if you do something else before the next frame. |
+| Removing a vent leaves every other vent's number, place, recipe and grains as they were. Its own number isn't given out again, and it still counts toward the 60. | `moon`, `world`, `choices` | That the frame which removes it removes or steers no other vent unasked, and the name that goes with each number. |
+| The vents that you can choose, now or at a stop, are just those that hadn't been removed. Removing one lets go of the selection and keeps the recipe. | `choices` | |
 | No grain flies on below the ground. | `moon` | |
-| No grain lands in mid-air. Each goes on top of the pile at its landing place, and a step's grains are laid in the order of their landing times. | `plume`, `vent`, `ground` | This is proved of `take_landed`, `falls_of` and `receive_all`. That each step calls them, and the places and times themselves, are tested. |
-| Each pixel in the picture of the deposits is up to date. Its color depends only on its spot's top eight grains, and is scaled by the pile's depth. | `surface`, `paint`, `world` | The colors, their mixing, the scale and the drawing are tested. |
-| A spot's history has each eruption that left a grain there, once, in the order in which they first reached it, and no other. Its counts are those of the whole pile. | `history`, `world`, `controls` | Its stripes, and finding the spot under the pointer, are tested. |
-| Unless a spot is bare, exactly one eruption in its history is marked as at the surface: the one that left the top grain of the pile that was counted. | `history`, `world`, `controls` | That the mark is printed in that row, fits and shifts nothing is tested. |
-| Each figure for the ledger and the gauge is the selected vent's own when it's read. Every vent is reported, with its own place, recipe and state. | `books`, `report`, `world`, `controls` | When they're read, and how the views print them, are tested. |
-| There are as many specks to draw as there are flying grains. | `speck`, `world` | Their places and materials are tested. |
-| Io opens no vent by itself once there are 60, and never steers one. | `unrest`, `world` | That it does open them is tested. |
-| The limit that the page tells of is 60 vents, and after each frame it counts all that the moon has. With fewer, Io opens one if it's stirred while none is erupting or new. | `unrest`, `choices` | This is proved of `is_at_limit`, `stir` and `Choices.advance`. That the words show just then, with the box checked, and cover no control, is tested. |
-| A stop has exactly the piles, vents, recipes, states and figures that the step which made it left, and keeps them until starting again. Its picture is of those piles, with no specks. Stop 0:00 is bare, with no vents. | `ground`, `diary`, `paint`, `world` | That a stop is made at each whole second, that it's drawn in daylight, and that the page shows the stop that's asked for, are tested. |
+| No grain lands in mid-air. Each goes on top of the pile at its landing place, and those that land in one frame are laid in the order in which they came down. | `plume`, `vent`, `ground` | That every frame lays its grains this way, and the landing places and times themselves. |
+| Each spot's color is up to date. It depends only on the top eight grains, and is scaled by the pile's depth. | `surface`, `paint`, `world` | The colors, their mixing and the scale. The picture then blurs each spot with its neighbors. |
+| A spot's history has each eruption that left a grain there, once, in the order in which they first reached it, and no other. Its counts are those of the whole pile. | `history`, `world`, `controls` | Its stripes. |
+| Unless a spot is bare, exactly one eruption in its history is "at the surface": the one that had left the top grain when the counts were read. | `history`, `world`, `controls` | |
+| Each figure in the ledger and the gauge is the selected vent's own when it's read. The page is given every vent's true place, recipe and state. | `books`, `report`, `world`, `controls` | How often the figures are read. |
+| There are as many specks to draw as there are flying grains. | `speck`, `world` | Their places and materials. |
+| Io opens no vent by itself once there are 60, and never steers one. With fewer, a restless Io opens one if none is erupting and all are over 15 seconds old. | `unrest`, `world` | That it gets that chance just while "Restless Io" is checked and it isn't paused. |
+| The words about resting go by the same limit of 60, and count every vent that the moon has. | `unrest`, `choices` | That they show just then, with the box checked. |
+| A stop has exactly the piles, vents, recipes, states and figures of its moment, and keeps them until you start again. Its picture is of those piles, with no specks. Stop 0:00 is bare, with no vents. | `ground`, `diary`, `paint`, `world` | That a stop is made at each whole second, and is drawn in daylight. |
 | At every stop, each supply equals below plus flying plus landed, and a vent is sealed just when its load outweighs its pressure. | `diary`, `books`, `world` | |
-| A row's time is a stop at which the spot had none of that eruption's grains, and it has some at every later one. | `ground`, `history`, `world` | How the time is written, and its button, are tested. |
-| Looking back changes nothing. Once what you asked for beforehand is done, a frame at a stop leaves the world just as it was, luck included. At a stop, nothing but starting again touches the present's vents, selection, recipe or work, and no sealing is announced. | `choices`, `controls` | This is proved of `Choices` and `controls.advance`. What each control does to them, and that the moon goes on afterward, are tested. |
+| A row's time, as in "after 2:05", is a stop at which the spot had none of that eruption's grains. It has some at every later stop. | `ground`, `history`, `world` | |
+| Looking back changes nothing. Once what you asked for beforehand is done, the moon waits just as it was. At a stop, only starting again can change the present's vents, selection, recipe or work, and no sealing is announced. | `choices`, `controls` | That the moon goes on afterward. |
 
 A world in which time stood still would keep all of those. So these matter too, and are only tested:
 
@@ -121,8 +127,8 @@ A world in which time stood still would keep all of those. So these matter too, 
   Jupiter, the sun and an eclipse. It uses a software GPU, and the page hasn't been tried on a real
   one.
 
-The limits on speed, tilt and bearing are checked at run time, as are some indexes and sums. It isn't
-proved that those checks always pass, and one that failed in a frame would stop the world.
+It isn't proved that the page never stops. The limits on speed, tilt and bearing are checked at run
+time, as are some indexes and sums, and a check that failed in a frame would stop the world.
 
 ## What the brief left open
 
