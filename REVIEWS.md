@@ -62,7 +62,7 @@ I found no panic, lost painting or wrong figure. I tried no real GPU, phone or o
   a notice's ×, and "Clear it" and "Cancel" under "Start again". So the ground that was just cleared
   has a vent on it, and someone who only looked back is asked before leaving. Should the second click
   be ignored?
-- **Removing one of Io's vents can bring another at once.** README.md names this too. On a new visit,
+- **Removing one of Io's vents can bring another at once.** README.md names this gap. On a new visit,
   remove Pele, and Loki opens within a third of a second, so the chooser still lists three vents.
   Should Io wait after a removal?
 - **At 568 by 270, a small phone on its side, the picture's edge cuts 19 pixels off "Back to now".**
