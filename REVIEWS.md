@@ -67,3 +67,57 @@ I found no panic, lost painting or wrong figure. I tried no real GPU, phone or o
   Should Io wait after a removal?
 - **At 568 by 270, a small phone on its side, the picture's edge cuts 19 pixels off "Back to now".**
   The rest of the button is in sight. Does that size matter?
+
+## 2027-01-08, second review, of commit bacbc66
+
+The code hasn't changed since the review above, so its five bugs stand. I tried the built site in
+Chromium, where that review didn't look:
+
+- Swipes, a pinch and turning the screen on an emulated phone. Tall windows, larger fonts, and high
+  contrast.
+- Crashing the GPU's process, leaving and coming Back, and freezing the tab. The vents and the clock
+  survived each. After a second crash in a row, the page said that it needs WebGPU, and ran on unseen.
+- Four minutes of drawing a bare moon, in which the browser's memory stayed level.
+- 800 vents at once, at 11 ms a frame without drawing, and 25 close together for 13 minutes.
+- Rings at 400, 880 and 1200 m/s, running a vent's supply down, and burying a neighbor as About suggests.
+- The chooser while its list is open and across stops, tooltips, keys in a dialog, and a drag that ends
+  outside the picture.
+
+I found no panic, lost painting or wrong figure. I tried no real GPU, phone, screen reader or other
+browser.
+
+### Bugs, worst first
+
+1. **On a phone, scrolling the controls steers the selected vent.**
+   - Input: at 390 by 844 with a touch screen, on a new visit, tap Pele. Its ledger is below the
+     screen, so swipe straight up by 120 pixels from (210, 735), which is on the track of "Speed". Reload.
+   - Right: the controls scroll, Pele stays at 1100 m/s, and the browser doesn't ask, since this viewer
+     only selected a vent and scrolled. That's what happens if the swipe begins at (50, 735).
+   - Seen: the controls scroll, but Pele also drops to 803 m/s, and the reload asks. What it throws from
+     then on stays on the ground. A swipe that begins on "Look back" jumps to a stop in the same way.
+     Any plain slider in Chromium does this, but here the seven tracks take half the panel's width, and
+     have to be scrolled past to reach the ledger and "What fell here".
+
+2. **With a larger font set in the browser, the ledger can't be read, and then the sliders can't be used.**
+   - Input: set Chromium's font size to "Large" (20), and then to "Very large" (24), with the zoom at
+     100%. At 1280 by 800, pause, select Pele, and drag "Speed" from one end to the other.
+   - Right: the ledger shows whole figures, since it's where the viewer sees that a supply adds up, and
+     "Speed" runs from 400 to 1200 m/s.
+   - Seen: at 20, every six-digit figure is cut short, and columns run together. Red sulfur reads
+     "140,9… 8,804 50,293200,0…". "Gold halo" and "Cinders" are cut off, and the panel scrolls sideways.
+     At 24, each recipe slider is also no wider than its thumb. Pressing "Speed" sets Pele to 400 m/s,
+     and no drag moves it from there, even at 1920 by 1080.
+
+### For the owner to decide
+
+- **A vent can be out of sight, with no way to move the map.** At 1024 by 1366, a large tablet held
+  upright, a visit opens with Prometheus 43 pixels past the picture's edge. On a phone, a vent that's
+  opened at (40, 280) at 844 by 390 leaves both views when the phone is turned upright. Both are still
+  in the chooser. Should the picture always show the same ground?
+- **A pinch on the picture opens two vents, and tilts one.** Two fingers are meant to open two vents,
+  but someone who only tries to zoom gets them too. Should a pinch be ignored?
+- **Turning fast forward off also ends a pause.** Press "Fast forward", "Pause" and "Fast forward", and
+  Io runs. README.md doesn't say so. Should it stay paused?
+- **Holding P down pauses and resumes at each repeat of the key,** so a long press may leave Io running.
+  Should repeats be ignored?
+- **In forced high contrast, the gauge has no bar.** Its two figures still show. Does that matter?
