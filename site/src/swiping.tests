@@ -47,3 +47,89 @@ test "a tap sets Speed, and so does a sideways drag of its thumb, which is work"
   tab.finger_up()
   expect readings(tab)[1] == "400 m/s" and asks_at_reload(tab)
 }
+
+const sliders: List<Text> = [
+  "Look back", "Speed", "Tilt", "Toward", "Red sulfur", "Yellow sulfur", "Frost", "Grit",
+]
+
+fn settings(tab: BrowserTab) -> (List<Text>, List<Text>) {
+  (readings(tab), sliders.map(slider => tab.value(slider)))
+}
+
+// Each stroke is a list of points, in pixels from where the finger lands. The later ones turn or
+// come back, and the shortest is too short for the browser to scroll.
+const swipes: List<List<(F64, F64)>> = [
+  [(0, -120)], [(0, 60)], [(0, -12)], [(20, -60)], [(-40, -40)], [(40, 40)], [(-38, 42)],
+  [(6, 0), (6, -80)], [(0, -40), (80, -40)], [(0, -40), (0, 0)],
+]
+
+const drags: List<List<(F64, F64)>> = [
+  [(50, 0)],
+  [(-50, 0)],
+  [(42, -38)],
+  [(-30, 10)],
+  [(0, 6), (50, 6)],
+  [(40, 0), (40, -120)],
+]
+
+// Scrolls the slider to the middle of the controls, and puts a finger on its track.
+fn land_on(tab: BrowserTab, slider: Str) -> (F64, F64) {
+  tab.scroll_by(css("aside"), 0, tab.bounding_box(slider).y - 650)
+  track = tab.bounding_box(slider)
+  tab.finger_down(slider, track.width / 2, track.height / 2)
+  (track.x + track.width / 2, track.y + track.height / 2)
+}
+
+// The canvas is at the window's corner, and doesn't scroll as the slider does.
+fn move_to(tab: BrowserTab, start: (F64, F64), offset: (F64, F64)) {
+  tab.finger_move(css("canvas"), start.0 + offset.0, start.1 + offset.1)
+}
+
+test "no stroke that sets out up or down changes any slider, even for a moment, or is work" {
+  set_time_limit(360s)
+  tab = open_phone()
+  expect tab.count(css("input[type=range]")) == sliders.size
+  (slider, before) = (sliders[each(0..8)], settings(tab))
+  for swipe in swipes {
+    start = land_on(tab, slider)
+    for offset in swipe {
+      expect settings(tab) == before
+      move_to(tab, start, offset)
+    }
+
+    expect settings(tab) == before
+    tab.finger_up()
+    expect settings(tab) == before
+  }
+
+  // Nor does a touch that's interrupted.
+  _ = land_on(tab, slider)
+  tab.cancel_touch()
+  expect settings(tab) == before and not asks_at_reload(tab)
+}
+
+test "every stroke that sets out sideways moves just its own slider, and scrolls nothing" {
+  set_time_limit(360s)
+  tab = open_phone()
+  (slider, before) = (sliders[each(0..8)], settings(tab))
+  low = tab.attribute(slider, "min")?.to_int() else 0
+  high = tab.attribute(slider, "max")?.to_int() else panic("a slider has an end")
+  for drag in drags {
+    was = tab.value(slider)
+    start = land_on(tab, slider)
+    presets = tab.bounding_box(css(".presets"))
+    for offset in drag { move_to(tab, start, offset) }
+    tab.finger_up()
+    amount = tab.value(slider).to_int() else panic("a slider has a number")
+
+    // The thumb is 16 pixels wide, and ends up under the finger.
+    share = 0.5 + drag[drag.size - 1].0 / (tab.bounding_box(slider).width - 16)
+    expect (F64(amount - low) / F64(high - low) - share).abs() < 0.02
+    expect readings(tab) != before.0 and tab.bounding_box(css(".presets")) == presets
+
+    // It can still be set in other ways, and no other slider has moved.
+    tab.type(slider, was)
+    wait(100ms)
+    expect settings(tab) == before
+  }
+}
