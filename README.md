@@ -33,6 +33,13 @@ three minutes the sun goes behind Jupiter, and the plumes glow in the dark.
 - **The blur is wanted.** The picture blurs each spot with its neighbors, and deeper piles count for
   more. Without that, the cells would show as squares.
 
+## Fingers, clicks and keys
+
+- **A swipe up or down only scrolls,** even from a slider, which doesn't change for a moment. A tap or a
+  sideways drag sets one. For a slanting swipe, the way that it sets out decides: steeper than 45° it
+  scrolls, and otherwise it drags the slider, until the finger lifts. A touch that stops the controls
+  gliding sets nothing.
+
 ## Removing a vent
 
 - **"Remove" removes the selected vent at once,** without asking: yours or Io's, erupting, quiet or

@@ -59,14 +59,14 @@ fn settings(tab: BrowserTab) -> (List<Text>, List<Text>) {
 // Each stroke is a list of points, in pixels from where the finger lands. The later ones turn or
 // come back, and the shortest is too short for the browser to scroll.
 const swipes: List<List<(F64, F64)>> = [
-  [(0, -120)], [(0, 60)], [(0, -12)], [(20, -60)], [(-40, -40)], [(40, 40)], [(-38, 42)],
+  [(0, -120)], [(0, 60)], [(0, -12)], [(20, -60)], [(-38, -42)], [(38, 42)],
   [(6, 0), (6, -80)], [(0, -40), (80, -40)], [(0, -40), (0, 0)],
 ]
 
 const drags: List<List<(F64, F64)>> = [
-  [(50, 0)],
   [(-50, 0)],
   [(42, -38)],
+  [(-40, -40)],
   [(-30, 10)],
   [(0, 6), (50, 6)],
   [(40, 0), (40, -120)],
@@ -91,10 +91,10 @@ test "no stroke that sets out up or down changes any slider, even for a moment, 
   expect tab.count(css("input[type=range]")) == sliders.size
   (slider, before) = (sliders[each(0..8)], settings(tab))
   for swipe in swipes {
-    start = land_on(tab, slider)
+    landed = land_on(tab, slider)
     for offset in swipe {
       expect settings(tab) == before
-      move_to(tab, start, offset)
+      move_to(tab, landed, offset)
     }
 
     expect settings(tab) == before
@@ -102,7 +102,12 @@ test "no stroke that sets out up or down changes any slider, even for a moment, 
     expect settings(tab) == before
   }
 
-  // Nor does a touch that's interrupted.
+  // The controls do scroll, and a touch that's interrupted changes nothing either.
+  start = land_on(tab, slider)
+  presets = tab.bounding_box(css(".presets"))
+  move_to(tab, start, (0, -120))
+  tab.finger_up()
+  expect tab.bounding_box(css(".presets")).y < presets.y - 80
   _ = land_on(tab, slider)
   tab.cancel_touch()
   expect settings(tab) == before and not asks_at_reload(tab)

@@ -4,6 +4,7 @@ import ../presets { Preset }
 import ../rules/flight { Aim }
 import ../rules/materials { Material, Tally }
 import ../rules/vent { Recipe }
+import ./track { Track }
 
 const compass: List<Text> = ["N", "NE", "E", "SE", "S", "SW", "W", "NW"]
 
@@ -108,14 +109,14 @@ view Slider(label: Str, high: Int, amount: Int, reading: Str, low: Int = 0, on.s
 
   <label>
     {label}
-    <input
-      type="range"
+    <Track
+      class="track"
       aria-label={label}
       aria-valuetext={@shown}
       min={low}
       max={high}
-      value={amount}
-      on.input={on.slide(value)}
+      amount={amount}
+      on.slide={on.slide(value)}
     />
     <span class="reading">{@shown}</span>
   </label>

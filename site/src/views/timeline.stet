@@ -2,6 +2,7 @@
 import ../age
 import ../controls
 import ../rules/ground { Stop }
+import ./track { Track }
 
 // The position after the last stop is the present.
 pub view Timeline() {
@@ -11,14 +12,14 @@ pub view Timeline() {
 
   <label>
     "Look back"
-    <input
+    <Track
       id="look-back"
-      type="range"
+      class="track"
       aria-label="Look back"
       aria-valuetext={@reading}
       max={@now}
-      value={@position}
-      on.input={controls.look_at(Stop(value))}
+      amount={@position}
+      on.slide={controls.look_at(Stop(value))}
       on.keydown.escape={controls.look_at(none)}
     />
     <span class="moment">{@reading}</span>
