@@ -38,3 +38,110 @@ test "a double click on Back to now, Cancel or Clear it opens no vent, and isn't
 
   expect not asks_at_reload(tab)
 }
+
+const buttons: List<Text> = ["Back to now", "Cancel", "Clear it", "Back to Io", "Dismiss"]
+
+// Brings up a button that goes away when it's pressed, and returns a point of it that's over the
+// picture. Prometheus is then selected, so that there's a vent to steer.
+fn bring_up(tab: BrowserTab, button: Str) -> (F64, F64) {
+  if button == "Dismiss" {
+    tab.type("Vent", "Pele · Erupting")
+    tab.click("Remove")
+  }
+
+  tab.type("Vent", "Prometheus · Erupting")
+  match button {
+    "Back to now" => look_back(tab, 20)
+    "Cancel" | "Clear it" => tab.click("Start again")
+    "Back to Io" => tab.click("About")
+    else => {}
+  }
+
+  wait(300ms)
+  box = tab.bounding_box(button)
+  (box.x + box.width / 2, box.y + 3)
+}
+
+// The canvas is at the window's corner, so its points are the window's.
+fn press_picture(tab: BrowserTab, is_phone: Bool, x: F64, y: F64, pull: F64 = 0) {
+  if is_phone {
+    tab.finger_down(css("canvas"), x, y)
+    if pull != 0 { tab.finger_move(css("canvas"), x + pull, y) }
+    tab.finger_up()
+  } else {
+    tab.point_at(css("canvas"), x, y)
+    tab.pointer_down()
+    if pull != 0 { tab.point_at(css("canvas"), x + pull, y) }
+    tab.pointer_up()
+    tab.hover("Open vents")
+  }
+
+  wait(100ms)
+}
+
+fn press_button(tab: BrowserTab, is_phone: Bool, button: Str, x: F64, y: F64) {
+  box = tab.bounding_box(button)
+  if is_phone {
+    tab.finger_down(button, x - box.x, y - box.y)
+    tab.finger_up()
+  } else {
+    tab.point_at(button, x - box.x, y - box.y)
+    tab.pointer_down()
+    tab.pointer_up()
+    tab.hover("Open vents")
+  }
+}
+
+// All that a press in the picture can change.
+fn outcome(tab: BrowserTab) -> (List<Text>, Text?, Bool) {
+  (
+    tab.texts(css("option, option:checked, .reading")) + [tab.value("Vent")],
+    tab.attribute(css(".probe"), "d"),
+    tab.is_focused(css("canvas")),
+  )
+}
+
+test "a second press, even a slow or a shaky one, adds nothing to what any button did" {
+  set_time_limit(360s)
+  (button, is_phone) = (buttons[each(0..5)], each(false, true))
+  tab = open_on(is_phone)
+
+  // Here every one of those buttons is over the picture.
+  if is_phone { tab.resize(1024, 768) }
+  (x, y) = bring_up(tab, button)
+  press_button(tab, is_phone, button, x, y)
+  wait(300ms)
+  once = outcome(tab)
+  press_picture(tab, is_phone, x + if is_phone { 18.0 } else { 4.0 }, y + 2, pull: -40)
+  expect outcome(tab) == once
+}
+
+test "a double tap on Back to now opens no vent on a phone" {
+  set_time_limit(120s)
+  tab = open_on(is_phone: true)
+  (x, y) = bring_up(tab, "Back to now")
+  press_button(tab, true, "Back to now", x, y)
+  press_picture(tab, true, x, y)
+  expect tab.texts(css(".moment")) == ["Now"] and choices(tab) == first_three
+  expect not asks_at_reload(tab)
+}
+
+test "a press elsewhere, or a second later, still opens a vent" {
+  set_time_limit(240s)
+  (is_phone, (delay, away)) = (each(false, true), each((1s, 0.0), (0s, 40.0)))
+  tab = open_on(is_phone)
+  (x, y) = bring_up(tab, "Back to now")
+  press_button(tab, is_phone, "Back to now", x, y)
+  wait(delay)
+  press_picture(tab, is_phone, x - away, y)
+  expect choices(tab) == first_three + ["Loki · Erupting"]
+}
+
+test "a double click on bare ground opens just one vent" {
+  set_time_limit(120s)
+  tab = open_on(is_phone: false)
+  tab.point_at(css("canvas"), 100, 700)
+  tab.double_click(css("canvas"))
+  wait(100ms)
+  expect choices(tab) == first_three + ["Loki · Erupting"]
+}
