@@ -39,6 +39,8 @@ three minutes the sun goes behind Jupiter, and the plumes glow in the dark.
   sideways drag sets one. For a slanting swipe, the way that it sets out decides: steeper than 45° it
   scrolls, and otherwise it drags the slider, until the finger lifts. A touch that stops the controls
   gliding sets nothing.
+- **The second press of a double click or double tap on a button does nothing in the picture.** That's
+  a press within three quarters of a second of the click, and within 10 pixels of it, or 30 for a finger.
 
 ## Removing a vent
 

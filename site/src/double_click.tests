@@ -107,7 +107,7 @@ test "a second press, even a slow or a shaky one, adds nothing to what any butto
   tab = open_on(is_phone)
 
   // Here every one of those buttons is over the picture.
-  if is_phone { tab.resize(1024, 768) }
+  if is_phone { tab.resize(1280, 800) }
   (x, y) = bring_up(tab, button)
   press_button(tab, is_phone, button, x, y)
   wait(300ms)

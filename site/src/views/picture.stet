@@ -3,6 +3,7 @@ import browser
 import shading { vec2 }
 import ../age
 import ../controls
+import ../double_click
 import ../frames
 import ../keys
 import ../playback
@@ -15,6 +16,12 @@ fn pointer_of(event: PointerEvent) -> Pointer {
   Pointer { id: event.id, on_screen: vec2(F32(event.x), F32(event.y)) }
 }
 
+fn press(event: PointerEvent) {
+  // The focus stays where the button left it, too.
+  if double_click.is_second_press(event) { return event.prevent_default() }
+  if event.button == 0 { controls.press(pointer_of(event)) }
+}
+
 pub view Picture() {
   <div class="picture" on.keydown.escape={controls.look_at(none)}>
     <canvas
@@ -23,7 +30,7 @@ pub view Picture() {
       aria-label="Io, edge on and from above"
       on.mount={await frames.play(element)}
       on.keydown={keys.press_in_picture(event)}
-      on.pointerdown={if event.button == 0 { controls.press(pointer_of(event)) }}
+      on.pointerdown={press(event)}
       on.pointermove={controls.move(pointer_of(event))}
       on.pointerleave={controls.hover(none)}
       on.pointerup={controls.release(event.id)}
