@@ -8,8 +8,8 @@ import path from 'node:path'
 
 const types = { '.html': 'text/html', '.js': 'text/javascript', '.wasm': 'application/wasm' }
 
-// Chromium can't have its own sandbox as root.
-const sandbox = process.getuid() === 0 || process.env.STET_NO_BROWSER_SANDBOX ? ['--no-sandbox'] : []
+// This is the switch that Stet's page tests go by, for a machine where Chromium can't have its sandbox.
+const sandbox = process.env.STET_NO_BROWSER_SANDBOX === '1' ? ['--no-sandbox'] : []
 
 function serve(request, response) {
   const file = path.join(process.env.SITE, request.url === '/' ? 'index.html' : request.url)
