@@ -30,6 +30,9 @@ three minutes the sun goes behind Jupiter, and the plumes glow in the dark.
   60 vents or more. Every vent counts, even a sealed or a removed one, whoever opened it. The box
   stays checked and usable, and your own vents have no limit.
 - **Notices cover no button, slider or box,** on a laptop or a phone.
+- **Names and figures are whole and apart at any font size from 16 to 24,** on a laptop or a phone.
+  Every slider keeps its track, nothing scrolls sideways, and the ledger's figures grow with the
+  setting. The panel widens where there's room, and otherwise its rows take two lines.
 - **The blur is wanted.** The picture blurs each spot with its neighbors, and deeper piles count for
   more. Without that, the cells would show as squares.
 

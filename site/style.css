@@ -4,7 +4,7 @@
 :root {
   --font-size: 14px;
   --spacing: 3.5px;
-  --panel-width: 340px;
+  --panel-width: clamp(340px, 40vw, 21.25rem);
   --red_sulfur: #ec5128;
   --yellow_sulfur: #f7d040;
   --frost: #cfe2fa;
@@ -18,8 +18,15 @@
 
 body { margin: 0; background: black; }
 main { display: grid; grid-template-columns: minmax(0, 1fr) var(--panel-width); height: 100dvh; }
-aside { display: flex; flex-direction: column; gap: 0.7rem; overflow-y: auto; padding: 0 1rem; border-left: 1px solid var(--border); background: var(--background); }
+
+/* This stands for a rem in the words over the picture, which grow only as far as the picture has room. */
+main { --caption: min(1rem, max(16px, min(100vw - var(--panel-width), 100dvh) / 22)); }
+
+/* The panel grows with the browser's font where there's room. Where there isn't, each of its parts
+   rearranges itself by the panel's width in rem. */
+aside { container-type: inline-size; display: flex; flex-direction: column; gap: 0.7rem; overflow-y: auto; padding: 0 16px; border-left: 1px solid var(--border); background: var(--background); }
 aside > * { flex: none; margin: 0; }
+[role="tablist"] { flex-wrap: wrap; row-gap: 0; }
 .tool { display: grid; grid-template-columns: minmax(0, 1fr); gap: 0.5rem; padding: 0; }
 .hint { margin: 0; font-size: 0.8rem; color: var(--muted-foreground); }
 

@@ -14,3 +14,12 @@ svg { width: 100%; height: 0.9rem; background: #ffffff0d; }
 rect { fill: var(--material); }
 .grains { text-align: right; }
 .ends { display: flex; justify-content: space-between; margin: 0 2.4rem 0 7.2rem; font-size: 0.68rem; }
+
+/* Where a row would leave the stripes too little room, they have a line of their own. */
+@container (width < 15.5rem) {
+  li { grid-template: auto auto 1rem / minmax(0, 1fr) auto; }
+  svg { grid-area: 2 / 1 / auto / -1; }
+  .surface { grid-area: 3 / 1; }
+  .after { grid-area: 3 / 2; padding: 0; }
+  .ends { margin: 0; }
+}

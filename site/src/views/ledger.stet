@@ -3,14 +3,13 @@ import extra/data_table { Column }
 import ../report { Report }
 import ../rules/books { Books }
 
-// The width is fixed, so that the table doesn't shake as the numbers change.
 fn figures(field: Str, label: Str) -> Column {
-  data_table.column(field, label, sortable: false, width: 53, numeric: true)
+  data_table.column(field, label, sortable: false, numeric: true)
 }
 
 pub view Ledger(books: Books) {
   live columns = [
-    data_table.column("material", "Grains", sortable: false, width: 80),
+    data_table.column("material", "Grains", sortable: false),
     figures("below", "Below"),
     figures("flying", "Flying"),
     figures("landed", "Landed"),

@@ -11,17 +11,28 @@
 .ring-fan { background: radial-gradient(at 25% 60%, #222 12%, var(--yellow_sulfur) 25% 42%, var(--red_sulfur) 52%); }
 .ring-cinder { background: radial-gradient(black 25%, var(--grit)); }
 
-.chooser { display: grid; grid-template-columns: minmax(0, 1fr) auto; gap: 0.3rem; }
-select { width: 100%; font-weight: 600; }
+/* The longest names need 14.5em, and "Remove" goes below if it wouldn't leave them that. */
+.chooser { display: flex; flex-wrap: wrap; justify-content: end; gap: 0.3rem; }
+select { flex: 1 1 14.5em; min-width: 0; font-size: min(1em, 100cqi / 14.5); font-weight: 600; }
 fieldset { display: grid; gap: 0.15rem; margin: 0; padding: 0; border: 0; }
 fieldset:disabled { opacity: 0.6; }
 
 /* At a stop the readings are there to be read, so only the sliders fade. */
 fieldset.past, fieldset.past label { opacity: 1; }
-label { grid-template-columns: 5.8rem 1fr 4rem; align-items: center; gap: 0.4rem; font-weight: 400; }
+label { grid-template-columns: 5.8rem 1fr max(4rem, 4.3em); align-items: center; gap: 0.4rem; font-weight: 400; }
 label > * { grid-column: auto; }
 input { min-width: 0; height: 1.5rem; margin: 0; background: linear-gradient(#fff3, #fff3) center / 100% 2px no-repeat; color: var(--material, #d8c7a4); }
 input::-webkit-slider-thumb { background: currentcolor; border: 0; border-image: none; box-shadow: none; }
 input::-moz-range-thumb { background: currentcolor; border: 0; }
 input:focus-visible { outline: 2px solid var(--primary); }
 .reading { text-align: right; white-space: nowrap; font-variant-numeric: tabular-nums; color: var(--muted-foreground); }
+
+@container (width < 18rem) {
+  .presets { grid-template-columns: repeat(2, 1fr); }
+}
+
+/* Where a row would leave too short a track, the slider goes below its name and its reading. */
+@container (width < 17rem) {
+  label { grid-template-columns: 1fr auto; row-gap: 0; }
+  input { grid-area: 2 / 1 / auto / -1; }
+}
