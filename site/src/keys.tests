@@ -87,3 +87,20 @@ test "keys stop time, hurry it, and explain the world" {
   tab.click("Back to Io")
   expect not tab.is_visible("Why umbrellas?")
 }
+
+test "after Remove, P pauses and chooses no vent, though the arrow keys still do" {
+  set_time_limit(120s)
+  tab = open_unseen()
+  tab.click("Frost cap")
+  looking.press(tab, 100, 300)
+  tab.click("Remove")
+  tab.press("p")
+  expect tab.is_visible("Edge on · paused") and tab.is_focused("Vent")
+  expect tab.texts(css("option:checked")) == ["The next vent"] and tab.value("Speed") == "680"
+
+  for key in ["down", "down", "p"] { tab.press(key) }
+  expect tab.is_visible("Edge on · 150× time lapse")
+  expect tab.texts(css("option:checked")) == ["Pele · Erupting"]
+  tab.press("?")
+  expect tab.is_visible("Why umbrellas?")
+}
