@@ -104,3 +104,38 @@ test "after Remove, P pauses and chooses no vent, though the arrow keys still do
   tab.press("?")
   expect tab.is_visible("Why umbrellas?")
 }
+
+test "wherever the focus is, each shortcut does what About says, and chooses no vent" {
+  set_time_limit(240s)
+  tab = looking.open_paused(frame_rate: 10)
+  tab.type("Vent", "Pele · Erupting")
+  wait(100ms)
+
+  // There's one of each kind of control here, and the page has no other kind of field.
+  control = each(
+    css("canvas"),
+    css("#look-back"),
+    css("[role=tab]:first-child"),
+    css(".presets > :first-child"),
+    css("select"),
+    css(".data-table"),
+    css("[type=checkbox]"),
+  )
+  expect tab.count(css("textarea, input:not([type=range], [type=checkbox])")) == 0
+
+  for (key, words) in [
+    ("p", "Edge on · 150× time lapse"),
+    ("f", "Edge on · 600× time lapse"),
+    ("p", "Edge on · paused"),
+    ("shift+p", "Edge on · paused"),
+    ("o", "Press the map to open a vent, and drag to tilt it."),
+    ("r", "Touch the map to see which eruptions covered a spot, in order."),
+    ("?", "Why umbrellas?"),
+  ] {
+    tab.press_in(control, key)
+    expect tab.is_visible(words)
+    if key == "r" { tab.press("o") }
+    wait(100ms)
+    expect tab.texts(css("option:checked")) == ["Pele · Erupting"] and tab.value("Speed") == "1100"
+  }
+}
