@@ -44,6 +44,8 @@ three minutes the sun goes behind Jupiter, and the plumes glow in the dark.
   gliding sets nothing.
 - **The second press of a double click or double tap on a button does nothing in the picture.** That's
   a press within three quarters of a second of the click, and within 10 pixels of it, or 30 for a finger.
+- **P, F, O, R and ? work while the closed chooser has the focus,** and choose no vent. The arrow keys
+  still choose one, and so does any letter while its list is open.
 
 ## Removing a vent
 

@@ -23,8 +23,13 @@ var listener = shortcuts.Listener()
 
 pub fn set_explaining(is_open: Bool) { @is_explaining = is_open }
 
+// The chooser counts as a text field, since a letter would choose a vent by name, and the page has
+// no other. The shortcuts come first there, and with Shift their letters do nothing, as elsewhere.
 pub fn press_anywhere(event: KeyEvent) {
-  chosen = @listener.press(event, commands) else return
+  is_shortcuts_key = commands.any(command => command.keys == event.key.lower_ascii())
+  if event.in_text_field and is_shortcuts_key and not event.alt { event.prevent_default() }
+
+  chosen = @listener.press(KeyEvent { ..event, in_text_field: false }, commands) else return
   match chosen {
     :open => controls.take_up(:open)
     :read => controls.take_up(:read)
