@@ -77,3 +77,37 @@ test "three notices at once cover no control, in a dialog or at a stop either" {
     tab.click("Back to now")
   }
 }
+
+fn remove_pele(width: Int, height: Int) -> BrowserTab {
+  tab = open_paused(frame_rate: 10)
+  tab.resize(width, height)
+  tab.type("Vent", "Pele · Erupting")
+  tab.click("Remove")
+  wait(300ms)
+  expect tab.is_visible("Pele removed.")
+  tab
+}
+
+test "where the whole page scrolls, a notice is over no control on the way down" {
+  set_time_limit(120s)
+  tab = remove_pele(512, 320)
+  tab.scroll_by(css("html"), 0, -2000)
+  expect_in_sight(tab, 512, 320)
+  for _ in 0..30 {
+    expect_clear(tab)
+    tab.scroll_by(css("html"), 0, 25)
+  }
+
+  expect tab.bounding_box("Pause").y < 320
+}
+
+test "in the smallest window, a notice leaves Back to now to be pressed" {
+  set_time_limit(120s)
+  tab = remove_pele(320, 200)
+  looking.look_back(tab, 20)
+  tab.scroll_by(css("html"), 0, -2000)
+  expect_in_sight(tab, 320, 200)
+  expect_clear(tab)
+  tab.click("Back to now")
+  expect tab.texts(css(".moment")) == ["Now"] and tab.is_visible("Pele removed.")
+}
