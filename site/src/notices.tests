@@ -12,6 +12,14 @@ fn expect_clear(tab: BrowserTab) {
   for notice in notices { expect others.filter(other => other.overlaps(notice)) == [] }
 }
 
+// The panel cuts off what has scrolled out of it, so this goes by the panel's own box.
+fn expect_clear_of_panel(tab: BrowserTab) {
+  others = tab.bounding_boxes(css("aside, :is(button, input, select):not(.toast *, aside *)"))
+  for notice in tab.bounding_boxes(css(".toast")) {
+    expect others.filter(other => other.overlaps(notice)) == []
+  }
+}
+
 fn expect_in_sight(tab: BrowserTab, width: Int, height: Int) {
   for notice in tab.bounding_boxes(css(".toast")) {
     expect notice.x >= 0 and notice.x + notice.width <= F64(width)
@@ -110,4 +118,39 @@ test "in the smallest window, a notice leaves Back to now to be pressed" {
   expect_clear(tab)
   tab.click("Back to now")
   expect tab.texts(css(".moment")) == ["Now"] and tab.is_visible("Pele removed.")
+}
+
+// The sizes are on both sides of each one at which the layout changes.
+test "from 320 by 200 up, three notices cover no control, however the page is scrolled" {
+  set_time_limit(360s)
+  tab = open_blank_tab()
+  if each(false, true) { tab.add_touch_screen() }
+  tab.set_frame_rate(10)
+  tab.visit("/")
+  tab.click("Pause")
+  for vent in ["Amirani · Sealed", "Pele · Erupting", "Prometheus · Erupting"] {
+    tab.type("Vent", vent)
+    tab.click("Remove")
+  }
+
+  wait(300ms)
+  expect tab.count(css(".toast")) == 3
+  screen = each("now", "a stop", "About", "Start again")
+  match screen {
+    "now" => {}
+    "a stop" => looking.look_back(tab, 20)
+    else => tab.click(screen)
+  }
+
+  wait(300ms)
+  for width in [320, 560, 561, 900, 901] {
+    for height in [200, 260, 321, 600] {
+      tab.resize(width, height)
+      expect tab.is_visible("Prometheus removed.")
+      for scroll in [-2000.0, 70.0, 150.0, 2000.0] {
+        tab.scroll_by(css(if tab.count(css("dialog")) > 0 { "dialog" } else { "html" }), 0, scroll)
+        expect_clear_of_panel(tab)
+      }
+    }
+  }
 }
