@@ -29,7 +29,8 @@ three minutes the sun goes behind Jupiter, and the plumes glow in the dark.
 - **Io rests at 60 vents, and says so** by "Restless Io", just when that's checked and the moon has
   60 vents or more. Every vent counts, even a sealed or a removed one, whoever opened it. The box
   stays checked and usable, and your own vents have no limit.
-- **Notices cover no button, slider or box,** on a laptop or a phone.
+- **Notices cover no button, slider or box,** in any window from 320 by 200 up, however it's scrolled,
+  now or at a stop.
 - **Names and figures are whole and apart at any font size from 16 to 24,** on a laptop or a phone.
   Every slider keeps its track, nothing scrolls sideways, and the ledger's figures grow with the
   setting. The panel widens where there's room, and otherwise its rows take two lines.
@@ -170,8 +171,8 @@ time, as are some indexes and sums, and a check that failed in a frame would sto
 - A removed vent isn't erupting, so a restless Io may open another at once. A vent that's opened where
   a sealed one was removed lies under the same grains, and so may be sealed at once.
 - Removing a vent ends any drag on it.
-- Notices are in the picture's top right corner, and at a stop only the newest shows. In a window so
-  small that the whole page scrolls, they scroll with the picture.
+- Notices are in the picture's top right corner, and scroll with it in a window so small that the whole
+  page scrolls. Only the newest shows at a stop, or over a dialog in a low window.
 - Every visit begins with the same three vents.
 
 ## The code

@@ -33,11 +33,17 @@ aside > * { flex: none; margin: 0; }
 /* A control that gets the focus is scrolled clear of "Look back", and of the toolbar and its line about resting. */
 aside > :not(label, footer) :is(button, select, input) { scroll-margin-block: 2.6rem 4.5rem; }
 
-/* Notices go in the picture's top right corner, which no control or dialog's button reaches. At a stop
-   there's only room for the newest above "Back to now". */
-.toasts { --toasts-inset: 0 calc(var(--panel-width) + 0.5rem) auto auto; position: absolute; width: max-content; }
-.toast { padding: 0.1rem 0.2rem 0.1rem 0.6rem; }
+/* Notices go in the picture's top right corner, which no control or dialog's button reaches, and scroll
+   with it. The list's own style would fix it to the window. There's only room for the newest above
+   "Back to now", or above a dialog's buttons in a low window. */
+.toasts { --toasts-inset: 0 calc(var(--panel-width) + 0.5rem) auto auto; position: absolute !important; width: max-content; font-size: min(1em, var(--caption)); }
+.toast { --control-height: calc(1.5 * var(--caption)); margin-top: 8px; padding: 1.5px 3px 1.5px 10px; }
 main:has(.banner) .toast + .toast { display: none; }
+
+@media (max-height: 20rem) {
+  main:has(dialog) .toast + .toast { display: none; }
+  .confirm-buttons { flex-wrap: nowrap; }
+}
 
 /* On a phone the picture stays in sight while the controls scroll below it. */
 @media (max-width: 900px) and (orientation: portrait) {

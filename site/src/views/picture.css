@@ -9,4 +9,4 @@ hgroup p, .above { margin: 0; font-size: calc(0.68 * var(--caption)); letter-spa
 
 /* The map begins at stage.stet's sky_share. */
 .above { bottom: calc(58% + 0.25rem); left: var(--caption); }
-.alert { top: 30%; left: 50%; translate: -50% -50%; }
+.alert { top: 30%; left: 50%; translate: -50% -50%; font-size: min(1em, var(--caption)); }

@@ -9,8 +9,9 @@ input { min-width: 0; height: 1.5rem; margin: 0; }
   label { grid-template-columns: auto minmax(0, 1fr) 3.6em; gap: 0.5em; font-size: 0.75rem; }
 }
 
-/* No plumes are drawn at a stop, so the sky has room for this. */
-.banner { position: absolute; top: 23%; left: 50%; translate: -50% -50%; display: flex; align-items: center; gap: 0.7rem; margin: 0; padding: 0.3rem 0.3rem 0.3rem 0.8rem; font-size: min(1em, var(--caption)); border: 1px solid var(--primary); border-radius: var(--radius); background: #000c; white-space: nowrap; font-variant-numeric: tabular-nums; pointer-events: none; }
+/* No plumes are drawn at a stop, so the sky has room for this. In a low picture it keeps below the
+   heading and a notice. */
+.banner { position: absolute; top: max(23%, 6 * var(--caption)); left: 50%; translate: -50% -50%; display: flex; align-items: center; gap: 0.7rem; margin: 0; padding: 0.3rem 0.3rem 0.3rem 0.8rem; font-size: min(1em, var(--caption)); border: 1px solid var(--primary); border-radius: var(--radius); background: #000c; white-space: nowrap; font-variant-numeric: tabular-nums; pointer-events: none; }
 .banner button { font-size: min(var(--small), 0.875 * var(--caption)); pointer-events: auto; }
 
 @media (pointer: coarse) {
