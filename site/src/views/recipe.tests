@@ -11,3 +11,19 @@ test "one part of grit in 301 reads <1%, and none reads 0%" with test_tabs {
   tab.type("Grit", "0")
   expect tab.texts(css(".reading"))[3..] == ["33%", "33%", "33%", "0%"]
 }
+
+test "in every mixture, just nothing reads 0%, and any other share reads as the nearest it can" {
+  for part in 0..=100 {
+    for whole in part..=part + 300 {
+      reading = percent(part, whole)
+      expect (reading == "0%") == (part == 0)
+      if part == 0 { continue }
+      if part * 200 < whole {
+        expect reading == "<1%"
+      } else {
+        shown = reading.strip_suffix("%")?.to_int() else panic("it's a whole percentage")
+        expect (shown * whole - part * 100).abs() * 2 <= whole
+      }
+    }
+  }
+}
