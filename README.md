@@ -34,6 +34,8 @@ three minutes the sun goes behind Jupiter, and the plumes glow in the dark.
 - **Names and figures are whole and apart at any font size from 16 to 24,** on a laptop or a phone.
   Every slider keeps its track, nothing scrolls sideways, and the ledger's figures grow with the
   setting. The panel widens where there's room, and otherwise its rows take two lines.
+- **A share above nothing never reads "0%".** One that would round to that reads "<1%". The others are
+  rounded, so they may add up to 99 or 101.
 - **The blur is wanted.** The picture blurs each spot with its neighbors, and deeper piles count for
   more. Without that, the cells would show as squares.
 

@@ -101,7 +101,8 @@ pub view Sliders() {
 }
 
 fn percent(part: Int, whole: Int) -> Text {
-  "{(F64(part * 100) / F64(max(whole, 1))).to_fixed(0)}%"
+  rounded = (F64(part * 100) / F64(max(whole, 1))).to_fixed(0)
+  if part > 0 and rounded == "0" { "<1%" } else { "{rounded}%" }
 }
 
 view Slider(label: Str, high: Int, amount: Int, reading: Str, low: Int = 0, on.slide: Int) {
