@@ -1,10 +1,11 @@
 // These read back the mark on the eruption that's at a spot's surface.
-import test_tabs { BrowserTab, becomes_true, css, wait }
+import test_tabs { BrowserTab, becomes_true, css, open_blank_tab, wait }
 import ../looking { numbers, open_unseen }
 
 with test_tabs
 
 const order_words = "In the order they first arrived"
+const bare_words = "No eruption has reached this spot yet."
 
 fn open_bare() -> BrowserTab {
   tab = open_unseen()
@@ -22,10 +23,25 @@ fn marked(tab: BrowserTab) -> List<Text> {
   rows
 }
 
+test "a new visit doesn't call its marked spot bare, until you start again" {
+  set_time_limit(120s)
+  tab = open_blank_tab()
+  tab.visit("/")
+  for _ in 0..20 {
+    expect not tab.is_visible(bare_words) and not tab.is_visible("0 grains")
+    wait(10ms)
+  }
+
+  expect tab.is_visible("21 grains")
+  looking.start_again(tab, "Clear it")
+  wait(200ms)
+  expect tab.is_visible(bare_words) and tab.is_visible("0 grains")
+}
+
 test "a bare spot has no mark and no words about order, and a lone eruption has both" {
   set_time_limit(120s)
   tab = open_bare()
-  expect tab.is_visible("No eruption has reached this spot yet.")
+  expect tab.is_visible(bare_words)
   expect not tab.is_visible(order_words) and not tab.is_visible("at the surface")
 
   tab.click("Gold halo")
