@@ -72,6 +72,15 @@ pub fn advance(edit world: World, seconds: F32, is_stirring: Bool = false) {
   claim if not (old @chosen).has_consent() { world.has_kept(old world) }
   claim if (old @chosen).is_looking_back() { toasts.show never called }
 
+  // Counts may lag, but no frame calls a spot bare that isn't.
+  claim if @history.layers.is_empty() {
+    if @stop is some(stop) {
+      world.history_at(Cell.at(@spot), stop).layers.is_empty()
+    } else {
+      world.history(Cell.at(@spot)).layers.is_empty()
+    }
+  }
+
   was_erupting = @stop is none and @selected_vent?.state == :erupting
   @chosen.advance(edit world, seconds, is_stirring)
   if was_erupting and @selected_vent is some(vent) and vent.state == :sealed {

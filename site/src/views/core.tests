@@ -38,6 +38,19 @@ test "a new visit doesn't call its marked spot bare, until you start again" {
   expect tab.is_visible(bare_words) and tab.is_visible("0 grains")
 }
 
+test "from the first frame after the mark leaves a bare spot, the new one isn't called bare" {
+  set_time_limit(120s)
+  tab = looking.open_paused()
+  if each(false, true) { looking.look_back(tab, 45) }
+  for _ in 0..3 {
+    tab.point_at(css("canvas"), 580, 490)
+    expect becomes_true(1s, () => tab.is_visible(bare_words))
+    tab.point_at(css("canvas"), 334, 328)
+    wait(20ms)
+    expect not tab.is_visible(bare_words) and tab.count(css(".eruption")) == 2
+  }
+}
+
 test "a bare spot has no mark and no words about order, and a lone eruption has both" {
   set_time_limit(120s)
   tab = open_bare()
