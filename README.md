@@ -161,7 +161,7 @@ time, as are some indexes and sums, and a check that failed in a frame would sto
   grit 12. Any vent's grains count, so a vent that's opened under too much weight is sealed at once.
 - A vent that runs out of what's in its mixture is only quiet, and a new mixture wakes it.
 - The figures are read about ten times a second, and at once if another vent is selected or its state
-  changes.
+  changes, or if a spot would be called bare that isn't.
 - All the vents share a flow of about 8,000 grains a second, so many at once are each thinner.
 - When fewer than two vents are erupting, and none has opened for 15 seconds, Io opens one itself,
   unless "Restless Io" is off. Starting again turns that off. Memory grows with every grain, so Io

@@ -26,7 +26,11 @@ view Page() {
   claim never uses controls.clear except [toolbar.ask_to_clear]
   claim never uses World.clear except [controls.advance]
 
-  <main class="dark" on.keydown={keys.press_anywhere(event)} on.pointerup={double_click.note_release(event)}>
+  <main
+    class="dark"
+    on.keydown={keys.press_anywhere(event)}
+    on.pointerup={double_click.note_release(event)}
+  >
     <Picture/>
     <Panel/>
     if keys.is_explaining { <About on.close={keys.set_explaining(false)}/> }

@@ -37,7 +37,8 @@ pub live selected = @chosen.shown_selection()
 pub live selected_vent = @chosen.shown_vent()
 pub live is_selection_removed = @chosen.is_selection_removed()
 
-pub var history = History {}
+// This is none until it's first read, since an empty one means a bare spot.
+pub var history: History? = none
 pub var books: Books? = none
 
 // The selected vent and the stop, as they were when `books` were read.
@@ -73,7 +74,7 @@ pub fn advance(edit world: World, seconds: F32, is_stirring: Bool = false) {
   claim if (old @chosen).is_looking_back() { toasts.show never called }
 
   // Counts may lag, but no frame calls a spot bare that isn't.
-  claim if @history.layers.is_empty() {
+  claim if @history is some(shown) and shown.layers.is_empty() {
     if @stop is some(stop) {
       world.history_at(Cell.at(@spot), stop).layers.is_empty()
     } else {
@@ -90,9 +91,20 @@ pub fn advance(edit world: World, seconds: F32, is_stirring: Bool = false) {
   // Figures may lag a little, but never stand beside another vent's name, state or time.
   if @last_read?.number != @selected_vent?.number
       or @last_read?.state != @selected_vent?.state
-      or @stop_read != @stop {
+      or @stop_read != @stop
+      or is_wrongly_bare(world) {
     take_readings(world)
   }
+}
+
+// Only a history that has no rows is read at every frame, and that costs next to nothing.
+fn is_wrongly_bare(world: World) -> Bool {
+  (@history?.layers.is_empty() else true) and not read_history(world).layers.is_empty()
+}
+
+fn read_history(world: World) -> History {
+  cell = Cell.at(@spot)
+  if @stop is some(stop) { world.history_at(cell, stop) } else { world.history(cell) }
 }
 
 pub fn take_readings(world: World) {
@@ -108,11 +120,10 @@ pub fn take_readings(world: World) {
 
   @last_read = @selected_vent
   @stop_read = @stop
+  @history = read_history(world)
   if @stop is some(stop) {
-    @history = world.history_at(Cell.at(@spot), stop)
     @books = if @selected is some(number) { world.books_at(number, stop) } else { none }
   } else {
-    @history = world.history(Cell.at(@spot))
     @books = @selected.map(number => world.books(number))
   }
 }

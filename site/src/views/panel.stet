@@ -35,7 +35,7 @@ pub view Panel() {
         </p>
       }
     </tabs.Panel>
-    <Core history={controls.history}/>
+    if controls.history is some(history) { <Core history={history}/> }
     <Toolbar/>
   </aside>
 }
