@@ -170,12 +170,28 @@ time, as are some indexes and sums, and a check that failed in a frame would sto
   first picture's, and a vent that hadn't opened leaves the sliders blank.
 - A vent takes a few hundred bytes for each second in which its figures change. So 400 vents that
   erupt together for ten minutes take 180 MB, which is twice what they would without stops.
-- A removed vent isn't erupting, so a restless Io may open another at once. A vent that's opened where
-  a sealed one was removed lies under the same grains, and so may be sealed at once.
+- A vent that's opened where a sealed one was removed lies under the same grains, and so may be sealed
+  at once.
 - Removing a vent ends any drag on it.
 - Notices are in the picture's top right corner, and scroll with it in a window so small that the whole
   page scrolls. Only the newest shows at a stop, or over a dialog in a low window.
 - Every visit begins with the same three vents.
+
+## Limits
+
+The owner has accepted these. REVIEWS.md has the steps for each.
+
+- A drag that's reading the ground tilts the selected vent if you type O before letting go.
+- In a wide window, a vent that's opened at the map's top edge has no glow in either view.
+- A removed vent isn't erupting, so a restless Io may open another at once.
+- At 568 by 270, a small phone on its side, the picture's edge cuts 19 pixels off "Back to now".
+- The map doesn't move, so a vent can be out of sight on an upright tablet, or after turning a phone.
+  It's still in the chooser.
+- A pinch on the picture opens two vents, and tilts one.
+- Turning fast forward off also ends a pause.
+- Holding P down pauses and resumes at each repeat of the key.
+- In forced high contrast, the gauge has its figures but no bar.
+- After the GPU crashes twice in a row, the page may say that it needs WebGPU, and run on unseen.
 
 ## The code
 
