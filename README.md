@@ -114,6 +114,7 @@ The last column has any other gap. The middle one names the modules that have th
 | Each spot's color is up to date. It depends only on the top eight grains, and is scaled by the pile's depth. | `surface`, `paint`, `world` | The colors, their mixing and the scale. The picture then blurs each spot with its neighbors. |
 | A spot's history has each eruption that left a grain there, once, in the order in which they first reached it, and no other. Its counts are those of the whole pile. | `history`, `world`, `controls` | Its stripes. |
 | Unless a spot is bare, exactly one eruption in its history is "at the surface": the one that had left the top grain when the counts were read. | `history`, `world`, `controls` | |
+| After each frame, the marked spot's history is empty only if that spot is bare, now or at the stop that's shown. | `controls`, `history`, `world` | That no history shows before the first is read. |
 | Each figure in the ledger and the gauge is the selected vent's own when it's read. The page is given every vent's true place, recipe and state. | `books`, `report`, `world`, `controls` | How often the figures are read. |
 | There are as many specks to draw as there are flying grains. | `speck`, `world` | Their places and materials. |
 | Io opens no vent by itself once there are 60, and never steers one. With fewer, a restless Io opens one if none is erupting and all are over 15 seconds old. | `unrest`, `world` | That it gets that chance just while "Restless Io" is checked and it isn't paused. |
@@ -137,7 +138,15 @@ A world in which time stood still would keep all of those. So these matter too, 
   does several things within one frame. `leaving.tests` reloads with and without work,
   `views/core.tests` follows the mark, `views/toolbar.tests` opens 60 vents,
   `views/timeline.tests` looks back, and `removing.tests` removes vents. `notices.tests` sees that
-  three notices at once cover no control, in five sizes of window.
+  three notices at once cover no control, in over twenty sizes of window, and `views/recipe.tests`
+  reads every share that the sliders can make.
+- Fingers, clicks and keys. `swiping.tests` swipes and drags every slider in many directions,
+  `double_click.tests` presses twice on each button over the picture, and `keys.tests` tries each
+  shortcut from each kind of control. Touch is emulated, and no real phone has been tried. Stopping a
+  glide, and typing in the chooser's open list, were only tried by hand, in Chromium.
+- Larger fonts, which a page test can't set. `test/large_font.mjs` and `test/legible.mjs` drive
+  Chromium themselves. The second measures the page's words and sliders at each size from 16 to 24, in
+  nine windows, but not the names on the map, which don't grow.
 - The clock's pace, and that a quiet moon's stops add nothing to keep. `site/src/world.tests` also
   compares every stop with a copy that was made at the time.
 - All that's drawn. `site/src/app.tests` looks in the picture for specks, mist, rings, grit, lava,
@@ -197,9 +206,10 @@ The owner has accepted these. REVIEWS.md has the steps for each.
 
 `rules/` is the simulation. `world.stet` wraps it and runs as Wasm, `scene/` draws it, and `views/`
 is the page around the picture. `choices.stet` has what the viewer has asked for, and `frames.stet`
-has the loop that joins them all. No stop is a copy of the moon: each grain on the ground is dated,
-and `diary.stet` notes a vent whenever it has changed. A removed vent stays in the moon's list with a
-mark, so that no number changes and its grains are still accounted for.
+has the loop that joins them all. Every slider is a `views/track.stet`, which asks `finger.stet` what a
+touch means. No stop is a copy of the moon: each grain on the ground is dated, and `diary.stet` notes
+a vent whenever it has changed. A removed vent stays in the moon's list with a mark, so that no number
+changes and its grains are still accounted for.
 
 The page uses Stet's look, icons, data table, tabs, dialog, toasts, tooltips and shortcuts. It
 leaves out extra/panes, since the two views are one canvas at one scale, and zoomable and gestures,
