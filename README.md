@@ -188,19 +188,23 @@ time, as are some indexes and sums, and a check that failed in a frame would sto
 
 ## Limits
 
-The owner has accepted these. REVIEWS.md has the steps for each.
+These faults are known, and are left as they are.
 
-- A drag that's reading the ground tilts the selected vent if you type O before letting go.
-- In a wide window, a vent that's opened at the map's top edge has no glow in either view.
-- A removed vent isn't erupting, so a restless Io may open another at once.
-- At 568 by 270, a small phone on its side, the picture's edge cuts 19 pixels off "Back to now".
-- The map doesn't move, so a vent can be out of sight on an upright tablet, or after turning a phone.
+- If you type O in the middle of a drag under "Read the ground", the rest of that drag tilts the
+  selected vent.
+- A pinch on the picture doesn't zoom. It opens a vent under each finger, and tilts one of them.
+- A double click on the map outside About closes it, and also opens a vent.
+- Turning fast forward off while Io is paused also ends the pause.
+- Holding P down pauses and resumes at each repeat of the key, so a long press may leave Io running.
+- Removing an erupting vent can leave fewer than two, so a restless Io may open another at once.
+- The map doesn't move, so a vent can be out of sight on an upright tablet, or after you turn a phone.
   It's still in the chooser.
-- A pinch on the picture opens two vents, and tilts one.
-- Turning fast forward off also ends a pause.
-- Holding P down pauses and resumes at each repeat of the key.
+- In a wide window, such as 1366 by 560, a vent that's opened at the map's top edge has no glow in
+  either view.
+- At 568 by 270, a small phone on its side, the picture's edge cuts 19 pixels off "Back to now".
+- At 320 by 200, "From above" overlaps the clock.
 - In forced high contrast, the gauge has its figures but no bar.
-- After the GPU crashes twice in a row, the page may say that it needs WebGPU, and run on unseen.
+- After the GPU crashes twice in a row, the page may say that it needs WebGPU, while Io runs on unseen.
 
 ## The code
 
