@@ -1,6 +1,7 @@
 import test_tabs { BrowserTab, css, open_tab, wait }
-import ./looking {
-  graininess, is_dark, is_red, is_white, is_yellow, open_io, patch, pixel, press, skip,
+import ./helpers/page { look_back, press, run_to, start_again }
+import ./helpers/pixels {
+  draw, graininess, is_dark, is_red, is_white, is_yellow, open_drawn, patch, pixel, skip,
 }
 
 with test_tabs
@@ -11,7 +12,7 @@ test "a browser with no GPU is told why there's no picture" {
 
 test "the first picture has plumes against space, and the rings that they've painted" {
   set_time_limit(720s)
-  tab = open_io()
+  tab = open_drawn()
   for land in [patch(tab, 570, 176), patch(tab, 560, 470)] {
     expect land.r > 60 and land.r > land.b + 20
   }
@@ -35,7 +36,7 @@ test "the first picture has plumes against space, and the rings that they've pai
 
 test "the sun goes behind Jupiter, and leaves the plumes glowing over dark ground" {
   set_time_limit(720s)
-  tab = open_io()
+  tab = open_drawn()
   jupiter = patch(tab, 520, 57)
   expect jupiter.r > 150 and jupiter.r > jupiter.b + 15
 
@@ -49,7 +50,7 @@ test "the sun goes behind Jupiter, and leaves the plumes glowing over dark groun
 
 test "a press opens a glowing vent, whose plume rises above it and paints a ring around it" {
   set_time_limit(720s)
-  tab = open_io()
+  tab = open_drawn()
   expect is_dark(patch(tab, 545, 155)) and not is_white(patch(tab, 585, 450))
 
   tab.click("Frost cap")
@@ -65,20 +66,19 @@ test "a press opens a glowing vent, whose plume rises above it and paints a ring
 
 test "the rings are still there after the GPU has been lost" {
   set_time_limit(720s)
-  tab = open_io()
+  tab = open_drawn()
   tab.lose_gpu(missing_for: 1s)
   tab.set_gpu_drawing(false)
   wait(5s)
-  looking.draw(tab)
+  draw(tab)
   expect is_red(patch(tab, 70, 355)) and is_yellow(patch(tab, 363, 491))
 }
 
 test "starting again leaves bare ground, where a tilted vent throws to one side" {
   set_time_limit(720s)
-  tab = open_io()
+  tab = open_drawn()
   press(tab, 203, 355)
-  tab.click("Start again")
-  tab.click("Clear it")
+  start_again(tab)
   skip(tab, 1s)
   expect tab.count(css(".vent")) == 0 and tab.value("Vent") == ""
   expect not is_red(patch(tab, 70, 355)) and is_dark(patch(tab, 245, 88))
@@ -100,7 +100,7 @@ test "starting again leaves bare ground, where a tilted vent throws to one side"
 
 test "grit leaves its vent red hot, stays low, and lands close by" {
   set_time_limit(720s)
-  tab = open_io()
+  tab = open_drawn()
   tab.click("Cinders")
   tab.type("Yellow sulfur", "0")
   press(tab, 30, 240)
@@ -114,7 +114,7 @@ test "grit leaves its vent red hot, stays low, and lands close by" {
 
 test "a stop shows the ground as it was, in daylight and under an empty sky, even from an eclipse" {
   set_time_limit(720s)
-  tab = open_io()
+  tab = open_drawn()
   skip(tab, 60s)
   expect is_dark(patch(tab, 560, 470)) and patch(tab, 470, 110).b > 150
 
@@ -133,23 +133,23 @@ test "a stop shows the ground as it was, in daylight and under an empty sky, eve
   expect not is_yellow(patch(tab, 363, 491)) and not is_dark(patch(tab, 355, 415))
 
   tab.click("Back to now")
-  looking.draw(tab)
+  draw(tab)
   expect is_dark(patch(tab, 560, 470)) and patch(tab, 470, 110).b > 150
 }
 
 fn show_stop(tab: BrowserTab, stop: Int) {
   tab.set_gpu_drawing(false)
-  looking.look_back(tab, stop)
-  looking.draw(tab)
+  look_back(tab, stop)
+  draw(tab)
 }
 
 test "a removed vent's glow goes from both views, and it leaves no specks and no ring" {
   set_time_limit(720s)
-  tab = open_io()
+  tab = open_drawn()
   tab.set_gpu_drawing(false)
   tab.click("Pause")
-  looking.start_again(tab, "Clear it")
-  looking.draw(tab)
+  start_again(tab)
+  draw(tab)
 
   // These are its two mouths, and where its canopy and its ring would be.
   points = [(521, 451), (521, 184), (545, 155), (585, 450)]
@@ -159,11 +159,11 @@ test "a removed vent's glow goes from both views, and it leaves no specks and no
   expect points[..2].all(((x, y)) => pixel(tab, x, y).r > 250)
 
   tab.click("Remove")
-  looking.draw(tab)
+  draw(tab)
   expect points.map(((x, y)) => pixel(tab, x, y)) == bare
 
   tab.set_gpu_drawing(false)
-  looking.run_to(tab, "0:20")
-  looking.draw(tab)
+  run_to(tab, "0:20")
+  draw(tab)
   for at, (x, y) in points { expect (pixel(tab, x, y).b - bare[at].b).abs() < 10 }
 }

@@ -1,35 +1,35 @@
 import test_tabs { BrowserTab, becomes_true, css, wait }
-import ./looking { clock, numbers, open_unseen }
+import ./helpers/page { clock, numbers, open_paused, open_running, start_again }
 
 with test_tabs
 
 test "each vent keeps its own recipe, and a press on one selects it" {
   set_time_limit(120s)
-  tab = open_unseen()
+  tab = open_running()
   tab.click("Gold halo")
-  looking.press(tab, 100, 300)
+  page.press(tab, 100, 300)
   tab.type("Speed", "600")
   tab.type("Frost", "88")
   wait(100ms)
 
-  looking.press(tab, 210, 360)
+  page.press(tab, 210, 360)
   expect tab.texts(css(".reading")) == ["1100 m/s", "0°", "90° E", "77%", "0%", "14%", "9%"]
-  looking.press(tab, 100, 300)
+  page.press(tab, 100, 300)
   expect tab.texts(css(".reading")) == ["600 m/s", "0°", "90° E", "0%", "50%", "44%", "6%"]
   expect tab.count(css(".vent")) == 4
 }
 
 test "a press on a vent's glow in the edge-on view selects it" {
   set_time_limit(120s)
-  tab = open_unseen()
-  looking.press(tab, 203, 155)
+  tab = open_running()
+  page.press(tab, 203, 155)
   expect tab.count(css(".vent")) == 3 and tab.value("Vent") == "1"
 }
 
 test "a preset leaves the selected vent as it was" {
   set_time_limit(120s)
-  tab = open_unseen()
-  looking.press(tab, 203, 355)
+  tab = open_running()
+  page.press(tab, 203, 355)
   tab.click("Frost cap")
   wait(100ms)
   expect tab.value("Speed") == "680"
@@ -47,7 +47,7 @@ fn drag(tab: BrowserTab, from: (F64, F64), to: (F64, F64)) {
 
 test "a drag tilts a vent toward the pointer, but a shaky press doesn't" {
   set_time_limit(120s)
-  tab = open_unseen()
+  tab = open_running()
   tab.point_at(css("canvas"), 100, 300)
   tab.pointer_down()
   tab.point_at(css("canvas"), 106, 303)
@@ -66,8 +66,8 @@ test "a drag tilts a vent toward the pointer, but a shaky press doesn't" {
 
 test "a shaky press on a vent that leans a little leaves its aim alone" {
   set_time_limit(120s)
-  tab = open_unseen()
-  looking.press(tab, 203, 355)
+  tab = open_running()
+  page.press(tab, 203, 355)
   tab.type("Tilt", "5")
   drag(tab, (203, 355), (200, 360))
   expect tab.texts(css(".reading"))[1..3] == ["5°", "90° E"]
@@ -75,7 +75,7 @@ test "a shaky press on a vent that leans a little leaves its aim alone" {
 
 test "two fingers open two vents, and one doesn't tilt the other's" {
   set_time_limit(120s)
-  tab = open_unseen()
+  tab = open_running()
   tab.finger_down(css("canvas"), 100, 300, finger: 1)
   tab.finger_down(css("canvas"), 500, 450, finger: 2)
   tab.finger_move(css("canvas"), 101, 300, finger: 1)
@@ -89,7 +89,7 @@ test "two fingers open two vents, and one doesn't tilt the other's" {
 
 test "a sealed vent can't be steered" {
   set_time_limit(120s)
-  tab = open_unseen()
+  tab = open_running()
   tab.type("Vent", "Amirani · Sealed")
   expect tab.is_disabled("Speed")
   drag(tab, (363, 408), (300, 408))
@@ -98,11 +98,11 @@ test "a sealed vent can't be steered" {
 
 test "the ledger follows a new vent's grains from below, through the sky, to the ground" {
   set_time_limit(120s)
-  tab = open_unseen()
+  tab = open_running()
   tab.click("Frost cap")
   tab.type("Speed", "1000")
   tab.type("Grit", "0")
-  looking.press(tab, 40, 470)
+  page.press(tab, 40, 470)
   wait(900ms)
 
   // At this speed it throws 3,500 grains a second, and none can have landed yet.
@@ -118,10 +118,10 @@ test "the ledger follows a new vent's grains from below, through the sky, to the
 
 test "the viewer is told when the selected vent seals, and sees why" {
   set_time_limit(120s)
-  tab = open_unseen()
+  tab = open_running()
   tab.click("Cinders")
   tab.type("Speed", "400")
-  looking.press(tab, 40, 470)
+  page.press(tab, 40, 470)
   expect becomes_true(20s, () => tab.is_visible("Loki has sealed."))
   figures = numbers(tab, ".gauge b")
   expect figures[0] > figures[1] > 3200
@@ -130,9 +130,9 @@ test "the viewer is told when the selected vent seals, and sees why" {
 
 test "touching a spot lists the eruptions that covered it, with the latest on top" {
   set_time_limit(120s)
-  tab = open_unseen()
+  tab = open_running()
   tab.click("Read the ground")
-  looking.press(tab, 293, 454)
+  page.press(tab, 293, 454)
   expect tab.texts(css(".eruption")) == ["2. Pele", "1. Amirani"]
   probe = tab.bounding_box(css(".probe"))
   expect (probe.x + probe.width / 2 - 293).abs() < 1
@@ -146,7 +146,7 @@ test "touching a spot lists the eruptions that covered it, with the latest on to
   expect tab.count(css("li:last-child rect.of-yellow_sulfur[x='0']")) == 1
   expect tab.count(css("li:last-child rect:not(.of-yellow_sulfur)")) == 0
 
-  looking.press(tab, 531, 315)
+  page.press(tab, 531, 315)
   expect tab.texts(css(".eruption")) == ["1. Prometheus"]
 
   // The mouse reads wherever it passes, and the touched spot comes back when it leaves.
@@ -161,7 +161,7 @@ test "touching a spot lists the eruptions that covered it, with the latest on to
 
 test "the controls fit on a laptop's screen and across a phone's" {
   set_time_limit(120s)
-  tab = open_unseen()
+  tab = open_running()
   tab.resize(1366, 768)
   tab.type("Vent", "Pele · Erupting")
   wait(100ms)
@@ -176,7 +176,7 @@ test "the controls fit on a laptop's screen and across a phone's" {
 
 test "the picture is still there on a laptop that's zoomed to 400%" {
   set_time_limit(120s)
-  tab = open_unseen()
+  tab = open_running()
   tab.resize(340, 170)
   panel = tab.bounding_box(css("aside"))
   expect panel.x > 100 or panel.y > 100
@@ -184,7 +184,7 @@ test "the picture is still there on a laptop that's zoomed to 400%" {
 
 test "in a window of any shape, the picture has room and the controls fit across" {
   set_time_limit(240s)
-  tab = open_unseen()
+  tab = open_running()
   for width in [340, 450, 560, 561, 900, 901, 2000] {
     for height in [170, 320, 700, 1400] {
       tab.resize(width, height)
@@ -197,12 +197,12 @@ test "in a window of any shape, the picture has room and the controls fit across
 
 test "time can be stopped and hurried" {
   set_time_limit(120s)
-  tab = open_unseen()
+  tab = open_running()
   tab.click("Pause")
   tab.click("Frost cap")
   tab.type("Speed", "1000")
   tab.type("Grit", "0")
-  looking.press(tab, 40, 470)
+  page.press(tab, 40, 470)
   wait(1s)
   expect tab.is_visible("Edge on · paused") and numbers(tab, "tr:has(.of-frost) > *")[1] == 0
 
@@ -214,10 +214,9 @@ test "time can be stopped and hurried" {
 
 test "bare ground stays bare until Io is allowed to be restless again" {
   set_time_limit(120s)
-  tab = open_unseen()
+  tab = open_running()
   expect tab.is_checked("Restless Io")
-  tab.click("Start again")
-  tab.click("Clear it")
+  start_again(tab)
   wait(1s)
   expect tab.count(css(".vent")) == 0
   tab.click("Restless Io")
@@ -227,7 +226,7 @@ test "bare ground stays bare until Io is allowed to be restless again" {
 
 test "nothing is cleared while the question is open, or if the answer is no" {
   set_time_limit(120s)
-  tab = open_unseen()
+  tab = open_running()
   tab.click("Start again")
   wait(300ms)
   expect tab.is_visible("Start again on bare ground?")
@@ -239,7 +238,7 @@ test "nothing is cleared while the question is open, or if the answer is no" {
 
 test "the clock opens at 0:50, keeps to the pace, rounds down, and starts again from 0:00" {
   set_time_limit(120s)
-  tab = looking.open_paused(frame_rate: 10)
+  tab = open_paused()
   wait(3s)
   expect clock(tab) == "0:50"
 
@@ -253,8 +252,7 @@ test "the clock opens at 0:50, keeps to the pace, rounds down, and starts again 
   // The part of a second that had passed goes too.
   tab.click("Fast forward")
   tab.click("Pause")
-  tab.click("Start again")
-  tab.click("Clear it")
+  start_again(tab)
   tab.click("Pause")
   wait(800ms)
   expect clock(tab) == "0:00"

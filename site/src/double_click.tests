@@ -1,29 +1,14 @@
 // The second press of a double click on a button does nothing in the picture.
-import test_tabs { BrowserTab, css, open_blank_tab, wait }
-import ./looking { asks_at_reload, choices, look_back }
+import test_tabs { BrowserTab, css, wait }
+import ./helpers/page { asks_at_reload, choices, laptop, look_back, open_paused, phone }
 
 with test_tabs
 
 const first_three: List<Text> = ["Amirani · Sealed", "Pele · Erupting", "Prometheus · Erupting"]
 
-// A laptop has a mouse, and a phone has a finger.
-fn open_on(is_phone: Bool) -> BrowserTab {
-  tab = open_blank_tab()
-  if is_phone {
-    tab.add_touch_screen()
-    tab.resize(390, 844)
-  }
-
-  tab.set_frame_rate(10)
-  tab.visit("/")
-  tab.click("Pause")
-  wait(200ms)
-  tab
-}
-
 test "a double click on Back to now, Cancel or Clear it opens no vent, and isn't work" {
   set_time_limit(120s)
-  tab = open_on(is_phone: false)
+  tab = open_paused(laptop)
   look_back(tab, 20)
   tab.double_click("Back to now")
   wait(100ms)
@@ -104,10 +89,9 @@ fn outcome(tab: BrowserTab) -> (List<Text>, Text?, Bool) {
 test "a second press, even a slow or a shaky one, adds nothing to what any button did" {
   set_time_limit(360s)
   (button, is_phone) = (buttons[each(0..5)], each(false, true))
-  tab = open_on(is_phone)
 
-  // Here every one of those buttons is over the picture.
-  if is_phone { tab.resize(1280, 800) }
+  // In this window, every one of those buttons is over the picture.
+  tab = open_paused(laptop, has_touch_screen: is_phone)
   (x, y) = bring_up(tab, button)
   press_button(tab, is_phone, button, x, y)
   wait(300ms)
@@ -118,7 +102,7 @@ test "a second press, even a slow or a shaky one, adds nothing to what any butto
 
 test "a double tap on Back to now opens no vent on a phone" {
   set_time_limit(120s)
-  tab = open_on(is_phone: true)
+  tab = open_paused(phone, has_touch_screen: true)
   (x, y) = bring_up(tab, "Back to now")
   press_button(tab, true, "Back to now", x, y)
   press_picture(tab, true, x, y)
@@ -129,7 +113,7 @@ test "a double tap on Back to now opens no vent on a phone" {
 test "a press elsewhere, or a second later, still opens a vent" {
   set_time_limit(240s)
   (is_phone, (delay, away)) = (each(false, true), each((1s, 0.0), (0s, 40.0)))
-  tab = open_on(is_phone)
+  tab = open_paused(if is_phone { phone } else { laptop }, has_touch_screen: is_phone)
   (x, y) = bring_up(tab, "Back to now")
   press_button(tab, is_phone, "Back to now", x, y)
   wait(delay)
@@ -139,7 +123,7 @@ test "a press elsewhere, or a second later, still opens a vent" {
 
 test "a double click on bare ground opens just one vent" {
   set_time_limit(120s)
-  tab = open_on(is_phone: false)
+  tab = open_paused(laptop)
   tab.point_at(css("canvas"), 100, 700)
   tab.double_click(css("canvas"))
   wait(100ms)

@@ -1,11 +1,11 @@
 import test_tabs { css, wait }
-import ./looking { open_unseen }
+import ./helpers/page { open_paused, open_running, press }
 
 with test_tabs
 
 test "the keyboard alone can open a vent, and read the ground without opening one" {
   set_time_limit(120s)
-  tab = open_unseen()
+  tab = open_running()
   for key in ["left", "left", "up", "enter"] { tab.press_in(css("canvas"), key) }
   wait(100ms)
   expect tab.attribute(css(".vent:has(.handle)"), "transform") == "translate(15 -37)"
@@ -17,14 +17,14 @@ test "the keyboard alone can open a vent, and read the ground without opening on
 
 test "the keyboard can open a vent on the very next spot" {
   set_time_limit(120s)
-  tab = open_unseen()
+  tab = open_running()
   for key in ["shift+right", "enter"] { tab.press_in(css("canvas"), key) }
   expect tab.attribute(css(".vent:has(.handle)"), "transform") == "translate(37 -27)"
 }
 
 test "the keyboard can find out what Restless Io means" {
   set_time_limit(120s)
-  tab = open_unseen()
+  tab = open_running()
   tab.press_in("About", "tab")
   wait(1s)
   expect tab.texts(css("[role=tooltip]")) == ["Io opens vents by itself when it goes quiet"]
@@ -32,7 +32,7 @@ test "the keyboard can find out what Restless Io means" {
 
 test "the keyboard reads what the mouse does, at every spot between two of its strides" {
   set_time_limit(360s)
-  tab = open_unseen()
+  tab = open_running()
   tab.click("Pause")
   var by_keys = Map<(Int, Int), List<Text>>()
   for south in 0..5 {
@@ -56,7 +56,7 @@ test "the keyboard reads what the mouse does, at every spot between two of its s
 
 test "every tooltip is on a control that can have the focus" {
   set_time_limit(120s)
-  tab = open_unseen()
+  tab = open_running()
   tab.type("Vent", "Pele · Erupting")
   reachable = css(":is(button, input)[data-tip], [data-tip]:has(input[data-tip])")
   expect tab.count(css("[data-tip]")) == tab.count(reachable) and tab.count(reachable) > 0
@@ -64,7 +64,7 @@ test "every tooltip is on a control that can have the focus" {
 
 test "after a drag out of the picture, Enter still opens a vent in sight" {
   set_time_limit(120s)
-  tab = open_unseen()
+  tab = open_running()
   tab.click("Read the ground")
   tab.point_at(css("canvas"), 500, 355)
   tab.pointer_down()
@@ -77,7 +77,7 @@ test "after a drag out of the picture, Enter still opens a vent in sight" {
 
 test "keys stop time, hurry it, and explain the world" {
   set_time_limit(120s)
-  tab = open_unseen()
+  tab = open_running()
   tab.press("p")
   expect tab.is_visible("Edge on · paused")
   tab.press("f")
@@ -90,9 +90,9 @@ test "keys stop time, hurry it, and explain the world" {
 
 test "after Remove, P pauses and chooses no vent, though the arrow keys still do" {
   set_time_limit(120s)
-  tab = open_unseen()
+  tab = open_running()
   tab.click("Frost cap")
-  looking.press(tab, 100, 300)
+  press(tab, 100, 300)
   tab.click("Remove")
   tab.press("p")
   expect tab.is_visible("Edge on · paused") and tab.is_focused("Vent")
@@ -107,7 +107,7 @@ test "after Remove, P pauses and chooses no vent, though the arrow keys still do
 
 test "wherever the focus is, each shortcut does what About says, and chooses no vent" {
   set_time_limit(240s)
-  tab = looking.open_paused(frame_rate: 10)
+  tab = open_paused()
   tab.type("Vent", "Pele · Erupting")
   wait(100ms)
 

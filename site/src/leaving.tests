@@ -1,19 +1,19 @@
 // The browser asks before the page goes, just when the viewer has work of their own on the moon.
 import test_tabs { becomes_true, css, open_blank_tab, wait }
-import ./looking { asks_at_reload, open_unseen, start_again }
+import ./helpers/page { asks_at_reload, open_running, press, start_again }
 
 with test_tabs
 
 test "someone who only watched isn't asked, even after Io has opened a vent" {
   set_time_limit(240s)
-  tab = open_unseen()
+  tab = open_running()
   tab.point_at(css("canvas"), 100, 300)
-  looking.press(tab, 203, 355)
+  press(tab, 203, 355)
   expect tab.value("Vent") == "1"
   tab.click("Frost cap")
   tab.type("Speed", "900")
   tab.click("Read the ground")
-  looking.press(tab, 100, 300)
+  press(tab, 100, 300)
   tab.click("Pause")
   tab.click("Fast forward")
   expect becomes_true(60s, () => tab.count(css(".vent")) == 4)
@@ -22,7 +22,7 @@ test "someone who only watched isn't asked, even after Io has opened a vent" {
 
 test "a vent that's opened while paused is work at once, and the next visit has none" {
   set_time_limit(120s)
-  tab = open_unseen()
+  tab = open_running()
   tab.click("Pause")
   tab.point_at(css("canvas"), 100, 300)
   tab.pointer_down()
@@ -33,7 +33,7 @@ test "a vent that's opened while paused is work at once, and the next visit has 
 
 test "any one slider is work if a vent is selected, and not if it's for the next vent" {
   set_time_limit(240s)
-  tab = open_unseen()
+  tab = open_running()
   for (slider, amount) in [("Speed", "900"), ("Tilt", "1"), ("Toward", "91"), ("Frost", "16")] {
     tab.type(slider, amount)
     expect not asks_at_reload(tab)
@@ -48,7 +48,7 @@ test "any one slider is work if a vent is selected, and not if it's for the next
 test "a drag on a vent is work, unless it's sealed or the press only slips" {
   set_time_limit(120s)
   (x, y, pull, is_work) = each((203, 355, 30, true), (203, 355, 5, false), (363, 408, 30, false))
-  tab = open_unseen()
+  tab = open_running()
   tab.point_at(css("canvas"), F64(x), F64(y))
   tab.pointer_down()
   tab.point_at(css("canvas"), F64(x + pull), F64(y))
@@ -60,21 +60,21 @@ test "work outlasts its vent's seal and a no to starting again, but not a yes" {
   set_time_limit(240s)
   (answer, opens_another, asks) =
     each(("Cancel", false, true), ("Clear it", false, false), ("Clear it", true, true))
-  tab = open_unseen()
+  tab = open_running()
   tab.click("Cinders")
-  looking.press(tab, 40, 470)
+  press(tab, 40, 470)
   tab.click("Fast forward")
   expect becomes_true(30s, () => tab.is_visible("Loki has sealed."))
   start_again(tab, answer)
-  if opens_another { looking.press(tab, 100, 300) }
+  if opens_another { press(tab, 100, 300) }
   expect asks_at_reload(tab) == asks
 }
 
 test "the browser asks before a close or a move to another address too" {
   set_time_limit(120s)
-  tab = open_unseen()
+  tab = open_running()
   has_work = each(false, true)
-  if has_work { looking.press(tab, 100, 300) }
+  if has_work { press(tab, 100, 300) }
 
   // A closed tab can't be questioned, but another one hears what the browser showed.
   witness = open_blank_tab()
@@ -84,14 +84,14 @@ test "the browser asks before a close or a move to another address too" {
 
 test "About says that nothing is saved" {
   set_time_limit(120s)
-  tab = open_unseen()
+  tab = open_running()
   tab.click("About")
   expect tab.has_text(css("dialog"), "Nothing is saved.")
 }
 
 test "About tells of looking back, and still opens at its top on a phone" {
   set_time_limit(120s)
-  tab = open_unseen()
+  tab = open_running()
   tab.resize(390, 600)
   tab.click("About")
   expect tab.has_text(css("dialog"), "Slide “Look back” to see a buried ring")

@@ -1,6 +1,6 @@
 // A notice never gets in the way of a control.
-import test_tabs { BrowserTab, becomes_true, css, open_blank_tab, wait }
-import ./looking { open_paused, start_again }
+import test_tabs { BrowserTab, becomes_true, css, wait }
+import ./helpers/page { laptop, look_back, open_paused, phone, press, resume, start_again, visit }
 
 with test_tabs
 
@@ -31,13 +31,12 @@ fn expect_in_sight(tab: BrowserTab, width: Int, height: Int) {
 
 test "a pointer that rests on Pause can still press it under a notice, and doesn't keep that up" {
   set_time_limit(240s)
-  (width, height) = each((1280, 800), (390, 844))
-  tab = open_paused(frame_rate: 10)
-  tab.resize(width, height)
-  start_again(tab, "Clear it")
+  (width, height) = each(laptop, phone)
+  tab = open_paused((width, height))
+  start_again(tab)
   tab.click("Cinders")
-  looking.press(tab, 200, 400)
-  tab.click("Pause")
+  press(tab, 200, 400)
+  resume(tab)
   tab.point_at("Pause", 14, 14)
   expect becomes_true(60s, () => tab.is_visible("Amirani has sealed."))
   wait(500ms)
@@ -53,16 +52,12 @@ test "a pointer that rests on Pause can still press it under a notice, and doesn
 
 test "three notices at once cover no control, in a dialog or at a stop either" {
   set_time_limit(240s)
-  tab = open_blank_tab()
-  if each(false, true) { tab.add_touch_screen() }
-  tab.resize(940, 500)
-  tab.set_frame_rate(10)
-  tab.visit("/")
+  tab = visit(has_touch_screen: each(false, true))
   tab.click("Cinders")
   tab.type("Speed", "400")
   tab.click("Fast forward")
   for earlier in 0..3 {
-    looking.press(tab, 40 + earlier * 60, 470)
+    press(tab, 40 + earlier * 60, 470)
     expect becomes_true(5s, () => tab.count(css(".toast")) == earlier + 1)
   }
 
@@ -87,8 +82,7 @@ test "three notices at once cover no control, in a dialog or at a stop either" {
 }
 
 fn remove_pele(width: Int, height: Int) -> BrowserTab {
-  tab = open_paused(frame_rate: 10)
-  tab.resize(width, height)
+  tab = open_paused((width, height))
   tab.type("Vent", "Pele · Erupting")
   tab.click("Remove")
   wait(300ms)
@@ -112,7 +106,7 @@ test "where the whole page scrolls, a notice is over no control on the way down"
 test "in the smallest window, a notice leaves Back to now to be pressed" {
   set_time_limit(120s)
   tab = remove_pele(320, 200)
-  looking.look_back(tab, 20)
+  look_back(tab, 20)
   tab.scroll_by(css("html"), 0, -2000)
   expect_in_sight(tab, 320, 200)
   expect_clear(tab)
@@ -123,11 +117,7 @@ test "in the smallest window, a notice leaves Back to now to be pressed" {
 // The sizes are on both sides of each one at which the layout changes.
 test "from 320 by 200 up, three notices cover no control, however the page is scrolled" {
   set_time_limit(360s)
-  tab = open_blank_tab()
-  if each(false, true) { tab.add_touch_screen() }
-  tab.set_frame_rate(10)
-  tab.visit("/")
-  tab.click("Pause")
+  tab = open_paused(laptop, has_touch_screen: each(false, true))
   for vent in ["Amirani · Sealed", "Pele · Erupting", "Prometheus · Erupting"] {
     tab.type("Vent", vent)
     tab.click("Remove")
@@ -138,7 +128,7 @@ test "from 320 by 200 up, three notices cover no control, however the page is sc
   screen = each("now", "a stop", "About", "Start again")
   match screen {
     "now" => {}
-    "a stop" => looking.look_back(tab, 20)
+    "a stop" => look_back(tab, 20)
     else => tab.click(screen)
   }
 

@@ -1,16 +1,10 @@
 // Removing a vent, as the viewer does it.
 import test_tabs { BrowserTab, css, wait }
-import ./looking {
-  asks_at_reload, choices, look_back, numbers, open_paused, press, run_to, start_again,
+import ./helpers/page {
+  asks_at_reload, choices, look_back, numbers, open_bare, open_paused, press, run_to, start_again,
 }
 
 with test_tabs
-
-fn open_bare() -> BrowserTab {
-  tab = open_paused(frame_rate: 10)
-  start_again(tab, "Clear it")
-  tab
-}
 
 fn markers(tab: BrowserTab) -> List<Text?> {
   List.filled_by(
@@ -72,7 +66,7 @@ test "Io's own vents can be removed, sealed, quiet or erupting, which is work an
   set_time_limit(120s)
   (name, state, speed) =
     each(("Amirani", "Sealed", "1050"), ("Pele", "Erupting", "1100"), ("Pele", "Quiet", "1100"))
-  tab = open_paused(frame_rate: 10)
+  tab = open_paused()
   (rows, grains) = (tab.texts(css(".eruption")), numbers(tab, ".grains"))
   if state == "Quiet" {
     tab.type("Vent", "Pele · Erupting")
@@ -91,7 +85,7 @@ test "Io's own vents can be removed, sealed, quiet or erupting, which is work an
 
 test "a press where a removed vent glowed edge on opens a new one" {
   set_time_limit(120s)
-  tab = open_paused(frame_rate: 10)
+  tab = open_paused()
   press(tab, 203, 155)
   tab.click("Remove")
   press(tab, 203, 155)
@@ -100,7 +94,7 @@ test "a press where a removed vent glowed edge on opens a new one" {
 
 test "opening a vent and removing it leaves the first three as they were, and is still work" {
   set_time_limit(120s)
-  tab = open_paused(frame_rate: 10)
+  tab = open_paused()
   (listed, stood) = (choices(tab), markers(tab))
   press(tab, 100, 300)
   tab.click("Remove")
@@ -153,14 +147,14 @@ test "Delete and Backspace remove only under Open vents, and starting again free
   tab.press_in(css("canvas"), "backspace")
   expect tab.is_visible("Amirani removed.") and choices(tab).is_empty()
 
-  start_again(tab, "Clear it")
+  start_again(tab)
   press(tab, 200, 355)
   expect choices(tab) == ["Amirani · Erupting"]
 }
 
 test "with no vent selected, those keys do nothing, and aren't work" {
   set_time_limit(120s)
-  tab = open_paused(frame_rate: 10)
+  tab = open_paused()
   for key in ["delete", "backspace"] { tab.press_in(css("canvas"), key) }
   wait(100ms)
   expect choices(tab).size == 3 and tab.count(css(".toast")) == 0 and not asks_at_reload(tab)
@@ -181,7 +175,7 @@ test "a drag ends when its vent is removed" {
 
 test "nothing can be removed at a stop" {
   set_time_limit(120s)
-  tab = open_paused(frame_rate: 10)
+  tab = open_paused()
   tab.type("Vent", "Pele · Erupting")
   look_back(tab, 40)
   expect tab.is_disabled("Remove")
@@ -195,7 +189,7 @@ test "nothing can be removed at a stop" {
 
 test "a removed vent is at the stops from before it went, and later ones say that it had gone" {
   set_time_limit(120s)
-  tab = open_paused(frame_rate: 10)
+  tab = open_paused()
   tab.type("Vent", "Pele · Erupting")
   tab.click("Remove")
 
@@ -227,7 +221,7 @@ test "a removed vent is at the stops from before it went, and later ones say tha
 
 test "About tells of removing, and of its keys" {
   set_time_limit(120s)
-  tab = open_paused(frame_rate: 10)
+  tab = open_paused()
   tab.click("About")
   expect tab.has_text(css("dialog"), "“Remove” takes away the selected vent")
   expect tab.has_text(css("dialog"), "Delete or Backspace removes the selected vent.")

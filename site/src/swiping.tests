@@ -1,6 +1,6 @@
 // A finger that scrolls the controls leaves the sliders alone.
-import test_tabs { BrowserTab, css, open_blank_tab, wait }
-import ./looking { asks_at_reload }
+import test_tabs { BrowserTab, css, wait }
+import ./helpers/page { asks_at_reload, open_paused, phone }
 
 with test_tabs
 
@@ -8,14 +8,9 @@ with test_tabs
 // tests only ask that it plainly has.
 const least_scroll = 20.0
 
-// Pele is selected, and the moon is paused, so that nothing changes by itself.
-fn open_phone() -> BrowserTab {
-  tab = open_blank_tab()
-  tab.add_touch_screen()
-  tab.resize(390, 844)
-  tab.set_frame_rate(10)
-  tab.visit("/")
-  tab.tap("Pause")
+// The moon is paused, so that nothing changes by itself.
+fn select_pele_on_phone() -> BrowserTab {
+  tab = open_paused(phone, has_touch_screen: true)
   tab.finger_down(css("canvas"), 104, 333)
   tab.finger_up()
   wait(100ms)
@@ -27,7 +22,7 @@ fn readings(tab: BrowserTab) -> List<Text> { tab.texts(css(".reading, .moment"))
 
 test "a swipe up from Speed scrolls the controls, and neither steers Pele nor is work" {
   set_time_limit(120s)
-  tab = open_phone()
+  tab = select_pele_on_phone()
   track = tab.bounding_box("Speed")
   tab.finger_down("Speed", track.width / 2, track.height / 2)
   expect readings(tab)[1] == "1100 m/s" and tab.value("Speed") == "1100"
@@ -39,7 +34,7 @@ test "a swipe up from Speed scrolls the controls, and neither steers Pele nor is
 
 test "a tap sets Speed, and so does a sideways drag of its thumb, which is work" {
   set_time_limit(120s)
-  tab = open_phone()
+  tab = select_pele_on_phone()
   tab.tap("Speed")
   speed = tab.value("Speed")
   expect 780 <= (speed.to_int() else 0) <= 820 and readings(tab)[1] == "{speed} m/s"
@@ -91,7 +86,7 @@ fn move_to(tab: BrowserTab, start: (F64, F64), offset: (F64, F64)) {
 
 test "no stroke that sets out up or down changes any slider, even for a moment, or is work" {
   set_time_limit(360s)
-  tab = open_phone()
+  tab = select_pele_on_phone()
   expect tab.count(css("input[type=range]")) == sliders.size
   (slider, before) = (sliders[each(0..8)], settings(tab))
   for swipe in swipes {
@@ -119,7 +114,7 @@ test "no stroke that sets out up or down changes any slider, even for a moment, 
 
 test "every stroke that sets out sideways moves just its own slider, and scrolls nothing" {
   set_time_limit(360s)
-  tab = open_phone()
+  tab = select_pele_on_phone()
   (slider, before) = (sliders[each(0..8)], settings(tab))
   low = tab.attribute(slider, "min")?.to_int() else 0
   high = tab.attribute(slider, "max")?.to_int() else panic("a slider has an end")

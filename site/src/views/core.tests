@@ -1,19 +1,14 @@
 // These read back the mark on the eruption that's at a spot's surface.
-import test_tabs { BrowserTab, becomes_true, css, open_blank_tab, wait }
-import ../looking { numbers, open_unseen }
+import test_tabs { BrowserTab, becomes_true, css, wait }
+import ../helpers/page {
+  laptop, look_back, numbers, open_bare, open_paused, press, resume, run_to, start_again, visit,
+}
+import ../helpers/pixels { draw, is_white, is_yellow, open_drawn, pixel }
 
 with test_tabs
 
 const order_words = "In the order they first arrived"
 const bare_words = "No eruption has reached this spot yet."
-
-fn open_bare() -> BrowserTab {
-  tab = open_unseen()
-  tab.click("Start again")
-  tab.click("Clear it")
-  wait(200ms)
-  tab
-}
 
 // The rows that have the mark. It's within its row, and not hidden from a screen reader.
 fn marked(tab: BrowserTab) -> List<Text> {
@@ -25,23 +20,22 @@ fn marked(tab: BrowserTab) -> List<Text> {
 
 test "a new visit doesn't call its marked spot bare, until you start again" {
   set_time_limit(120s)
-  tab = open_blank_tab()
-  tab.visit("/")
+  tab = visit(laptop, frame_rate: 60)
   for _ in 0..20 {
     expect not tab.is_visible(bare_words) and not tab.is_visible("0 grains")
     wait(10ms)
   }
 
   expect tab.is_visible("21 grains")
-  looking.start_again(tab, "Clear it")
+  start_again(tab)
   wait(200ms)
   expect tab.is_visible(bare_words) and tab.is_visible("0 grains")
 }
 
 test "from the first frame after the mark leaves a bare spot, the new one isn't called bare" {
   set_time_limit(120s)
-  tab = looking.open_paused()
-  if each(false, true) { looking.look_back(tab, 45) }
+  tab = open_paused(frame_rate: 60)
+  if each(false, true) { look_back(tab, 45) }
   for _ in 0..3 {
     tab.point_at(css("canvas"), 580, 490)
     expect becomes_true(1s, () => tab.is_visible(bare_words))
@@ -54,13 +48,15 @@ test "from the first frame after the mark leaves a bare spot, the new one isn't 
 test "a bare spot has no mark and no words about order, and a lone eruption has both" {
   set_time_limit(120s)
   tab = open_bare()
+  resume(tab)
+  wait(200ms)
   expect tab.is_visible(bare_words)
   expect not tab.is_visible(order_words) and not tab.is_visible("at the surface")
 
   tab.click("Gold halo")
-  looking.press(tab, 200, 355)
+  press(tab, 200, 355)
   tab.click("Read the ground")
-  looking.press(tab, 282, 355)
+  press(tab, 282, 355)
   tab.click("Fast forward")
   expect becomes_true(10s, () => tab.count(css(".eruption")) > 0)
   expect tab.texts(css(".eruption")) == ["1. Amirani"] and marked(tab) == ["1. Amirani"]
@@ -71,15 +67,16 @@ test "a bare spot has no mark and no words about order, and a lone eruption has 
 test "an older eruption that has buried a newer one is listed below it, and has the mark" {
   set_time_limit(360s)
   tab = open_bare()
+  resume(tab)
   tab.click("Gold halo")
-  looking.press(tab, 201, 356)
+  press(tab, 201, 356)
   wait(10s)
   tab.click("Cinders")
-  looking.press(tab, 261, 356)
+  press(tab, 261, 356)
   tab.click("Fast forward")
   wait(30s)
   tab.click("Read the ground")
-  looking.press(tab, 283, 356)
+  press(tab, 283, 356)
   expect tab.texts(css(".eruption")) == ["2. Pele", "1. Amirani"]
   expect marked(tab) == ["1. Amirani"]
 }
@@ -87,10 +84,11 @@ test "an older eruption that has buried a newer one is listed below it, and has 
 // Two like vents, on either side of the spot that's read.
 fn open_between_twins() -> BrowserTab {
   tab = open_bare()
+  resume(tab)
   tab.click("Gold halo")
-  for x in [218, 382] { looking.press(tab, x, 355) }
+  for x in [218, 382] { press(tab, x, 355) }
   tab.click("Read the ground")
-  looking.press(tab, 300, 355)
+  press(tab, 300, 355)
   tab.resize(390, 1000)
   expect becomes_true(60s, () => tab.count(css(".eruption")) == 2)
   tab
@@ -121,13 +119,12 @@ test "while two plumes fall together, the mark keeps up with the counts, and not
 test "on a phone, the mark fits beside a long name and covers nothing" {
   set_time_limit(240s)
   tab = open_bare()
-  tab.click("Pause")
   for material in ["Red sulfur", "Frost", "Grit"] { tab.type(material, "0") }
-  for at in 0..26 { looking.press(tab, 20 + at % 7 * 22, 250 + at / 7 * 22) }
+  for at in 0..26 { press(tab, 20 + at % 7 * 22, 250 + at / 7 * 22) }
   tab.click("Gold halo")
-  looking.press(tab, 382, 355)
+  press(tab, 382, 355)
   tab.click("Read the ground")
-  looking.press(tab, 300, 355)
+  press(tab, 300, 355)
   tab.click("Fast forward")
   tab.resize(390, 1000)
   expect becomes_true(20s, () => marked(tab) == ["1. Prometheus 2"])
@@ -146,35 +143,34 @@ test "on a phone, the mark fits beside a long name and covers nothing" {
 // The picture is only drawn at the end, to read the spot's color. A pixel is 3 km.
 test "a row's time looks back to just before its eruption covered the spot" {
   set_time_limit(720s)
-  tab = looking.open_io()
+  tab = open_drawn()
   tab.set_gpu_drawing(false)
   tab.click("Pause")
-  looking.start_again(tab, "Clear it")
+  start_again(tab)
   tab.click("Gold halo")
-  looking.press(tab, 201, 356)
-  looking.run_to(tab, "2:00")
+  press(tab, 201, 356)
+  run_to(tab, "2:00")
   tab.click("Read the ground")
-  looking.press(tab, 281, 356)
+  press(tab, 281, 356)
   noted = numbers(tab, ".grains")
   expect tab.texts(css(".eruption")) == ["1. Amirani"]
 
   tab.click("Open vents")
   tab.click("Frost cap")
-  looking.press(tab, 219, 356)
-  looking.run_to(tab, "3:00")
+  press(tab, 219, 356)
+  run_to(tab, "3:00")
   tab.click("Read the ground")
-  looking.press(tab, 281, 356)
+  press(tab, 281, 356)
   expect tab.texts(css(".eruption")) == ["2. Pele", "1. Amirani"] and marked(tab) == ["2. Pele"]
-  looking.draw(tab)
-  expect looking.is_white(looking.pixel(tab, 281, 356))
+  draw(tab)
+  expect is_white(pixel(tab, 281, 356))
 
   (time, probe) = (tab.texts(css(".after"))[0], tab.bounding_box(css(".probe")))
   expect time.starts_with("after 2:0")
   tab.click(time)
   wait(200ms)
   expect tab.is_visible(time.replace("after", "Looking back at"))
-  expect looking.is_yellow(looking.pixel(tab, 281, 356))
-    and tab.bounding_box(css(".probe")) == probe
+  expect is_yellow(pixel(tab, 281, 356)) and tab.bounding_box(css(".probe")) == probe
   expect tab.texts(css(".eruption")) == ["1. Amirani"] and marked(tab) == ["1. Amirani"]
   expect numbers(tab, ".grains") == noted
 

@@ -1,6 +1,6 @@
 // No claim says what a view draws, so these read the panel back, and compare it with a World.
 import test_tabs { css, wait }
-import ../looking { numbers, open_paused }
+import ../helpers/page { numbers, open_paused, open_running, press }
 import ../world { World }
 
 with test_tabs
@@ -10,7 +10,7 @@ const frame = 20ms
 
 test "from the first frame after a vent is chosen, every figure is that vent's own" {
   set_time_limit(120s)
-  (tab, world) = (open_paused(), World(0))
+  (tab, world) = (open_paused(frame_rate: 60), World(0))
   for number, choice in ["Amirani · Sealed", "Pele · Erupting", "Prometheus · Erupting"] {
     tab.type("Vent", choice)
     wait(frame)
@@ -29,10 +29,10 @@ test "from the first frame after a vent is chosen, every figure is that vent's o
 
 test "in every frame, the gauge says that a vent is sealed just if its figures show why" {
   set_time_limit(240s)
-  tab = open_paused()
+  tab = open_paused(frame_rate: 60)
   tab.click("Cinders")
   tab.type("Speed", "400")
-  looking.press(tab, 40, 470)
+  press(tab, 40, 470)
 
   // Of two runs that are a frame apart, at most one can seal just when a reading is due.
   wait(each(0ms, frame))
@@ -51,7 +51,7 @@ test "in every frame, the gauge says that a vent is sealed just if its figures s
 
 test "a vent with an empty mixture is called quiet, and a new mixture wakes it" {
   set_time_limit(120s)
-  tab = open_paused()
+  tab = open_paused(frame_rate: 60)
   tab.type("Vent", "Pele · Erupting")
   for material in ["Red sulfur", "Frost", "Grit"] { tab.type(material, "0") }
   wait(frame)
@@ -66,9 +66,9 @@ test "a vent with an empty mixture is called quiet, and a new mixture wakes it" 
 
 test "with seventy vents, each is on the map, and a spot lists all of the many that reached it" {
   set_time_limit(240s)
-  tab = looking.open_unseen()
+  tab = open_running()
   tab.click("Pause")
-  for at in 0..67 { looking.press(tab, 20 + at % 7 * 22, 250 + at / 7 * 22) }
+  for at in 0..67 { press(tab, 20 + at % 7 * 22, 250 + at / 7 * 22) }
   tab.click("Fast forward")
   wait(10s)
   tab.click("Pause")
@@ -76,7 +76,7 @@ test "with seventy vents, each is on the map, and a spot lists all of the many t
   expect tab.value("Vent") == "69" and numbers(tab, "tr:has(.of-frost) > *")[2] > 1000
 
   tab.click("Read the ground")
-  looking.press(tab, 70, 355)
+  press(tab, 70, 355)
   (rows, grains) = (tab.texts(css(".eruption")), numbers(tab, ".grains"))
   expect rows.size > 15 and rows.last() == "1. Pele" and rows[0].starts_with("{rows.size}. ")
   expect grains.size == rows.size and tab.is_visible("{grains.sum()} grains")

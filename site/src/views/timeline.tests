@@ -1,7 +1,8 @@
 // Looking back, as the viewer does it.
 import test_tabs { BrowserTab, css, wait }
-import ../looking {
-  asks_at_reload, choices, clock, look_back, numbers, open_paused, open_unseen, run_to, start_again,
+import ../helpers/page {
+  asks_at_reload, choices, clock, look_back, numbers, open_bare, open_paused, open_running, press,
+  run_to, start_again,
 }
 import ../rules/ground { Stop }
 import ../world { World }
@@ -12,17 +13,9 @@ const why_disabled = "You're looking back. The past can't be changed."
 
 fn heard(tab: BrowserTab) -> Text? { tab.attribute("Look back", "aria-valuetext") }
 
-fn open_bare_with(preset: Str) -> BrowserTab {
-  tab = open_paused(frame_rate: 10)
-  start_again(tab, "Clear it")
-  tab.click(preset)
-  looking.press(tab, 300, 355)
-  tab
-}
-
 test "a new visit can be looked back at, all the way to bare ground" {
   set_time_limit(120s)
-  tab = open_paused(frame_rate: 10)
+  tab = open_paused()
   expect clock(tab) == "0:50" and heard(tab) == "Now" and tab.value("Look back") == "51"
   expect not tab.is_visible("Back to now") and not tab.is_visible(why_disabled)
 
@@ -38,14 +31,14 @@ test "a new visit can be looked back at, all the way to bare ground" {
   look_back(tab, 0)
   expect choices(tab).is_empty() and tab.count(css(".vent")) == 0
   for (x, y) in [(334, 328), (363, 408), (70, 355)] {
-    looking.press(tab, x, y)
+    press(tab, x, y)
     expect tab.is_visible("No eruption has reached this spot yet.")
   }
 }
 
 test "at a stop, vents are selected but never opened or tilted, and the present's choice is kept" {
   set_time_limit(120s)
-  tab = open_unseen()
+  tab = open_running()
   tab.type("Vent", "Pele · Erupting")
   look_back(tab, 20)
   expect tab.is_visible("Pele hadn't opened yet.") and tab.count(css(".ledger, .gauge")) == 0
@@ -84,7 +77,7 @@ test "at a stop, vents are selected but never opened or tilted, and the present'
 
 test "from the first frame at a stop, the ledger and the gauge are that stop's" {
   set_time_limit(120s)
-  (tab, world) = (open_paused(), World(0))
+  (tab, world) = (open_paused(frame_rate: 60), World(0))
   tab.type("Vent", "Amirani · Sealed")
   for stop in [10, 11, 12, 30, 45] {
     tab.type("Look back", "{stop}")
@@ -100,7 +93,9 @@ test "from the first frame at a stop, the ledger and the gauge are that stop's" 
 
 test "a vent that has sealed is seen erupting, and its sealing isn't announced again" {
   set_time_limit(240s)
-  tab = open_bare_with("Cinders")
+  tab = open_bare()
+  tab.click("Cinders")
+  press(tab, 300, 355)
   run_to(tab, "0:15")
   expect tab.is_visible("Amirani has sealed.")
   run_to(tab, "0:30")
@@ -123,7 +118,9 @@ test "a vent that has sealed is seen erupting, and its sealing isn't announced a
 
 test "a stop has the aim of its own time, which can't be moved" {
   set_time_limit(240s)
-  tab = open_bare_with("Frost cap")
+  tab = open_bare()
+  tab.click("Frost cap")
+  press(tab, 300, 355)
   run_to(tab, "0:10")
   tab.type("Speed", "1000")
   tab.type("Tilt", "10")
@@ -140,8 +137,7 @@ test "a stop has the aim of its own time, which can't be moved" {
 
 test "the present waits, and what's set meanwhile applies on return" {
   set_time_limit(120s)
-  tab = open_paused(frame_rate: 10)
-  start_again(tab, "Clear it")
+  tab = open_bare()
   look_back(tab, 0)
   tab.click("Restless Io")
   tab.click("Fast forward")
@@ -163,8 +159,8 @@ test "the present waits, and what's set meanwhile applies on return" {
 
 test "a no to starting again stays at the stop, and a yes forgets every stop" {
   set_time_limit(120s)
-  tab = open_unseen()
-  looking.press(tab, 100, 300)
+  tab = open_running()
+  press(tab, 100, 300)
   wait(10s)
   look_back(tab, 55)
   if each(true, false) {
@@ -176,17 +172,17 @@ test "a no to starting again stays at the stop, and a yes forgets every stop" {
   }
 
   tab.click("Pause")
-  start_again(tab, "Clear it")
+  start_again(tab)
   wait(100ms)
   expect clock(tab) == "0:00" and heard(tab) == "Now"
   expect tab.attribute("Look back", "max") == "1" and tab.value("Look back") == "1"
-  looking.press(tab, 100, 300)
+  press(tab, 100, 300)
   expect choices(tab) == ["Amirani · Erupting"]
 }
 
 test "the arrow keys move one position at a time, and the last is the present" {
   set_time_limit(120s)
-  tab = open_paused(frame_rate: 10)
+  tab = open_paused()
   for (key, reading) in [
     ("left", "0:50"), ("left", "0:49"), ("right", "0:50"), ("right", "Now"),
     ("home", "0:00"), ("end", "Now"), ("left", "0:50"), ("escape", "Now"),
@@ -202,7 +198,7 @@ test "the arrow keys move one position at a time, and the last is the present" {
 
 test "the page follows a drag of the slider before it's let go" {
   set_time_limit(120s)
-  tab = open_unseen()
+  tab = open_running()
   width = tab.bounding_box("Look back").width
   tab.point_at("Look back", width - 5, 10)
   tab.pointer_down()
@@ -215,7 +211,7 @@ test "the page follows a drag of the slider before it's let go" {
 
 test "on a phone, the slider is in sight with the map, under either tool and however far it's scrolled" {
   set_time_limit(240s)
-  tab = open_unseen()
+  tab = open_running()
   tab.type("Vent", "Pele · Erupting")
   look_back(tab, 45)
   for height in [844, 600, 380] {
@@ -236,7 +232,7 @@ test "on a phone, the slider is in sight with the map, under either tool and how
 
 test "a control that the keyboard scrolls back to comes out below the slider" {
   set_time_limit(120s)
-  tab = open_unseen()
+  tab = open_running()
   tab.resize(390, 600)
   tab.focus("Grit")
   slider = tab.bounding_box("Look back")

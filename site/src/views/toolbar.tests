@@ -1,6 +1,6 @@
 // The words that say why Io has gone still.
 import test_tabs { BrowserTab, becomes_true, css, wait }
-import ../looking { open_unseen }
+import ../helpers/page { look_back, open_bare, open_running, press, start_again }
 
 with test_tabs
 
@@ -8,20 +8,12 @@ const rest_words = "Io rests after 60 vents. You can still open your own."
 
 // The presses are too far apart for one to select another's vent.
 fn open_vents(tab: BrowserTab, from: Int, to: Int) {
-  for at in from..to { looking.press(tab, 20 + at % 7 * 22, 250 + at / 7 * 22) }
-}
-
-fn start_again(tab: BrowserTab) {
-  tab.click("Start again")
-  tab.click("Clear it")
-  wait(200ms)
+  for at in from..to { press(tab, 20 + at % 7 * 22, 250 + at / 7 * 22) }
 }
 
 test "Io says that it rests just when it's restless and the moon has 60 vents or more" {
   set_time_limit(360s)
-  tab = open_unseen()
-  start_again(tab)
-  tab.click("Pause")
+  tab = open_bare()
   open_vents(tab, 0, 59)
   tab.click("Restless Io")
   expect tab.count(css(".vent")) == 59 and not tab.is_visible(rest_words)
@@ -33,7 +25,7 @@ test "Io says that it rests just when it's restless and the moon has 60 vents or
   }
 
   // The words are about the present, as the box is, even at a stop that has no vents.
-  looking.look_back(tab, 0)
+  look_back(tab, 0)
   expect tab.count(css(".vent")) == 0 and tab.is_visible(rest_words)
   tab.click("Back to now")
 
@@ -44,13 +36,14 @@ test "Io says that it rests just when it's restless and the moon has 60 vents or
   expect tab.is_visible(rest_words)
 
   start_again(tab)
+  wait(200ms)
   tab.click("Restless Io")
   expect tab.is_checked("Restless Io") and not tab.is_visible(rest_words)
 }
 
 test "sealed vents, quiet ones and Io's own all count, and the words come with the sixtieth" {
   set_time_limit(360s)
-  tab = open_unseen()
+  tab = open_running()
   tab.click("Pause")
   for material in ["Red sulfur", "Yellow sulfur", "Frost", "Grit"] { tab.type(material, "0") }
   open_vents(tab, 0, 56)
@@ -65,7 +58,7 @@ test "sealed vents, quiet ones and Io's own all count, and the words come with t
 
 test "the words cover no control, on a laptop or a phone" {
   set_time_limit(360s)
-  tab = open_unseen()
+  tab = open_running()
   tab.click("Pause")
   open_vents(tab, 0, 57)
   for (width, height) in [(1366, 768), (390, 800), (340, 600), (800, 390)] {
