@@ -1,5 +1,5 @@
 import test_tabs { BrowserTab, css, open_tab, wait }
-import ./helpers/page { look_back, press, run_to, start_again }
+import ./helpers/page { first_mark, look_back, pele, press, run_to, start_again }
 import ./helpers/pixels {
   draw, graininess, is_dark, is_red, is_white, is_yellow, open_drawn, patch, pixel, skip,
 }
@@ -28,7 +28,7 @@ test "the first picture has plumes against space, and the rings that they've pai
   expect is_dark(patch(tab, 355, 415))
 
   // The red ring is the newer, so it shows where it crosses the yellow one.
-  expect patch(tab, 334, 328).g < patch(tab, 363, 491).g - 60
+  expect patch(tab, first_mark.0, first_mark.1).g < patch(tab, 363, 491).g - 60
 
   // The edge-on view shows the same grit.
   expect is_dark(patch(tab, 352, 164))
@@ -54,7 +54,7 @@ test "a press opens a glowing vent, whose plume rises above it and paints a ring
   expect is_dark(patch(tab, 545, 155)) and not is_white(patch(tab, 585, 450))
 
   tab.click("Frost cap")
-  press(tab, 520, 450)
+  press(tab, (520, 450))
   skip(tab, 40s)
   expect tab.texts(css(".vent text")) == ["Pele", "Prometheus", "Loki"]
   for mouth in [pixel(tab, 521, 451), pixel(tab, 521, 184)] {
@@ -77,7 +77,7 @@ test "the rings are still there after the GPU has been lost" {
 test "starting again leaves bare ground, where a tilted vent throws to one side" {
   set_time_limit(720s)
   tab = open_drawn()
-  press(tab, 203, 355)
+  press(tab, pele)
   start_again(tab)
   skip(tab, 1s)
   expect tab.count(css(".vent")) == 0 and tab.value("Vent") == ""
@@ -85,7 +85,7 @@ test "starting again leaves bare ground, where a tilted vent throws to one side"
 
   tab.type("Tilt", "25")
   tab.type("Toward", "270")
-  press(tab, 400, 355)
+  press(tab, (400, 355))
   skip(tab, 5s)
   expect is_red(patch(tab, 290, 110)) and is_dark(patch(tab, 460, 110))
 
@@ -103,7 +103,7 @@ test "grit leaves its vent red hot, stays low, and lands close by" {
   tab = open_drawn()
   tab.click("Cinders")
   tab.type("Yellow sulfur", "0")
-  press(tab, 30, 240)
+  press(tab, (30, 240))
   skip(tab, 3s)
   jet = patch(tab, 31, 155)
   expect jet.r > 120 and jet.r > jet.b + 50 and is_dark(patch(tab, 31, 125))
@@ -127,7 +127,7 @@ test "a stop shows the ground as it was, in daylight and under an empty sky, eve
   show_stop(tab, 24)
   expect not is_red(patch(tab, 70, 355)) and not is_white(patch(tab, 531, 315))
   expect is_yellow(patch(tab, 363, 491)) and is_dark(patch(tab, 385, 140))
-  expect pixel(tab, 364, 409).r > 250 and pixel(tab, 203, 355).r < 200
+  expect pixel(tab, 364, 409).r > 250 and pixel(tab, pele.0, pele.1).r < 200
 
   show_stop(tab, 0)
   expect not is_yellow(patch(tab, 363, 491)) and not is_dark(patch(tab, 355, 415))
@@ -155,7 +155,7 @@ test "a removed vent's glow goes from both views, and it leaves no specks and no
   points = [(521, 451), (521, 184), (545, 155), (585, 450)]
   bare = points.map(((x, y)) => pixel(tab, x, y))
   tab.click("Frost cap")
-  press(tab, 520, 450)
+  press(tab, (520, 450))
   expect points[..2].all(((x, y)) => pixel(tab, x, y).r > 250)
 
   tab.click("Remove")

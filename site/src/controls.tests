@@ -1,5 +1,8 @@
-import test_tabs { BrowserTab, becomes_true, css, wait }
-import ./helpers/page { clock, numbers, open_paused, open_running, start_again }
+import test_tabs { becomes_true, css, wait }
+import ./helpers/page {
+  amirani, clock, drag, hold, move_mouse, numbers, open_paused, open_running, pele, pele_edge_on,
+  start_again,
+}
 
 with test_tabs
 
@@ -7,14 +10,14 @@ test "each vent keeps its own recipe, and a press on one selects it" {
   set_time_limit(120s)
   tab = open_running()
   tab.click("Gold halo")
-  page.press(tab, 100, 300)
+  page.press(tab, (100, 300))
   tab.type("Speed", "600")
   tab.type("Frost", "88")
   wait(100ms)
 
-  page.press(tab, 210, 360)
+  page.press(tab, (210, 360))
   expect tab.texts(css(".reading")) == ["1100 m/s", "0°", "90° E", "77%", "0%", "14%", "9%"]
-  page.press(tab, 100, 300)
+  page.press(tab, (100, 300))
   expect tab.texts(css(".reading")) == ["600 m/s", "0°", "90° E", "0%", "50%", "44%", "6%"]
   expect tab.count(css(".vent")) == 4
 }
@@ -22,14 +25,14 @@ test "each vent keeps its own recipe, and a press on one selects it" {
 test "a press on a vent's glow in the edge-on view selects it" {
   set_time_limit(120s)
   tab = open_running()
-  page.press(tab, 203, 155)
+  page.press(tab, pele_edge_on)
   expect tab.count(css(".vent")) == 3 and tab.value("Vent") == "1"
 }
 
 test "a preset leaves the selected vent as it was" {
   set_time_limit(120s)
   tab = open_running()
-  page.press(tab, 203, 355)
+  page.press(tab, pele)
   tab.click("Frost cap")
   wait(100ms)
   expect tab.value("Speed") == "680"
@@ -37,25 +40,16 @@ test "a preset leaves the selected vent as it was" {
   expect tab.value("Speed") == "1100"
 }
 
-fn drag(tab: BrowserTab, from: (F64, F64), to: (F64, F64)) {
-  tab.point_at(css("canvas"), from.0, from.1)
-  tab.pointer_down()
-  tab.point_at(css("canvas"), to.0, to.1)
-  tab.pointer_up()
-  wait(100ms)
-}
-
 test "a drag tilts a vent toward the pointer, but a shaky press doesn't" {
   set_time_limit(120s)
   tab = open_running()
-  tab.point_at(css("canvas"), 100, 300)
-  tab.pointer_down()
-  tab.point_at(css("canvas"), 106, 303)
+  hold(tab, (100, 300))
+  move_mouse(tab, (106, 303))
   expect tab.value("Tilt") == "0"
 
-  tab.point_at(css("canvas"), 64, 348)
+  move_mouse(tab, (64, 348))
   tab.pointer_up()
-  tab.point_at(css("canvas"), 300, 300)
+  move_mouse(tab, (300, 300))
   wait(100ms)
   expect tab.texts(css(".reading"))[1..3] == ["20°", "217° SW"]
 
@@ -67,9 +61,9 @@ test "a drag tilts a vent toward the pointer, but a shaky press doesn't" {
 test "a shaky press on a vent that leans a little leaves its aim alone" {
   set_time_limit(120s)
   tab = open_running()
-  page.press(tab, 203, 355)
+  page.press(tab, pele)
   tab.type("Tilt", "5")
-  drag(tab, (203, 355), (200, 360))
+  drag(tab, pele, (200, 360))
   expect tab.texts(css(".reading"))[1..3] == ["5°", "90° E"]
 }
 
@@ -92,7 +86,7 @@ test "a sealed vent can't be steered" {
   tab = open_running()
   tab.type("Vent", "Amirani · Sealed")
   expect tab.is_disabled("Speed")
-  drag(tab, (363, 408), (300, 408))
+  drag(tab, amirani, (300, 408))
   expect tab.value("Tilt") == "0"
 }
 
@@ -102,7 +96,7 @@ test "the ledger follows a new vent's grains from below, through the sky, to the
   tab.click("Frost cap")
   tab.type("Speed", "1000")
   tab.type("Grit", "0")
-  page.press(tab, 40, 470)
+  page.press(tab, (40, 470))
   wait(900ms)
 
   // At this speed it throws 3,500 grains a second, and none can have landed yet.
@@ -121,7 +115,7 @@ test "the viewer is told when the selected vent seals, and sees why" {
   tab = open_running()
   tab.click("Cinders")
   tab.type("Speed", "400")
-  page.press(tab, 40, 470)
+  page.press(tab, (40, 470))
   expect becomes_true(20s, () => tab.is_visible("Loki has sealed."))
   figures = numbers(tab, ".gauge b")
   expect figures[0] > figures[1] > 3200
@@ -132,7 +126,7 @@ test "touching a spot lists the eruptions that covered it, with the latest on to
   set_time_limit(120s)
   tab = open_running()
   tab.click("Read the ground")
-  page.press(tab, 293, 454)
+  page.press(tab, (293, 454))
   expect tab.texts(css(".eruption")) == ["2. Pele", "1. Amirani"]
   probe = tab.bounding_box(css(".probe"))
   expect (probe.x + probe.width / 2 - 293).abs() < 1
@@ -146,11 +140,11 @@ test "touching a spot lists the eruptions that covered it, with the latest on to
   expect tab.count(css("li:last-child rect.of-yellow_sulfur[x='0']")) == 1
   expect tab.count(css("li:last-child rect:not(.of-yellow_sulfur)")) == 0
 
-  page.press(tab, 531, 315)
+  page.press(tab, (531, 315))
   expect tab.texts(css(".eruption")) == ["1. Prometheus"]
 
   // The mouse reads wherever it passes, and the touched spot comes back when it leaves.
-  tab.point_at(css("canvas"), 580, 490)
+  move_mouse(tab, (580, 490))
   wait(100ms)
   expect tab.is_visible("No eruption has reached this spot yet.")
   tab.hover("Open vents")
@@ -202,7 +196,7 @@ test "time can be stopped and hurried" {
   tab.click("Frost cap")
   tab.type("Speed", "1000")
   tab.type("Grit", "0")
-  page.press(tab, 40, 470)
+  page.press(tab, (40, 470))
   wait(1s)
   expect tab.is_visible("Edge on · paused") and numbers(tab, "tr:has(.of-frost) > *")[1] == 0
 

@@ -1,5 +1,5 @@
 import test_tabs { css, wait }
-import ./helpers/page { open_paused, open_running, press }
+import ./helpers/page { drag, move_mouse, open_paused, open_running, press }
 
 with test_tabs
 
@@ -46,7 +46,7 @@ test "the keyboard reads what the mouse does, at every spot between two of its s
   }
 
   for offset, read in by_keys {
-    tab.point_at(css("canvas"), F64(335 + 2 * offset.0), F64(328 + 2 * offset.1))
+    move_mouse(tab, (335 + 2 * offset.0, 328 + 2 * offset.1))
     wait(100ms)
     expect tab.texts(css("section li")) == read
   }
@@ -66,10 +66,7 @@ test "after a drag out of the picture, Enter still opens a vent in sight" {
   set_time_limit(120s)
   tab = open_running()
   tab.click("Read the ground")
-  tab.point_at(css("canvas"), 500, 355)
-  tab.pointer_down()
-  tab.point_at(css("canvas"), 800, 355)
-  tab.pointer_up()
+  drag(tab, (500, 355), (800, 355), then_wait: 0s)
   tab.click("Open vents")
   tab.press_in(css("canvas"), "enter")
   expect tab.bounding_box(css(".handle")).overlaps(tab.bounding_box(css("canvas")))
@@ -92,7 +89,7 @@ test "after Remove, P pauses and chooses no vent, though the arrow keys still do
   set_time_limit(120s)
   tab = open_running()
   tab.click("Frost cap")
-  press(tab, 100, 300)
+  press(tab, (100, 300))
   tab.click("Remove")
   tab.press("p")
   expect tab.is_visible("Edge on · paused") and tab.is_focused("Vent")

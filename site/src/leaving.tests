@@ -1,19 +1,21 @@
 // The browser asks before the page goes, just when the viewer has work of their own on the moon.
 import test_tabs { becomes_true, css, open_blank_tab, wait }
-import ./helpers/page { asks_at_reload, open_running, press, start_again }
+import ./helpers/page {
+  amirani, asks_at_reload, drag, move_mouse, open_running, pele, press, start_again,
+}
 
 with test_tabs
 
 test "someone who only watched isn't asked, even after Io has opened a vent" {
   set_time_limit(240s)
   tab = open_running()
-  tab.point_at(css("canvas"), 100, 300)
-  press(tab, 203, 355)
+  move_mouse(tab, (100, 300))
+  press(tab, pele)
   expect tab.value("Vent") == "1"
   tab.click("Frost cap")
   tab.type("Speed", "900")
   tab.click("Read the ground")
-  press(tab, 100, 300)
+  press(tab, (100, 300))
   tab.click("Pause")
   tab.click("Fast forward")
   expect becomes_true(60s, () => tab.count(css(".vent")) == 4)
@@ -24,9 +26,7 @@ test "a vent that's opened while paused is work at once, and the next visit has 
   set_time_limit(120s)
   tab = open_running()
   tab.click("Pause")
-  tab.point_at(css("canvas"), 100, 300)
-  tab.pointer_down()
-  tab.pointer_up()
+  press(tab, (100, 300), then_wait: 0s)
   expect asks_at_reload(tab)
   expect not asks_at_reload(tab)
 }
@@ -47,12 +47,9 @@ test "any one slider is work if a vent is selected, and not if it's for the next
 
 test "a drag on a vent is work, unless it's sealed or the press only slips" {
   set_time_limit(120s)
-  (x, y, pull, is_work) = each((203, 355, 30, true), (203, 355, 5, false), (363, 408, 30, false))
+  (vent, pull, is_work) = each((pele, 30, true), (pele, 5, false), (amirani, 30, false))
   tab = open_running()
-  tab.point_at(css("canvas"), F64(x), F64(y))
-  tab.pointer_down()
-  tab.point_at(css("canvas"), F64(x + pull), F64(y))
-  tab.pointer_up()
+  drag(tab, vent, (vent.0 + pull, vent.1), then_wait: 0s)
   expect asks_at_reload(tab) == is_work
 }
 
@@ -62,11 +59,11 @@ test "work outlasts its vent's seal and a no to starting again, but not a yes" {
     each(("Cancel", false, true), ("Clear it", false, false), ("Clear it", true, true))
   tab = open_running()
   tab.click("Cinders")
-  press(tab, 40, 470)
+  press(tab, (40, 470))
   tab.click("Fast forward")
   expect becomes_true(30s, () => tab.is_visible("Loki has sealed."))
   start_again(tab, answer)
-  if opens_another { press(tab, 100, 300) }
+  if opens_another { press(tab, (100, 300)) }
   expect asks_at_reload(tab) == asks
 }
 
@@ -74,7 +71,7 @@ test "the browser asks before a close or a move to another address too" {
   set_time_limit(120s)
   tab = open_running()
   has_work = each(false, true)
-  if has_work { press(tab, 100, 300) }
+  if has_work { press(tab, (100, 300)) }
 
   // A closed tab can't be questioned, but another one hears what the browser showed.
   witness = open_blank_tab()

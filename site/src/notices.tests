@@ -35,7 +35,7 @@ test "a pointer that rests on Pause can still press it under a notice, and doesn
   tab = open_paused((width, height))
   start_again(tab)
   tab.click("Cinders")
-  press(tab, 200, 400)
+  press(tab, (200, 400))
   resume(tab)
   tab.point_at("Pause", 14, 14)
   expect becomes_true(60s, () => tab.is_visible("Amirani has sealed."))
@@ -57,7 +57,7 @@ test "three notices at once cover no control, in a dialog or at a stop either" {
   tab.type("Speed", "400")
   tab.click("Fast forward")
   for earlier in 0..3 {
-    press(tab, 40 + earlier * 60, 470)
+    press(tab, (40 + earlier * 60, 470))
     expect becomes_true(5s, () => tab.count(css(".toast")) == earlier + 1)
   }
 

@@ -1,7 +1,8 @@
 // Removing a vent, as the viewer does it.
 import test_tabs { BrowserTab, css, wait }
 import ./helpers/page {
-  asks_at_reload, choices, look_back, numbers, open_bare, open_paused, press, run_to, start_again,
+  asks_at_reload, choices, hold, look_back, move_mouse, numbers, open_bare, open_paused, open_vents,
+  pele, pele_edge_on, press, prometheus, run_to, start_again,
 }
 
 with test_tabs
@@ -18,7 +19,7 @@ test "a removed vent goes at once, and leaves its recipe on the sliders and the 
   tab = open_bare()
   tab.click("Frost cap")
   expect tab.is_disabled("Remove")
-  press(tab, 300, 355)
+  press(tab, (300, 355))
   tab.click("Remove")
   expect tab.is_visible("Amirani removed.") and tab.count(css(".vent, .ledger, dialog")) == 0
   expect tab.texts(css("option")) == ["The next vent"] and tab.is_focused("Vent")
@@ -27,7 +28,7 @@ test "a removed vent goes at once, and leaves its recipe on the sliders and the 
   // Its ring would have been here.
   run_to(tab, "0:20")
   tab.click("Read the ground")
-  press(tab, 365, 355)
+  press(tab, (365, 355))
   expect tab.is_visible("No eruption has reached this spot yet.") and tab.count(css(".vent")) == 0
 }
 
@@ -36,7 +37,7 @@ test "the other vents keep their names, places and recipes, and a new one takes 
   tab = open_bare()
   for at, preset in ["Red giant", "Frost cap", "Gold halo"] {
     tab.click(preset)
-    press(tab, 200 + at * 100, 355)
+    press(tab, (200 + at * 100, 355))
   }
 
   stood = markers(tab)
@@ -46,7 +47,7 @@ test "the other vents keep their names, places and recipes, and a new one takes 
   expect choices(tab) == ["Amirani · Erupting", "Prometheus · Erupting"]
   expect markers(tab) == [stood[0], stood[2]]
 
-  press(tab, 300, 355)
+  press(tab, (300, 355))
   expect tab.texts(css("option:checked")) == ["Loki · Erupting"] and tab.value("Speed") == "680"
   expect markers(tab) == [stood[0], stood[2], stood[1]]
   tab.type("Vent", "Amirani · Erupting")
@@ -86,9 +87,9 @@ test "Io's own vents can be removed, sealed, quiet or erupting, which is work an
 test "a press where a removed vent glowed edge on opens a new one" {
   set_time_limit(120s)
   tab = open_paused()
-  press(tab, 203, 155)
+  press(tab, pele_edge_on)
   tab.click("Remove")
-  press(tab, 203, 155)
+  press(tab, pele_edge_on)
   expect choices(tab) == ["Amirani · Sealed", "Prometheus · Erupting", "Loki · Erupting"]
 }
 
@@ -96,7 +97,7 @@ test "opening a vent and removing it leaves the first three as they were, and is
   set_time_limit(120s)
   tab = open_paused()
   (listed, stood) = (choices(tab), markers(tab))
-  press(tab, 100, 300)
+  press(tab, (100, 300))
   tab.click("Remove")
   wait(100ms)
   expect tab.is_visible("Loki removed.") and choices(tab) == listed and markers(tab) == stood
@@ -111,7 +112,7 @@ test "opening a vent and removing it leaves the first three as they were, and is
 test "a removed vent still counts toward sixty, and the button fits beside a long name on a phone" {
   set_time_limit(360s)
   tab = open_bare()
-  for at in 0..60 { press(tab, 20 + at % 7 * 22, 250 + at / 7 * 22) }
+  open_vents(tab, 60)
   tab.click("Restless Io")
   tab.click("Remove")
   wait(100ms)
@@ -130,7 +131,7 @@ test "a removed vent still counts toward sixty, and the button fits beside a lon
 test "Delete and Backspace remove only under Open vents, and starting again frees the names" {
   set_time_limit(120s)
   tab = open_bare()
-  for x in [200, 300] { press(tab, x, 355) }
+  for x in [200, 300] { press(tab, (x, 355)) }
   expect tab.is_focused(css("canvas"))
   for key in ["r", "delete", "backspace"] { tab.press(key) }
   expect markers(tab).size == 2 and tab.count(css(".toast")) == 0
@@ -148,7 +149,7 @@ test "Delete and Backspace remove only under Open vents, and starting again free
   expect tab.is_visible("Amirani removed.") and choices(tab).is_empty()
 
   start_again(tab)
-  press(tab, 200, 355)
+  press(tab, (200, 355))
   expect choices(tab) == ["Amirani · Erupting"]
 }
 
@@ -163,11 +164,10 @@ test "with no vent selected, those keys do nothing, and aren't work" {
 test "a drag ends when its vent is removed" {
   set_time_limit(120s)
   tab = open_bare()
-  tab.point_at(css("canvas"), 100, 300)
-  tab.pointer_down()
-  tab.point_at(css("canvas"), 130, 300)
+  hold(tab, (100, 300))
+  move_mouse(tab, (130, 300))
   tab.press("delete")
-  tab.point_at(css("canvas"), 100, 360)
+  move_mouse(tab, (100, 360))
   tab.pointer_up()
   wait(100ms)
   expect choices(tab).is_empty() and tab.texts(css(".reading"))[1..3] == ["10°", "90° E"]
@@ -198,7 +198,7 @@ test "a removed vent is at the stops from before it went, and later ones say tha
   run_to(tab, "0:52")
 
   look_back(tab, 50)
-  press(tab, 203, 355)
+  press(tab, pele)
   expect tab.texts(css("option:checked")) == ["Pele · Erupting"] and markers(tab).size == 3
   expect tab.count(css(".ledger, .gauge")) == 2
 
@@ -208,12 +208,12 @@ test "a removed vent is at the stops from before it went, and later ones say tha
   expect tab.texts(css(".reading")) == List.filled(7, Text("–"))
 
   // A vent with a later number is still itself.
-  press(tab, 440, 315)
+  press(tab, prometheus)
   expect tab.texts(css("option:checked")) == ["Prometheus · Erupting"]
     and tab.value("Speed") == "800"
 
   look_back(tab, 50)
-  press(tab, 203, 355)
+  press(tab, pele)
   tab.click("Back to now")
   wait(100ms)
   expect tab.texts(css("option:checked")) == ["The next vent"] and markers(tab).size == 2

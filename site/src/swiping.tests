@@ -1,6 +1,6 @@
 // A finger that scrolls the controls leaves the sliders alone.
 import test_tabs { BrowserTab, css, wait }
-import ./helpers/page { asks_at_reload, open_paused, phone }
+import ./helpers/page { asks_at_reload, drag, open_paused, phone }
 
 with test_tabs
 

@@ -1,7 +1,8 @@
 // These read back the mark on the eruption that's at a spot's surface.
 import test_tabs { BrowserTab, becomes_true, css, wait }
 import ../helpers/page {
-  laptop, look_back, numbers, open_bare, open_paused, press, resume, run_to, start_again, visit,
+  first_mark, laptop, look_back, move_mouse, numbers, open_bare, open_paused, open_vents, press,
+  resume, run_to, start_again, visit,
 }
 import ../helpers/pixels { draw, is_white, is_yellow, open_drawn, pixel }
 
@@ -37,9 +38,9 @@ test "from the first frame after the mark leaves a bare spot, the new one isn't 
   tab = open_paused(frame_rate: 60)
   if each(false, true) { look_back(tab, 45) }
   for _ in 0..3 {
-    tab.point_at(css("canvas"), 580, 490)
+    move_mouse(tab, (580, 490))
     expect becomes_true(1s, () => tab.is_visible(bare_words))
-    tab.point_at(css("canvas"), 334, 328)
+    move_mouse(tab, first_mark)
     wait(20ms)
     expect not tab.is_visible(bare_words) and tab.count(css(".eruption")) == 2
   }
@@ -54,9 +55,9 @@ test "a bare spot has no mark and no words about order, and a lone eruption has 
   expect not tab.is_visible(order_words) and not tab.is_visible("at the surface")
 
   tab.click("Gold halo")
-  press(tab, 200, 355)
+  press(tab, (200, 355))
   tab.click("Read the ground")
-  press(tab, 282, 355)
+  press(tab, (282, 355))
   tab.click("Fast forward")
   expect becomes_true(10s, () => tab.count(css(".eruption")) > 0)
   expect tab.texts(css(".eruption")) == ["1. Amirani"] and marked(tab) == ["1. Amirani"]
@@ -69,14 +70,14 @@ test "an older eruption that has buried a newer one is listed below it, and has 
   tab = open_bare()
   resume(tab)
   tab.click("Gold halo")
-  press(tab, 201, 356)
+  press(tab, (201, 356))
   wait(10s)
   tab.click("Cinders")
-  press(tab, 261, 356)
+  press(tab, (261, 356))
   tab.click("Fast forward")
   wait(30s)
   tab.click("Read the ground")
-  press(tab, 283, 356)
+  press(tab, (283, 356))
   expect tab.texts(css(".eruption")) == ["2. Pele", "1. Amirani"]
   expect marked(tab) == ["1. Amirani"]
 }
@@ -86,9 +87,9 @@ fn open_between_twins() -> BrowserTab {
   tab = open_bare()
   resume(tab)
   tab.click("Gold halo")
-  for x in [218, 382] { press(tab, x, 355) }
+  for x in [218, 382] { press(tab, (x, 355)) }
   tab.click("Read the ground")
-  press(tab, 300, 355)
+  press(tab, (300, 355))
   tab.resize(390, 1000)
   expect becomes_true(60s, () => tab.count(css(".eruption")) == 2)
   tab
@@ -120,11 +121,11 @@ test "on a phone, the mark fits beside a long name and covers nothing" {
   set_time_limit(240s)
   tab = open_bare()
   for material in ["Red sulfur", "Frost", "Grit"] { tab.type(material, "0") }
-  for at in 0..26 { press(tab, 20 + at % 7 * 22, 250 + at / 7 * 22) }
+  open_vents(tab, 26)
   tab.click("Gold halo")
-  press(tab, 382, 355)
+  press(tab, (382, 355))
   tab.click("Read the ground")
-  press(tab, 300, 355)
+  press(tab, (300, 355))
   tab.click("Fast forward")
   tab.resize(390, 1000)
   expect becomes_true(20s, () => marked(tab) == ["1. Prometheus 2"])
@@ -148,19 +149,19 @@ test "a row's time looks back to just before its eruption covered the spot" {
   tab.click("Pause")
   start_again(tab)
   tab.click("Gold halo")
-  press(tab, 201, 356)
+  press(tab, (201, 356))
   run_to(tab, "2:00")
   tab.click("Read the ground")
-  press(tab, 281, 356)
+  press(tab, (281, 356))
   noted = numbers(tab, ".grains")
   expect tab.texts(css(".eruption")) == ["1. Amirani"]
 
   tab.click("Open vents")
   tab.click("Frost cap")
-  press(tab, 219, 356)
+  press(tab, (219, 356))
   run_to(tab, "3:00")
   tab.click("Read the ground")
-  press(tab, 281, 356)
+  press(tab, (281, 356))
   expect tab.texts(css(".eruption")) == ["2. Pele", "1. Amirani"] and marked(tab) == ["2. Pele"]
   draw(tab)
   expect is_white(pixel(tab, 281, 356))

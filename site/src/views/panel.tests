@@ -1,6 +1,6 @@
 // No claim says what a view draws, so these read the panel back, and compare it with a World.
 import test_tabs { css, wait }
-import ../helpers/page { numbers, open_paused, open_running, press }
+import ../helpers/page { expect_books, numbers, open_paused, open_running, open_vents, press }
 import ../world { World }
 
 with test_tabs
@@ -14,16 +14,7 @@ test "from the first frame after a vent is chosen, every figure is that vent's o
   for number, choice in ["Amirani · Sealed", "Pele · Erupting", "Prometheus · Erupting"] {
     tab.type("Vent", choice)
     wait(frame)
-
-    books = world.books(number)
-    expect numbers(tab, ".gauge b") == [books.load, books.pressure]
-    expect tab.attribute(css("progress"), "max") == "{books.pressure + 1}"
-    expect tab.attribute(css("progress"), "value") == "{books.load}"
-    expect tab.texts(css(".material")) == ["Red sulfur", "Yellow sulfur", "Frost", "Grit"]
-    for account in books.accounts {
-      expect numbers(tab, "tr:has(.of-{account.material.name}) > *")
-        == [account.below, account.flying, account.landed, account.material.supply]
-    }
+    expect_books(tab, world.books(number))
   }
 }
 
@@ -32,7 +23,7 @@ test "in every frame, the gauge says that a vent is sealed just if its figures s
   tab = open_paused(frame_rate: 60)
   tab.click("Cinders")
   tab.type("Speed", "400")
-  press(tab, 40, 470)
+  press(tab, (40, 470))
 
   // Of two runs that are a frame apart, at most one can seal just when a reading is due.
   wait(each(0ms, frame))
@@ -68,7 +59,7 @@ test "with seventy vents, each is on the map, and a spot lists all of the many t
   set_time_limit(240s)
   tab = open_running()
   tab.click("Pause")
-  for at in 0..67 { press(tab, 20 + at % 7 * 22, 250 + at / 7 * 22) }
+  open_vents(tab, 67)
   tab.click("Fast forward")
   wait(10s)
   tab.click("Pause")
@@ -76,7 +67,7 @@ test "with seventy vents, each is on the map, and a spot lists all of the many t
   expect tab.value("Vent") == "69" and numbers(tab, "tr:has(.of-frost) > *")[2] > 1000
 
   tab.click("Read the ground")
-  press(tab, 70, 355)
+  press(tab, (70, 355))
   (rows, grains) = (tab.texts(css(".eruption")), numbers(tab, ".grains"))
   expect rows.size > 15 and rows.last() == "1. Pele" and rows[0].starts_with("{rows.size}. ")
   expect grains.size == rows.size and tab.is_visible("{grains.sum()} grains")

@@ -1,8 +1,8 @@
 // Looking back, as the viewer does it.
 import test_tabs { BrowserTab, css, wait }
 import ../helpers/page {
-  asks_at_reload, choices, clock, look_back, numbers, open_bare, open_paused, open_running, press,
-  run_to, start_again,
+  amirani, asks_at_reload, choices, clock, drag, expect_books, first_mark, look_back, numbers,
+  open_bare, open_paused, open_running, pele, press, run_to, start_again,
 }
 import ../rules/ground { Stop }
 import ../world { World }
@@ -30,8 +30,8 @@ test "a new visit can be looked back at, all the way to bare ground" {
 
   look_back(tab, 0)
   expect choices(tab).is_empty() and tab.count(css(".vent")) == 0
-  for (x, y) in [(334, 328), (363, 408), (70, 355)] {
-    press(tab, x, y)
+  for spot in [first_mark, amirani, (70, 355)] {
+    press(tab, spot)
     expect tab.is_visible("No eruption has reached this spot yet.")
   }
 }
@@ -52,11 +52,8 @@ test "at a stop, vents are selected but never opened or tilted, and the present'
   expect tab.texts(css("option:checked")) == ["Choose a vent"]
 
   // The first drag is on Amirani, and the second is on bare ground, where Pele will be.
-  for (x, y) in [(363.0, 408.0), (203.0, 355.0)] {
-    tab.point_at(css("canvas"), x, y)
-    tab.pointer_down()
-    tab.point_at(css("canvas"), x - 60, y)
-    tab.pointer_up()
+  for start in [amirani, pele] {
+    drag(tab, start, (start.0 - 60, start.1), then_wait: 0s)
     tab.press_in(css("canvas"), "enter")
     wait(100ms)
     expect tab.texts(css("option:checked")) == ["Amirani · Erupting"]
@@ -82,12 +79,7 @@ test "from the first frame at a stop, the ledger and the gauge are that stop's" 
   for stop in [10, 11, 12, 30, 45] {
     tab.type("Look back", "{stop}")
     wait(20ms)
-    books = world.books_at(0, Stop(stop)) else panic("Amirani is the first vent")
-    expect numbers(tab, ".gauge b") == [books.load, books.pressure]
-    for account in books.accounts {
-      expect numbers(tab, "tr:has(.of-{account.material.name}) > *")
-        == [account.below, account.flying, account.landed, account.material.supply]
-    }
+    expect_books(tab, world.books_at(0, Stop(stop)) else panic("Amirani is the first vent"))
   }
 }
 
@@ -95,7 +87,7 @@ test "a vent that has sealed is seen erupting, and its sealing isn't announced a
   set_time_limit(240s)
   tab = open_bare()
   tab.click("Cinders")
-  press(tab, 300, 355)
+  press(tab, (300, 355))
   run_to(tab, "0:15")
   expect tab.is_visible("Amirani has sealed.")
   run_to(tab, "0:30")
@@ -120,7 +112,7 @@ test "a stop has the aim of its own time, which can't be moved" {
   set_time_limit(240s)
   tab = open_bare()
   tab.click("Frost cap")
-  press(tab, 300, 355)
+  press(tab, (300, 355))
   run_to(tab, "0:10")
   tab.type("Speed", "1000")
   tab.type("Tilt", "10")
@@ -160,7 +152,7 @@ test "the present waits, and what's set meanwhile applies on return" {
 test "a no to starting again stays at the stop, and a yes forgets every stop" {
   set_time_limit(120s)
   tab = open_running()
-  press(tab, 100, 300)
+  press(tab, (100, 300))
   wait(10s)
   look_back(tab, 55)
   if each(true, false) {
@@ -176,7 +168,7 @@ test "a no to starting again stays at the stop, and a yes forgets every stop" {
   wait(100ms)
   expect clock(tab) == "0:00" and heard(tab) == "Now"
   expect tab.attribute("Look back", "max") == "1" and tab.value("Look back") == "1"
-  press(tab, 100, 300)
+  press(tab, (100, 300))
   expect choices(tab) == ["Amirani · Erupting"]
 }
 

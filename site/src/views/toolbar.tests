@@ -1,25 +1,20 @@
 // The words that say why Io has gone still.
-import test_tabs { BrowserTab, becomes_true, css, wait }
-import ../helpers/page { look_back, open_bare, open_running, press, start_again }
+import test_tabs { becomes_true, css, wait }
+import ../helpers/page { look_back, open_bare, open_running, open_vents, start_again }
 
 with test_tabs
 
 const rest_words = "Io rests after 60 vents. You can still open your own."
 
-// The presses are too far apart for one to select another's vent.
-fn open_vents(tab: BrowserTab, from: Int, to: Int) {
-  for at in from..to { press(tab, 20 + at % 7 * 22, 250 + at / 7 * 22) }
-}
-
 test "Io says that it rests just when it's restless and the moon has 60 vents or more" {
   set_time_limit(360s)
   tab = open_bare()
-  open_vents(tab, 0, 59)
+  open_vents(tab, 59)
   tab.click("Restless Io")
   expect tab.count(css(".vent")) == 59 and not tab.is_visible(rest_words)
 
   for vents in [60, 61] {
-    open_vents(tab, vents - 1, vents)
+    open_vents(tab, 1, after: vents - 1)
     expect tab.count(css(".vent")) == vents and tab.is_checked("Restless Io")
     expect tab.texts(css("footer [role=status]")) == [rest_words]
   }
@@ -46,7 +41,7 @@ test "sealed vents, quiet ones and Io's own all count, and the words come with t
   tab = open_running()
   tab.click("Pause")
   for material in ["Red sulfur", "Yellow sulfur", "Frost", "Grit"] { tab.type(material, "0") }
-  open_vents(tab, 0, 56)
+  open_vents(tab, 56)
   expect tab.count(css(".vent")) == 59 and tab.count(css(".plug")) == 1
 
   tab.click("Fast forward")
@@ -60,7 +55,7 @@ test "the words cover no control, on a laptop or a phone" {
   set_time_limit(360s)
   tab = open_running()
   tab.click("Pause")
-  open_vents(tab, 0, 57)
+  open_vents(tab, 57)
   for (width, height) in [(1366, 768), (390, 800), (340, 600), (800, 390)] {
     tab.resize(width, height)
     words = tab.bounding_box(css("footer p", text: rest_words))
