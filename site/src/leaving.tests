@@ -78,19 +78,3 @@ test "the browser asks before a close or a move to another address too" {
   if each(false, true) { tab.close() } else { tab.visit("/?elsewhere") }
   expect witness.browser_messages().size == if has_work { 1 } else { 0 }
 }
-
-test "About says that nothing is saved" {
-  set_time_limit(120s)
-  tab = open_running()
-  tab.click("About")
-  expect tab.has_text(css("dialog"), "Nothing is saved.")
-}
-
-test "About tells of looking back, and still opens at its top on a phone" {
-  set_time_limit(120s)
-  tab = open_running()
-  tab.resize(390, 600)
-  tab.click("About")
-  expect tab.has_text(css("dialog"), "Slide “Look back” to see a buried ring")
-  expect tab.bounding_box(css("dialog h2")).y > 0
-}

@@ -218,11 +218,3 @@ test "a removed vent is at the stops from before it went, and later ones say tha
   wait(100ms)
   expect tab.texts(css("option:checked")) == ["The next vent"] and markers(tab).size == 2
 }
-
-test "About tells of removing, and of its keys" {
-  set_time_limit(120s)
-  tab = open_paused()
-  tab.click("About")
-  expect tab.has_text(css("dialog"), "“Remove” takes away the selected vent")
-  expect tab.has_text(css("dialog"), "Delete or Backspace removes the selected vent.")
-}

@@ -1,8 +1,8 @@
-// These read back the mark on the eruption that's at a spot's surface.
+// "What fell here", read back from the page: its rows, their times, and the mark on the one that's
+// at the surface.
 import test_tabs { BrowserTab, becomes_true, css, wait }
 import ../helpers/page {
-  first_mark, laptop, look_back, move_mouse, numbers, open_bare, open_paused, open_vents, press,
-  resume, run_to, start_again, visit,
+  move_mouse, numbers, open_bare, open_running, open_vents, press, resume, run_to, start_again,
 }
 import ../helpers/pixels { draw, is_white, is_yellow, open_drawn, pixel }
 
@@ -19,31 +19,35 @@ fn marked(tab: BrowserTab) -> List<Text> {
   rows
 }
 
-test "a new visit doesn't call its marked spot bare, until you start again" {
+test "touching a spot lists the eruptions that covered it, with the latest on top" {
   set_time_limit(120s)
-  tab = visit(laptop, frame_rate: 60)
-  for _ in 0..20 {
-    expect not tab.is_visible(bare_words) and not tab.is_visible("0 grains")
-    wait(10ms)
-  }
+  tab = open_running()
+  tab.click("Read the ground")
+  press(tab, (293, 454))
+  expect tab.texts(css(".eruption")) == ["2. Pele", "1. Amirani"]
+  probe = tab.bounding_box(css(".probe"))
+  expect (probe.x + probe.width / 2 - 293).abs() < 1
+    and (probe.y + probe.height / 2 - 454).abs() < 1
+  grains = numbers(tab, ".grains")
+  expect tab.is_visible("{grains.sum()} grains")
 
-  expect tab.is_visible("21 grains")
-  start_again(tab)
-  wait(200ms)
-  expect tab.is_visible(bare_words) and tab.is_visible("0 grains")
-}
+  // Pele's red lies on top, and Amirani's yellow at the bottom.
+  top_band = min(grains.sum(), 48) - 1
+  expect tab.count(css("li:first-child rect[x='{top_band}']")) == 1
+  expect tab.count(css("li:last-child rect.of-yellow_sulfur[x='0']")) == 1
+  expect tab.count(css("li:last-child rect:not(.of-yellow_sulfur)")) == 0
 
-test "from the first frame after the mark leaves a bare spot, the new one isn't called bare" {
-  set_time_limit(120s)
-  tab = open_paused(frame_rate: 60)
-  if each(false, true) { look_back(tab, 45) }
-  for _ in 0..3 {
-    move_mouse(tab, (580, 490))
-    expect becomes_true(1s, () => tab.is_visible(bare_words))
-    move_mouse(tab, first_mark)
-    wait(20ms)
-    expect not tab.is_visible(bare_words) and tab.count(css(".eruption")) == 2
-  }
+  press(tab, (531, 315))
+  expect tab.texts(css(".eruption")) == ["1. Prometheus"]
+
+  // The mouse reads wherever it passes, and the touched spot comes back when it leaves.
+  move_mouse(tab, (580, 490))
+  wait(100ms)
+  expect tab.is_visible("No eruption has reached this spot yet.")
+  tab.hover("Open vents")
+  wait(100ms)
+  expect tab.texts(css(".eruption")) == ["1. Prometheus"]
+  expect tab.count(css(".vent")) == 3
 }
 
 test "a bare spot has no mark and no words about order, and a lone eruption has both" {

@@ -1,5 +1,5 @@
-import test_tabs { css }
-import ../helpers/page { open_paused }
+import test_tabs { css, wait }
+import ../helpers/page { open_paused, open_running, pele, press }
 
 test "one part of grit in 301 reads <1%, and none reads 0%" with test_tabs {
   set_time_limit(120s)
@@ -26,4 +26,15 @@ test "in every mixture, just nothing reads 0%, and any other share reads as the 
       }
     }
   }
+}
+
+test "a preset leaves the selected vent as it was" with test_tabs {
+  set_time_limit(120s)
+  tab = open_running()
+  press(tab, pele)
+  tab.click("Frost cap")
+  wait(100ms)
+  expect tab.value("Speed") == "680"
+  tab.type("Vent", "Pele · Erupting")
+  expect tab.value("Speed") == "1100"
 }

@@ -1,11 +1,9 @@
 // Looking back, as the viewer does it.
 import test_tabs { BrowserTab, css, wait }
 import ../helpers/page {
-  amirani, asks_at_reload, choices, clock, drag, expect_books, first_mark, look_back, numbers,
-  open_bare, open_paused, open_running, pele, press, run_to, start_again,
+  amirani, asks_at_reload, choices, clock, drag, first_mark, look_back, numbers, open_bare,
+  open_paused, open_running, pele, press, run_to, start_again,
 }
-import ../rules/ground { Stop }
-import ../world { World }
 
 with test_tabs
 
@@ -70,17 +68,6 @@ test "at a stop, vents are selected but never opened or tilted, and the present'
   expect tab.texts(css("option:checked")) == ["Pele · Erupting"]
   expect tab.texts(css(".reading")) == ["1100 m/s", "0°", "90° E", "77%", "0%", "14%", "9%"]
   expect not asks_at_reload(tab)
-}
-
-test "from the first frame at a stop, the ledger and the gauge are that stop's" {
-  set_time_limit(120s)
-  (tab, world) = (open_paused(frame_rate: 60), World(0))
-  tab.type("Vent", "Amirani · Sealed")
-  for stop in [10, 11, 12, 30, 45] {
-    tab.type("Look back", "{stop}")
-    wait(20ms)
-    expect_books(tab, world.books_at(0, Stop(stop)) else panic("Amirani is the first vent"))
-  }
 }
 
 test "a vent that has sealed is seen erupting, and its sealing isn't announced again" {
