@@ -1,6 +1,8 @@
 import test_tabs { BrowserTab, css, open_tab, wait }
 import ./helpers/page { first_mark, look_back, pele, press, run_to, start_again }
-import ./helpers/pixels { draw, graininess, is_dark, is_red, is_white, is_yellow, open_drawn, patch, pixel, skip }
+import ./helpers/pixels {
+  draw, graininess, is_dark, is_red, is_white, is_yellow, open_drawn, patch, pixel, skip,
+}
 
 with test_tabs
 

@@ -1,6 +1,8 @@
 // The second press of a double click on a button does nothing in the picture.
 import test_tabs { BrowserTab, css, wait }
-import ./helpers/page { Point, asks_at_reload, choices, drag, laptop, look_back, move_mouse, open_paused, phone }
+import ./helpers/page {
+  Point, asks_at_reload, choices, drag, laptop, look_back, move_mouse, open_paused, phone,
+}
 
 with test_tabs
 

@@ -1,5 +1,5 @@
 import test_tabs { css, wait }
-import ./helpers/page { drag, move_mouse, open_paused, open_running, press }
+import ./helpers/page { drag, laptop, move_mouse, open_paused, open_running, pele_on_laptop, press }
 
 with test_tabs
 
@@ -135,4 +135,23 @@ test "wherever the focus is, each shortcut does what About says, and chooses no 
     wait(100ms)
     expect tab.texts(css("option:checked")) == ["Pele · Erupting"] and tab.value("Speed") == "1100"
   }
+}
+
+test "the picture's keys do nothing with Ctrl or Alt" {
+  set_time_limit(120s)
+  tab = open_paused(laptop)
+  press(tab, pele_on_laptop)
+  mark = tab.bounding_box(css(".probe"))
+  for key in ["ctrl+delete", "ctrl+up", "alt+delete", "alt+up"] {
+    tab.press(key)
+    wait(100ms)
+    expect tab.texts(css("option:checked")) == ["Pele · Erupting"]
+    expect tab.bounding_box(css(".probe")) == mark
+  }
+
+  tab.press("up")
+  moved = tab.bounding_box(css(".probe"))
+  expect moved.x == mark.x and (mark.y - moved.y - 16).abs() < 0.01
+  tab.press("delete")
+  expect tab.is_visible("Pele removed.")
 }

@@ -1,6 +1,9 @@
 // Presses and drags in the picture, on the whole page. pointing.tests tries many more without it.
 import test_tabs { css, wait }
-import ./helpers/page { amirani, drag, hold, move_mouse, open_running, pele, pele_edge_on, press }
+import ./helpers/page {
+  amirani, asks_at_reload, choices, clear_ground_on_laptop, drag, hold, laptop, move_mouse,
+  open_paused, open_running, pele, pele_edge_on, pele_on_laptop, press,
+}
 
 with test_tabs
 
@@ -75,4 +78,29 @@ test "a sealed vent can't be steered" {
   expect tab.is_disabled("Speed")
   drag(tab, amirani, (300, 408))
   expect tab.value("Tilt") == "0"
+}
+
+test "a long drag tilts a vent by just 30°, and can still come back" {
+  set_time_limit(120s)
+  tab = open_paused(laptop)
+  hold(tab, (120, 720))
+  move_mouse(tab, (420, 720))
+  expect tab.texts(css("option:checked")) == ["Loki · Erupting"]
+  expect tab.texts(css(".reading"))[1..3] == ["30°", "90° E"]
+  move_mouse(tab, (120, 675))
+  expect tab.texts(css(".reading"))[1..3] == ["15°", "0° N"]
+}
+
+// A page test has no middle button, so test/other_buttons.mjs tries that.
+test "the right button opens no vent, selects none, and isn't work" {
+  set_time_limit(120s)
+  tab = open_paused(laptop)
+  for spot in [clear_ground_on_laptop, pele_on_laptop] {
+    move_mouse(tab, spot)
+    tab.right_click(css("canvas"))
+    wait(100ms)
+    expect choices(tab).size == 3 and tab.texts(css("option:checked")) == ["The next vent"]
+  }
+
+  expect not asks_at_reload(tab)
 }

@@ -1,4 +1,5 @@
-// Opens the built site in Chromium, for what a page test can't set: the browser's font size.
+// Opens the built site in Chromium, for what a page test can't do: set the browser's font size, or
+// click the middle button.
 import { spawn } from 'node:child_process'
 import { once } from 'node:events'
 import fs from 'node:fs'
@@ -73,6 +74,14 @@ class Tab {
       field.value = value
       for (const name of ['input', 'change']) field.dispatchEvent(new Event(name, { bubbles: true }))
     }, label, value)
+  }
+
+  // `button` is 'left', 'middle' or 'right', and the point is in pixels from the window's corner.
+  async clickAt(x, y, button) {
+    for (const type of ['mousePressed', 'mouseReleased']) {
+      await this.send('Input.dispatchMouseEvent', { type, x, y, button, clickCount: 1 })
+    }
+    await this.run(() => {})
   }
 
   // Drags a slider with the mouse, between two shares of its width.

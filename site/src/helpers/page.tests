@@ -20,6 +20,10 @@ pub const pele_edge_on = (203, 155)
 pub const prometheus = (440, 315)
 pub const first_mark = (334, 328)
 
+// These two are in a laptop's window.
+pub const pele_on_laptop = (315, 568)
+pub const clear_ground_on_laptop = (120, 720)
+
 // This returns before the first frame. The world runs without a GPU too, which is quicker for tests
 // that only read the page, and so are fewer frames.
 pub fn visit(

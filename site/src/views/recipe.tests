@@ -1,5 +1,5 @@
-import test_tabs { css, wait }
-import ../helpers/page { open_paused, open_running, pele, press }
+import test_tabs { BrowserTab, css, wait }
+import ../helpers/page { laptop, open_paused, open_running, pele, press }
 
 test "one part of grit in 301 reads <1%, and none reads 0%" with test_tabs {
   set_time_limit(120s)
@@ -37,4 +37,35 @@ test "a preset leaves the selected vent as it was" with test_tabs {
   expect tab.value("Speed") == "680"
   tab.type("Vent", "Pele · Erupting")
   expect tab.value("Speed") == "1100"
+}
+
+fn pressed(tab: BrowserTab) -> List<Text> { tab.texts(css(".presets [aria-pressed=true]")) }
+
+test "a preset is shown as pressed just while the sliders have its recipe" with test_tabs {
+  set_time_limit(120s)
+  tab = open_paused(laptop)
+  expect pressed(tab) == ["Bullseye"]
+  expect tab.texts(css(".reading")) == ["880 m/s", "0°", "90° E", "33%", "25%", "38%", "4%"]
+
+  tab.click("Leaning")
+  expect pressed(tab) == ["Leaning"]
+  expect tab.texts(css(".reading")) == ["900 m/s", "22°", "70° E", "57%", "37%", "0%", "6%"]
+  tab.type("Tilt", "21")
+  expect pressed(tab).is_empty()
+  tab.type("Tilt", "22")
+  expect pressed(tab) == ["Leaning"]
+
+  tab.type("Vent", "Pele · Erupting")
+  expect pressed(tab) == ["Red giant"]
+  tab.type("Vent", "Prometheus · Erupting")
+  expect pressed(tab).is_empty()
+}
+
+test "Toward names the nearest point of the compass, on both sides of north" with test_tabs {
+  set_time_limit(120s)
+  tab = open_paused(laptop)
+  for (bearing, reading) in [(22, "22° N"), (23, "23° NE"), (337, "337° NW"), (338, "338° N")] {
+    tab.type("Toward", "{bearing}")
+    expect tab.texts(css(".reading"))[2] == reading
+  }
 }
