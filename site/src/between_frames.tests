@@ -32,8 +32,8 @@ test "a vent that Io is due to open gives way to one that the person has just op
   chosen.open(vec2(0, 0))
   chosen.set_aim(Aim { speed: 400 })
   chosen.advance(edit world, 0, is_stirring: true)
-  expect chosen.vents.size == 1 and chosen.selected_vent()?.place == vec2(3, 3)
-  expect chosen.selected_vent()?.recipe.aim.speed == 400
+  expect chosen.present_reports.size == 1 and chosen.present_vent()?.place == vec2(3, 3)
+  expect chosen.present_vent()?.recipe.aim.speed == 400
 }
 
 test "a vent that's opened just before starting again goes with the rest" (leave: Consent) {
@@ -74,12 +74,13 @@ test "a vent that has just been removed can't be selected, steered or removed ag
   expect chosen.remove() == 1
   chosen.select(1)
   chosen.set_aim(Aim { speed: 400 })
-  expect chosen.selected is none and chosen.remove() is none
+  expect chosen.present_selection is none and chosen.remove() is none
 
   // Not even the frame that carries out the order lets it throw.
   chosen.advance(edit world, 0.4)
   expect world.books(1).accounts.map(account => account.below) == below
-  expect chosen.vents[1].recipe == Preset.giant.recipe() and chosen.shown_vents().size == 2
+  expect chosen.present_reports[1].recipe == Preset.giant.recipe()
+    and chosen.shown_vents().size == 2
 }
 
 type Act =
@@ -125,8 +126,8 @@ fn perform(edit world: World, acts: [(Act, Bool)]) -> Outcome {
   chosen.advance(edit world, 0)
   Outcome {
     vents: world.reports(),
-    selected: chosen.selected,
-    recipe: chosen.recipe,
+    selected: chosen.present_selection,
+    recipe: chosen.present_recipe,
     has_work: chosen.has_work,
   }
 }
@@ -170,13 +171,17 @@ test "a moon that was looked back at goes on just as one that was paused" {
 
   expect idler.last_stop == 60 and looker.last_stop == 60
   looker.look_at(none)
-  expect looker.selected == 1 and looker.recipe == Preset.giant.recipe() and not looker.has_work
+  expect looker.present_selection == 1
+    and looker.present_recipe == Preset.giant.recipe()
+    and not looker.has_work
 
   hurry(edit idler, edit paused, 300)
   hurry(edit looker, edit recalled, 300)
-  expect looker.last_stop == 180 and looker.vents.size > 3
+  expect looker.last_stop == 180 and looker.present_reports.size > 3
   expect recalled.snapshot() == paused.snapshot()
-  expect looker.vents.all(vent => recalled.books(vent.number) == paused.books(vent.number))
+  expect looker.present_reports.all(
+    vent => recalled.books(vent.number) == paused.books(vent.number)
+  )
   for column in -225..225 {
     for row in -135..135 {
       expect recalled.history(Cell { column, row }) == paused.history(Cell { column, row })

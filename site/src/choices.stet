@@ -1,4 +1,6 @@
-// What the viewer has chosen, and what the next frame is to do about it.
+// What the viewer has chosen, and what the next frame is to do about it. A name with `present` is
+// of the moon as it is now. One with `shown` is of the moment that's on the page, which is a stop
+// while the viewer looks back, and otherwise the present too.
 import shading { Vec2, vec2 }
 import ./consent { Consent }
 import ./presets { Preset }
@@ -17,17 +19,20 @@ pub type Tool = open | read
 type Order = open(Cell, Recipe) | steer(Size, Recipe) | remove(Size)
 
 // The stop that the viewer is looking back at. It has its own selection, so the present's is kept.
-data Lookback { stop: Stop, vents: List<Report>, selected: Size? }
+data Lookback { stop: Stop, reports: List<Report>, selection: Size? }
+
+// A selected vent that isn't there at a stop. If it hadn't been removed, it hadn't opened yet.
+pub data Absence { number: Size, is_removed: Bool }
 
 pub type Choices {
   pub tool: Tool = :open,
   // The canvas's layout, with `pixel` as the size of one of CSS's.
   pub stage: Stage,
-  // These are the present's, and already show any orders that are waiting for a frame.
-  pub readonly vents: List<Report> = [],
-  pub readonly selected: Size? = none,
+  // These already show any orders that are waiting for a frame.
+  pub readonly present_reports: List<Report> = [],
+  pub readonly present_selection: Size? = none,
   // This is the selected vent's recipe, and the one that the next vent will have.
-  pub readonly recipe: Recipe,
+  pub readonly present_recipe: Recipe,
   // Whether the viewer has opened, changed or removed a vent since the moon was last cleared.
   pub readonly has_work: Bool = false,
   // The moon's age, rounded down.
@@ -43,13 +48,15 @@ pub type Choices {
   // Work begins just when the viewer adds or removes a vent or changes a recipe, and only a yes
   // ends it.
   claim every method except [clear, advance] {
-    @has_work == (old @has_work or not are_left_alone(@vents, old @vents))
+    @has_work == (old @has_work or not are_left_alone(@present_reports, old @present_reports))
   }
   // Nothing that's done at a stop touches the present, or gives the moon an order.
   claim every method except [clear, advance] {
     if old @lookback is not none {
-      identical((@vents, @selected, @recipe), old (@vents, @selected, @recipe))
-        and identical((@orders, @clearing), old (@orders, @clearing))
+      identical(
+        (@present_reports, @present_selection, @present_recipe),
+        old (@present_reports, @present_selection, @present_recipe),
+      ) and identical((@orders, @clearing), old (@orders, @clearing))
     }
   }
 
@@ -63,11 +70,15 @@ spec fn are_left_alone(vents: [Report], earlier: [Report]) -> Bool {
 pub fn Choices.new() -> Choices {
   claim not result.has_work
 
-  Choices { stage: Stage(800, 600), recipe: Preset.target.recipe(), touched: vec2(102, -81) }
+  Choices {
+    stage: Stage(800, 600),
+    present_recipe: Preset.target.recipe(),
+    touched: vec2(102, -81),
+  }
 }
 
-pub fn Choices.selected_vent(self) -> Report? {
-  @vents.first_where(vent => vent.number == @selected)
+pub fn Choices.present_vent(self) -> Report? {
+  @present_reports.first_where(vent => vent.number == @present_selection)
 }
 
 // This is none in the present.
@@ -75,37 +86,39 @@ pub fn Choices.stop(self) -> Stop? { @lookback?.stop }
 
 pub fn Choices.is_looking_back(self) -> Bool { @lookback is not none }
 
-// These six are of the moment that's being looked at. Only the first has the removed vents.
-pub fn Choices.reports(self) -> [Report] {
-  if @lookback is some(past) { past.vents } else { @vents }
+// The reports include the removed vents, which `shown_vents` leaves out.
+pub fn Choices.shown_reports(self) -> [Report] {
+  if @lookback is some(past) { past.reports } else { @present_reports }
 }
 
 pub fn Choices.shown_vents(self) -> List<Report> {
-  claim identical(result, @reports().filter(vent => not vent.is_removed))
+  claim identical(result, @shown_reports().filter(vent => not vent.is_removed))
 
-  report.standing(@reports())
+  report.standing(@shown_reports())
 }
 
 pub fn Choices.shown_selection(self) -> Size? {
-  if @lookback is some(past) { past.selected } else { @selected }
+  if @lookback is some(past) { past.selection } else { @present_selection }
 }
 
 // This is none if the selected vent hadn't opened yet or had been removed, and so is the recipe.
 pub fn Choices.shown_vent(self) -> Report? {
-  vent = try @reports().get(try @shown_selection())
+  vent = try @shown_reports().get(try @shown_selection())
   if vent.is_removed { none } else { vent }
 }
 
-pub fn Choices.is_selection_removed(self) -> Bool {
-  @shown_selection() is some(number) and @reports().get(number)?.is_removed == true
+pub fn Choices.shown_absence(self) -> Absence? {
+  number = try @shown_selection()
+  if @shown_vent() is not none { return none }
+  Absence { number, is_removed: @shown_reports().get(number)?.is_removed == true }
 }
 
 pub fn Choices.shown_recipe(self) -> Recipe? {
-  if @lookback?.selected is none { @recipe } else { @shown_vent()?.recipe }
+  if @lookback?.selection is none { @present_recipe } else { @shown_vent()?.recipe }
 }
 
 pub fn Choices.can_steer(self) -> Bool {
-  not @is_looking_back() and @selected_vent()?.state != :sealed
+  not @is_looking_back() and @present_vent()?.state != :sealed
 }
 
 pub fn Choices.can_remove(self) -> Bool { not @is_looking_back() and @shown_vent() is not none }
@@ -116,7 +129,7 @@ pub fn Choices.look_at(edit self, stop: Stop?) {
   claim @stop() == (if stop is some(wanted) and wanted <= @last_stop { stop } else { none })
 
   if stop is some(wanted) and wanted <= @last_stop {
-    @lookback = Lookback { stop: wanted, vents: @reports(), selected: @shown_selection() }
+    @lookback = Lookback { stop: wanted, reports: @shown_reports(), selection: @shown_selection() }
   } else {
     @lookback = none
   }
@@ -132,37 +145,37 @@ pub spec fn Choices.is_removing(self, number: Size) -> Bool { @orders.has(:remov
 // A preset is for the next vent, so the selected one is let go.
 pub fn Choices.choose(edit self, preset: Preset) {
   if @is_looking_back() { return }
-  @selected = none
-  @recipe = preset.recipe()
+  @present_selection = none
+  @present_recipe = preset.recipe()
 }
 
 pub fn Choices.select(edit self, number: Size?) {
   if edit @lookback is some(past) {
-    past.selected = number
+    past.selection = number
     return
   }
 
-  if number is some(wanted) and @vents.get(wanted)?.is_removed == true { return }
-  @selected = number
-  if @selected_vent() is some(vent) { @recipe = vent.recipe }
+  if number is some(wanted) and @present_reports.get(wanted)?.is_removed == true { return }
+  @present_selection = number
+  if @present_vent() is some(vent) { @present_recipe = vent.recipe }
 }
 
-pub fn Choices.set_aim(edit self, aim: Aim) { @set_recipe(Recipe { ..@recipe, aim }) }
+pub fn Choices.set_aim(edit self, aim: Aim) { @set_recipe(Recipe { ..@present_recipe, aim }) }
 
 pub fn Choices.set_parts(edit self, material: Material, parts: Int) {
-  var mixture = @recipe.mixture
+  var mixture = @present_recipe.mixture
   mixture.add(material, parts - mixture.get(material))
-  @set_recipe(Recipe { ..@recipe, mixture })
+  @set_recipe(Recipe { ..@present_recipe, mixture })
 }
 
 fn Choices.set_recipe(edit self, recipe: Recipe) {
   if not @can_steer() { return }
-  @recipe = recipe
-  number = @selected else return
+  @present_recipe = recipe
+  number = @present_selection else return
 
   // A drag can ask for the aim that a vent already has, and that isn't work.
-  if recipe == @vents[number].recipe { return }
-  @vents[number].recipe = recipe
+  if recipe == @present_reports[number].recipe { return }
+  @present_reports[number].recipe = recipe
   @has_work = true
   @orders.push(:steer(number, recipe))
 }
@@ -174,34 +187,38 @@ pub fn Choices.touch(edit self, place: Vec2) {
 
 pub fn Choices.open(edit self, place: Vec2) {
   if @is_looking_back() { return }
-  (number, cell) = (@vents.size, Cell.at(place))
-  @vents.push(Report(number, Vent(cell, @recipe)))
-  @selected = number
+  (number, cell) = (@present_reports.size, Cell.at(place))
+  @present_reports.push(Report(number, Vent(cell, @present_recipe)))
+  @present_selection = number
   @has_work = true
-  @orders.push(:open(cell, @recipe))
+  @orders.push(:open(cell, @present_recipe))
 }
 
 // Removes the selected vent, and returns its number. Its recipe is left for the next vent.
 pub fn Choices.remove(edit self) -> Size? {
-  claim result == (if old @can_remove() { old @selected } else { none })
+  claim result == (if old @can_remove() { old @present_selection } else { none })
   claim if result is some(number) {
-    @selected is none and @recipe == old @recipe and @has_work and @is_removing(number)
+    @present_selection is none
+      and @present_recipe == old @present_recipe
+      and @has_work
+      and @is_removing(number)
   } else {
     identical(self, old self)
   }
 
   // Every other vent is just as it was.
-  claim @vents.size == old @vents.size and every number, was in old @vents {
-    identical(
-      @vents[number],
-      if result == number { Report { ..was, is_removed: true } } else { was },
-    )
-  }
+  claim @present_reports.size == old @present_reports.size
+    and every number, was in old @present_reports {
+      identical(
+        @present_reports[number],
+        if result == number { Report { ..was, is_removed: true } } else { was },
+      )
+    }
 
   if not @can_remove() { return none }
-  number = try @selected
-  @vents[number].is_removed = true
-  @selected = none
+  number = try @present_selection
+  @present_reports[number].is_removed = true
+  @present_selection = none
   @has_work = true
   @orders.push(:remove(number))
   number
@@ -212,8 +229,8 @@ pub fn Choices.clear(edit self, leave: Consent) {
 
   @clearing = leave
   @orders = []
-  @vents = []
-  @selected = none
+  @present_reports = []
+  @present_selection = none
   @has_work = false
   @last_stop = 0
   @lookback = none
@@ -222,7 +239,7 @@ pub fn Choices.clear(edit self, leave: Consent) {
 // `is_stirring` lets Io open a vent by itself.
 pub fn Choices.advance(edit self, edit world: World, seconds: F32, is_stirring: Bool = false) {
   claim if not old @has_consent() { world.has_kept(old world) }
-  claim world.is_reported_by(@vents)
+  claim world.is_reported_by(@present_reports)
 
   // A vent that the viewer has removed is gone before any time passes, so it throws nothing more.
   claim every number: Size {
@@ -243,9 +260,11 @@ pub fn Choices.advance(edit self, edit world: World, seconds: F32, is_stirring: 
     identical(world, old world)
   }
 
-  claim @stop() == old @stop() and @selected == old @selected and @recipe == old @recipe
+  claim @stop() == old @stop()
+    and @present_selection == old @present_selection
+    and @present_recipe == old @present_recipe
   claim @last_stop == world.last_stop()
-  claim if @stop() is some(stop) { identical(@reports(), world.reports_at(stop)[..]) }
+  claim if @stop() is some(stop) { identical(@shown_reports(), world.reports_at(stop)[..]) }
 
   if @clearing.take() is not none { world.clear() }
   spec before = world
@@ -267,13 +286,13 @@ pub fn Choices.advance(edit self, edit world: World, seconds: F32, is_stirring: 
 
   // The present waits while the viewer looks back.
   if edit @lookback is some(past) {
-    past.vents = world.reports_at(past.stop)
+    past.reports = world.reports_at(past.stop)
   } else {
     // This comes after the orders, whose vents have already been given their numbers.
     if is_stirring { world.stir(@stage.map_size()) }
     if seconds > 0 { world.step(seconds) }
   }
 
-  @vents = world.reports()
+  @present_reports = world.reports()
   @last_stop = world.last_stop()
 }

@@ -25,17 +25,18 @@ pub live can_remove = @chosen.can_remove()
 pub live spot = @chosen.spot()
 pub live has_work = @chosen.has_work
 pub live last_stop = @chosen.last_stop
+pub live stop = @chosen.stop()
+pub live is_looking_back = @chosen.is_looking_back()
 
 // Removed vents count too.
-pub live vents_now = @chosen.vents.size
+pub live present_vent_count = @chosen.present_reports.size
 
-// This is none in the present. All that follows is of the moment that's being looked at.
-pub live stop = @chosen.stop()
-pub live vents: List<Report> = @chosen.shown_vents()
-pub live recipe = @chosen.shown_recipe()
-pub live selected = @chosen.shown_selection()
-pub live selected_vent = @chosen.shown_vent()
-pub live is_selection_removed = @chosen.is_selection_removed()
+// These are of the stop while the viewer looks back, and otherwise of the present.
+pub live shown_vents: List<Report> = @chosen.shown_vents()
+pub live shown_recipe = @chosen.shown_recipe()
+pub live shown_selection = @chosen.shown_selection()
+pub live shown_vent = @chosen.shown_vent()
+pub live shown_absence = @chosen.shown_absence()
 
 // This is none until it's first read, since an empty one means a bare spot.
 pub var history: History? = none
@@ -82,15 +83,15 @@ pub fn advance(edit world: World, seconds: F32, is_stirring: Bool = false) {
     }
   }
 
-  was_erupting = @stop is none and @selected_vent?.state == :erupting
+  was_erupting = not @is_looking_back and @shown_vent?.state == :erupting
   @chosen.advance(edit world, seconds, is_stirring)
-  if was_erupting and @selected_vent is some(vent) and vent.state == :sealed {
+  if was_erupting and @shown_vent is some(vent) and vent.state == :sealed {
     toasts.show("{vent.name()} has sealed.")
   }
 
   // Figures may lag a little, but never stand beside another vent's name, state or time.
-  if @last_read?.number != @selected_vent?.number
-      or @last_read?.state != @selected_vent?.state
+  if @last_read?.number != @shown_vent?.number
+      or @last_read?.state != @shown_vent?.state
       or @stop_read != @stop
       or is_wrongly_bare(world) {
     take_readings(world)
@@ -110,20 +111,20 @@ fn read_history(world: World) -> History {
 pub fn take_readings(world: World) {
   claim if @stop is some(stop) {
     @history == world.history_at(Cell.at(@spot), stop)
-      and if @selected is some(number) { @books == world.books_at(number, stop) }
+      and if @shown_selection is some(number) { @books == world.books_at(number, stop) }
   } else {
     @history == world.history(Cell.at(@spot))
-      and if @selected is some(number) { @books == world.books(number) }
+      and if @shown_selection is some(number) { @books == world.books(number) }
   }
 
-  claim if @selected is none { @books is none }
+  claim if @shown_selection is none { @books is none }
 
-  @last_read = @selected_vent
+  @last_read = @shown_vent
   @stop_read = @stop
   @history = read_history(world)
   if @stop is some(stop) {
-    @books = if @selected is some(number) { world.books_at(number, stop) } else { none }
+    @books = if @shown_selection is some(number) { world.books_at(number, stop) } else { none }
   } else {
-    @books = @selected.map(number => world.books(number))
+    @books = @shown_selection.map(number => world.books(number))
   }
 }

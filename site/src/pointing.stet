@@ -58,7 +58,7 @@ pub fn Hand.move(edit self, edit chosen: Choices, pointer: Pointer) {
   pull = pointer.on_screen - held.pivot
   if held.has_moved or (pointer.on_screen - held.start).length() > slack {
     @drag = Drag { ..held, has_moved: true }
-    chosen.set_aim(chosen.recipe.aim.with_lean(pull / pixels_per_degree))
+    chosen.set_aim(chosen.present_recipe.aim.with_lean(pull / pixels_per_degree))
   }
 }
 
@@ -79,7 +79,7 @@ fn pixels_from(vent: Report, point: Vec2, stage: Stage) -> F32 {
 
 // The selected vent's handle, if its tip is the nearest thing to this point.
 fn handle_at(chosen: Choices, point: Vec2) -> Vec2? {
-  vent = try chosen.selected_vent()
+  vent = try chosen.present_vent()
   if chosen.tool == :read or not chosen.can_steer() { return none }
   tip = handle_of(vent.recipe.aim)
   reach = vent_at(chosen, point).map(nearest => pixels_from(nearest, point, chosen.stage)) else grip

@@ -12,7 +12,7 @@ fn Setting.open_vent(self, edit chosen: Choices, aim: Aim) -> Report {
   chosen.set_aim(aim)
   size = chosen.stage.map_size()
   chosen.open(vec2(size.x * F32(@east), size.y * F32(@south)) / 200)
-  chosen.vents[0]
+  chosen.present_reports[0]
 }
 
 // Where the scene's camera puts a point of the picture.
@@ -38,7 +38,7 @@ test "a press that only slips never changes an aim, wherever on the handle it is
     on_screen(chosen.stage, vent.place) + handle_of(aim) * F32(along) / 255,
     vec2(F32(slip.0), F32(slip.1)),
   )
-  expect chosen.vents.all(other => other.recipe.aim == aim)
+  expect chosen.present_reports.all(other => other.recipe.aim == aim)
 }
 
 fn mouth_of(chosen: Choices, vent: Report, is_edge_on: Bool) -> Vec2 {
@@ -58,7 +58,7 @@ test "a press near where a vent is drawn selects it, in either view" (
     mouth_of(chosen, vent, is_edge_on) + vec2(F32(miss.0), F32(miss.1)) * 2,
     Vec2.zero(),
   )
-  expect chosen.selected == 0 and chosen.vents.size == 1
+  expect chosen.present_selection == 0 and chosen.present_reports.size == 1
 }
 
 test "a press that's well clear of a vent opens another, in either view" (
@@ -72,7 +72,7 @@ test "a press that's well clear of a vent opens another, in either view" (
     mouth_of(chosen, vent, is_edge_on) + vec2(if setting.east > 0 { -25 } else { 25 }, 0),
     Vec2.zero(),
   )
-  expect chosen.selected == 1 and chosen.vents.size == 2
+  expect chosen.present_selection == 1 and chosen.present_reports.size == 2
 }
 
 test "a press right on a vent selects it, even if a neighbor's handle is close by" (
@@ -84,7 +84,7 @@ test "a press right on a vent selects it, even if a neighbor's handle is close b
   neighbor = setting.open_vent(edit chosen, aim)
   place = neighbor.place + (handle_of(aim) + vec2(15, 0)) * chosen.stage.pixel
   chosen.open(chosen.stage.nearest_on_map(place))
-  vent = chosen.vents[1]
+  vent = chosen.present_reports[1]
 
   // No press could tell two things apart that are drawn on top of each other.
   apart = (vent.place - neighbor.place) / chosen.stage.pixel
@@ -92,7 +92,7 @@ test "a press right on a vent selects it, even if a neighbor's handle is close b
 
   chosen.select(0)
   stroke(edit chosen, mouth_of(chosen, vent, is_edge_on), Vec2.zero())
-  expect chosen.selected == 1 and chosen.vents.size == 2
+  expect chosen.present_selection == 1 and chosen.present_reports.size == 2
 }
 
 test "a press just above the map selects a vent at its north edge" {
@@ -103,7 +103,7 @@ test "a press just above the map selects a vent at its north edge" {
 
   chosen.select(none)
   stroke(edit chosen, on_screen(chosen.stage, vent.place) - vec2(0, 12), Vec2.zero())
-  expect chosen.selected == 0
+  expect chosen.present_selection == 0
 }
 
 test "a vent that's 15 pixels from the selected one can be pressed" {
@@ -112,7 +112,7 @@ test "a vent that's 15 pixels from the selected one can be pressed" {
   chosen.open(vec2(3, 3))
   chosen.open(vec2(48, 3))
   stroke(edit chosen, on_screen(chosen.stage, vec2(3, 3)), Vec2.zero())
-  expect chosen.selected == 0
+  expect chosen.present_selection == 0
 }
 
 test "the marked spot stays in sight, wherever it's dragged and however the window changes" (
@@ -139,5 +139,5 @@ test "a drag that began at a stop tilts nothing, even after a return to the pres
   hand.move(edit chosen, Pointer { id: 1, on_screen: vec2(130, 400) })
   chosen.look_at(none)
   hand.move(edit chosen, Pointer { id: 1, on_screen: vec2(160, 400) })
-  expect chosen.vents.map(vent => vent.recipe.aim.tilt) == [0]
+  expect chosen.present_reports.map(vent => vent.recipe.aim.tilt) == [0]
 }

@@ -11,7 +11,7 @@ pub view Overlay(stage: Stage) {
   live spot = controls.spot / stage.pixel
 
   <svg viewBox="{-@size.x / 2} {-@size.y / 2} {@size.x} {@size.y}" aria-hidden="true">
-    for vent in controls.vents { <Marker vent={vent} km_per_pixel={stage.pixel}/> }
+    for vent in controls.shown_vents { <Marker vent={vent} km_per_pixel={stage.pixel}/> }
     <path class="probe" d="M {@spot.x} {@spot.y} m -7 0 l 7 -7 l 7 7 l -7 7 z"/>
     <g transform="translate({@size.x / 2 - 16} {@size.y / 2 - 14})">
       <path class="ruler" d="M 0 -4 v 4 h {-ruler_km / stage.pixel} v -4"/>
@@ -22,7 +22,7 @@ pub view Overlay(stage: Stage) {
 
 view Marker(vent: Report, km_per_pixel: F32) {
   live at = vent.place / km_per_pixel
-  live is_selected = controls.selected == vent.number
+  live is_selected = controls.shown_selection == vent.number
 
   <g class="vent" transform="translate({@at.x} {@at.y})">
     if @is_selected { <Handle vent={vent}/> }

@@ -42,20 +42,20 @@ pub view Panel() {
 
 view VentControls() {
   <p class="hint">
-    if controls.stop is none {
-      "Press the map to open a vent, and drag to tilt it."
-    } else {
+    if controls.is_looking_back {
       "You're looking back. The past can't be changed."
+    } else {
+      "Press the map to open a vent, and drag to tilt it."
     }
   </p>
   <Presets/>
   <VentChooser/>
-  if controls.selected is some(number) and controls.selected_vent is none {
-    why = if controls.is_selection_removed { "had been removed" } else { "hadn't opened yet" }
-    <p role="status">"{name_of(number)} {why}."</p>
+  if controls.shown_absence is some(absent) {
+    why = if absent.is_removed { "had been removed" } else { "hadn't opened yet" }
+    <p role="status">"{name_of(absent.number)} {why}."</p>
   }
   <Sliders/>
-  if controls.selected_vent is some(vent) and controls.books is some(books) {
+  if controls.shown_vent is some(vent) and controls.books is some(books) {
     <Ledger books={books}/>
     <Gauge vent={vent} books={books}/>
   }

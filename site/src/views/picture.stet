@@ -41,7 +41,7 @@ pub view Picture() {
       <h1>"Umbrellas of Io"</h1>
       <p>
         "Edge on · "
-        if playback.is_paused or controls.stop is not none {
+        if playback.is_paused or controls.is_looking_back {
           "paused"
         } else {
           "{(playback.pace * time_lapse).to_fixed(0)}× time lapse"

@@ -16,8 +16,8 @@ pub view Presets() {
     for preset in Preset.all {
       <button
         class="small"
-        aria-pressed={controls.recipe == preset.recipe()}
-        disabled={controls.stop is not none}
+        aria-pressed={controls.shown_recipe == preset.recipe()}
+        disabled={controls.is_looking_back}
         data-tip={preset.hint}
         on.click={controls.choose(preset)}
       >
@@ -39,14 +39,14 @@ pub view VentChooser() {
     <select
       id="vent-chooser"
       aria-label="Vent"
-      value={controls.selected}
+      value={controls.shown_selection}
       on.change={controls.select(value)}
     >
       <option value="">"The next vent"</option>
-      if controls.selected is some(number) and controls.selected_vent is none {
-        <option value="{number}" hidden disabled>"Choose a vent"</option>
+      if controls.shown_absence is some(absent) {
+        <option value="{absent.number}" hidden disabled>"Choose a vent"</option>
       }
-      for vent in controls.vents {
+      for vent in controls.shown_vents {
         <option value="{vent.number}">"{vent.name()} · {vent.state.label}"</option>
       }
     </select>
@@ -55,12 +55,12 @@ pub view VentChooser() {
 }
 
 pub view Sliders() {
-  live aim = (controls.recipe else blank).aim
-  live mixture = (controls.recipe else blank).mixture
+  live aim = (controls.shown_recipe else blank).aim
+  live mixture = (controls.shown_recipe else blank).mixture
 
   <fieldset
     aria-label="Speed, tilt and mixture"
-    class.past={controls.stop is not none}
+    class.past={controls.is_looking_back}
     disabled={not controls.can_steer}
   >
     <Slider
@@ -106,7 +106,7 @@ fn percent(part: Int, whole: Int) -> Text {
 }
 
 view Slider(label: Str, high: Int, amount: Int, reading: Str, low: Int = 0, on.slide: Int) {
-  live shown = if controls.recipe is none { "–" } else { reading }
+  live shown = if controls.shown_recipe is none { "–" } else { reading }
 
   <label>
     {label}

@@ -17,7 +17,7 @@ fn ask_to_clear() {
 }
 
 pub view Toolbar() {
-  live is_resting = playback.is_restless and unrest.is_at_limit(controls.vents_now)
+  live is_resting = playback.is_restless and unrest.is_at_limit(controls.present_vent_count)
 
   <footer>
     // This is above the box, so that the box stays under the pointer as the words come and go.
