@@ -4,13 +4,11 @@ import gpu
 import graphics
 import ./controls
 import ./playback
+import ./readings
 import ./rules/ground { Stop }
 import ./scene/scene { Scene }
 import ./scene/stage { Stage }
 import ./world { Snapshot, World }
-
-// Figures that changed at every frame would be hard to read, and slow to lay out.
-const milliseconds_between_readings = 90.0
 
 // A stop's picture is slow to make and never changes, so it's kept while it's looked at.
 data Still { stop: Stop, snapshot: Snapshot }
@@ -42,23 +40,15 @@ pub fn play(canvas: HTMLCanvasElement) {
 
   // A press can come before the first frame, so the controls are made ready now.
   measure(canvas)
-  controls.advance(edit world, 0)
+  move_on(edit world, 0)
   var last_frame = await Window.next_frame()
-  var last_reading = last_frame
   var still: Still? = none
   loop {
     now = await Window.next_frame()
     measure(canvas)
-
-    // A hidden tab gets no frames, so the gap is limited.
-    seconds = F32(min((now - last_frame) / 1000.0, 0.1)) * playback.pace
     is_stirring = playback.is_restless and not playback.is_paused
-    controls.advance(edit world, seconds, is_stirring)
+    move_on(edit world, now - last_frame, is_stirring)
     last_frame = now
-    if now - last_reading > milliseconds_between_readings {
-      controls.take_readings(world)
-      last_reading = now
-    }
 
     if still?.stop != controls.stop {
       still = controls.stop.map(stop => Still { stop, snapshot: world.snapshot_at(stop) })
@@ -68,6 +58,15 @@ pub fn play(canvas: HTMLCanvasElement) {
       if still is some(past) { draw(canvas, past.snapshot) } else { draw(canvas, world.snapshot()) }
     }
   }
+}
+
+fn move_on(edit world: World, milliseconds: F64, is_stirring: Bool = false) {
+  claim readings.is_empty_only_if_bare(readings.history, world, controls.spot, controls.stop)
+
+  // A hidden tab gets no frames, so the gap is limited.
+  seconds = F32(min(milliseconds / 1000.0, 0.1)) * playback.pace
+  controls.advance(edit world, seconds, is_stirring)
+  readings.refresh(world, milliseconds)
 }
 
 fn measure(canvas: HTMLCanvasElement) {

@@ -3,6 +3,7 @@ import icons { Icon }
 import widgets/tabs
 import ../choices { Tool }
 import ../controls
+import ../readings
 import ../report { name_of }
 import ./core { Core }
 import ./ledger { Gauge, Ledger }
@@ -35,7 +36,7 @@ pub view Panel() {
         </p>
       }
     </tabs.Panel>
-    if controls.history is some(history) { <Core history={history}/> }
+    if readings.history is some(history) { <Core history={history}/> }
     <Toolbar/>
   </aside>
 }
@@ -55,7 +56,7 @@ view VentControls() {
     <p role="status">"{name_of(absent.number)} {why}."</p>
   }
   <Sliders/>
-  if controls.shown_vent is some(vent) and controls.books is some(books) {
+  if controls.shown_vent is some(vent) and readings.books is some(books) {
     <Ledger books={books}/>
     <Gauge vent={vent} books={books}/>
   }
