@@ -19,12 +19,8 @@ fieldset:disabled { opacity: 0.6; }
 
 /* At a stop the readings are there to be read, so only the sliders fade. */
 fieldset.past, fieldset.past label { opacity: 1; }
+
 label { grid-template-columns: 5.8rem 1fr max(4rem, 4.3em); align-items: center; gap: 0.4rem; font-weight: 400; }
-label > * { grid-column: auto; }
-input { min-width: 0; height: 1.5rem; margin: 0; background: linear-gradient(#fff3, #fff3) center / 100% 2px no-repeat; color: var(--material, #d8c7a4); }
-input::-webkit-slider-thumb { background: currentcolor; border: 0; border-image: none; box-shadow: none; }
-input::-moz-range-thumb { background: currentcolor; border: 0; }
-input:focus-visible { outline: 2px solid var(--primary); }
 .reading { text-align: right; white-space: nowrap; font-variant-numeric: tabular-nums; color: var(--muted-foreground); }
 
 @container (width < 18rem) {
@@ -34,5 +30,5 @@ input:focus-visible { outline: 2px solid var(--primary); }
 /* Where a row would leave too short a track, the slider goes below its name and its reading. */
 @container (width < 17rem) {
   label { grid-template-columns: 1fr auto; row-gap: 0; }
-  input { grid-area: 2 / 1 / auto / -1; }
+  label :global(input) { grid-area: 2 / 1 / auto / -1; }
 }

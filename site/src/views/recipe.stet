@@ -111,7 +111,7 @@ view Slider(label: Str, high: Int, amount: Int, reading: Str, low: Int = 0, on.s
   <label>
     {label}
     <Track
-      class="track"
+      is_tinted
       aria-label={label}
       aria-valuetext={@shown}
       min={low}

@@ -14,7 +14,6 @@ pub view Timeline() {
     "Look back"
     <Track
       id="look-back"
-      class="track"
       aria-label="Look back"
       aria-valuetext={@reading}
       max={@now}
