@@ -2,12 +2,12 @@
 import router
 import site
 import widgets/dialog
-import widgets/toasts
 import widgets/tooltips
 import ./controls
 import ./double_click
 import ./keys
 import ./views/about { About }
+import ./views/notices { Notices }
 import ./views/panel { Panel }
 import ./views/picture { Picture }
 import ./views/toolbar
@@ -35,7 +35,7 @@ view Page() {
     <Panel/>
     if keys.is_explaining { <About on.close={keys.set_explaining(false)}/> }
     <dialog.ConfirmDialog/>
-    <toasts.ToastList/>
+    <Notices/>
     <tooltips.Tooltips/>
   </main>
 }

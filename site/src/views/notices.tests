@@ -1,6 +1,6 @@
 // A notice never gets in the way of a control.
 import test_tabs { BrowserTab, becomes_true, css, wait }
-import ./helpers/page { laptop, look_back, open_paused, phone, press, resume, start_again, visit }
+import ../helpers/page { laptop, look_back, open_paused, phone, press, resume, start_again, visit }
 
 with test_tabs
 
