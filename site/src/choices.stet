@@ -72,7 +72,7 @@ pub fn Choices.new() -> Choices {
 
   Choices {
     stage: Stage(800, 600),
-    present_recipe: Preset.target.recipe(),
+    present_recipe: Preset.bullseye.recipe(),
     touched: vec2(102, -81),
   }
 }

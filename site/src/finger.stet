@@ -3,7 +3,7 @@
 import shading { Vec2 }
 
 // A finger that stays within this many pixels of where it landed is a tap.
-const slack: F32 = 8
+const tap_radius: F32 = 8
 
 type Intent = unclear | slide | scroll
 
@@ -35,6 +35,6 @@ pub fn Finger.tapped(self) -> Int? {
 
 fn Finger.heading(self) -> Intent {
   gone = @at - @start
-  if gone.length() <= slack { return :unclear }
+  if gone.length() <= tap_radius { return :unclear }
   if gone.x.abs() >= gone.y.abs() { :slide } else { :scroll }
 }

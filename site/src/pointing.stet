@@ -8,7 +8,7 @@ import ./scene/stage { Stage }
 // In pixels: how near a press has to be to a thing to take hold of it, and how far a drag has to
 // go.
 const grip: F32 = 20
-const slack: F32 = 10
+const shortest_drag: F32 = 10
 const pixels_per_degree: F32 = 3
 
 // `on_screen` is in pixels from the picture's top left corner.
@@ -56,7 +56,7 @@ pub fn Hand.move(edit self, edit chosen: Choices, pointer: Pointer) {
   if chosen.tool == :read or held.began_at_stop { return chosen.touch(place) }
 
   pull = pointer.on_screen - held.pivot
-  if held.has_moved or (pointer.on_screen - held.start).length() > slack {
+  if held.has_moved or (pointer.on_screen - held.start).length() > shortest_drag {
     @drag = Drag { ..held, has_moved: true }
     chosen.set_aim(chosen.present_recipe.aim.with_lean(pull / pixels_per_degree))
   }

@@ -4,7 +4,7 @@ import ./rules/moon { Moon }
 
 test "left alone, each preset seals within a few minutes, and cinders do so first" {
   set_time_limit(240s)
-  preset = each(Preset.giant, :frost, :halo, :target, :fan, :cinder)
+  preset = each(Preset.giant, :frost, :halo, :bullseye, :leaning, :cinder)
   var moon = Moon(), rng = random.new(1), seconds = 0
   _ = moon.open(Cell { column: 0, row: 0 }, preset.recipe())
   while not moon.vents[0].is_sealed and seconds < 240 {

@@ -14,9 +14,10 @@ pub fn name_of(number: Int) -> Text {
   if round == 1 { name } else { "{name} {round}" }
 }
 
+// A quiet vent has nothing to throw, since its mixture is empty or it has run out of what's in it.
 pub table State | label: Str {
   erupting      | "Erupting"
-  dry           | "Quiet"
+  quiet         | "Quiet"
   sealed        | "Sealed"
 }
 
@@ -47,7 +48,7 @@ pub fn Report.new(number: Size, vent: Vent) -> Report {
   } else if vent.is_erupting() {
     :erupting
   } else {
-    :dry
+    :quiet
   }
 
   Report {

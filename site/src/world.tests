@@ -147,7 +147,7 @@ test "while nothing erupts or flies, an hour's stops add nothing to keep" {
   world.run_for(2)
   world.remove(2)
   world.run_for(18)
-  expect world.reports().map(vent => vent.state) == [:sealed, :dry, :dry]
+  expect world.reports().map(vent => vent.state) == [:sealed, :quiet, :quiet]
 
   kept = copy world.diary
   world.run_for(3600)

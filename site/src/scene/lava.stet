@@ -31,6 +31,6 @@ pub fn draw(edit pass: RenderPass, vents: [Report], stage: Stage) {
 
 // A vent flares as it opens, flickers while it erupts, and is an ember when it's quiet.
 fn heat(vent: Report) -> F32 {
-  if vent.state == :dry { return 0.15 }
+  if vent.state == :quiet { return 0.15 }
   0.75 + noise(vec2(vent.age * 6, 0)) * 0.4 + exp(-vent.age * 3) * 4
 }

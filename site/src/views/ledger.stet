@@ -48,7 +48,7 @@ pub view Gauge(vent: Report, books: Books) {
     <p class="hint">
       match vent.state {
         :erupting => "It will seal when the weight passes its pressure."
-        :dry => "It has nothing to throw. Change its mixture to wake it."
+        :quiet => "It has nothing to throw. Change its mixture to wake it."
         :sealed => "It's sealed for good, under the grains that lie on it."
       }
     </p>

@@ -5,11 +5,11 @@ import ../choices { Tool }
 import ../controls
 import ../readings
 import ../report { name_of }
-import ./core { Core }
 import ./ledger { Gauge, Ledger }
 import ./recipe { Presets, Sliders, VentChooser }
 import ./timeline { Timeline }
 import ./toolbar { Toolbar }
+import ./what_fell_here { WhatFellHere }
 
 pub view Panel() {
   <aside aria-label="Controls">
@@ -36,7 +36,7 @@ pub view Panel() {
         </p>
       }
     </tabs.Panel>
-    if readings.history is some(history) { <Core history={history}/> }
+    if readings.history is some(history) { <WhatFellHere history={history}/> }
     <Toolbar/>
   </aside>
 }

@@ -7,8 +7,8 @@
 .ring-giant { background: radial-gradient(#222 35%, var(--red_sulfur) 50%); }
 .ring-frost { background: radial-gradient(#222 25%, var(--frost) 45%); scale: 0.8; }
 .ring-halo { background: radial-gradient(#222 35%, var(--yellow_sulfur) 50%); }
-.ring-target { background: radial-gradient(#222 14%, var(--yellow_sulfur) 22% 32%, var(--red_sulfur) 38% 52%, var(--frost) 58%); }
-.ring-fan { background: radial-gradient(at 25% 60%, #222 12%, var(--yellow_sulfur) 25% 42%, var(--red_sulfur) 52%); }
+.ring-bullseye { background: radial-gradient(#222 14%, var(--yellow_sulfur) 22% 32%, var(--red_sulfur) 38% 52%, var(--frost) 58%); }
+.ring-leaning { background: radial-gradient(at 25% 60%, #222 12%, var(--yellow_sulfur) 25% 42%, var(--red_sulfur) 52%); }
 .ring-cinder { background: radial-gradient(black 25%, var(--grit)); }
 
 /* The longest names need 14.5em, and "Remove" goes below if it wouldn't leave them that. */

@@ -4,7 +4,7 @@ import ../report { name_of }
 import ../rules/history { History, Layer }
 import ./timeline
 
-pub view Core(history: History) {
+pub view WhatFellHere(history: History) {
   <section aria-label="What fell here">
     <h2>"◇ What fell here" <small>{history.grains.with_noun("grain", "grains")}</small></h2>
     if history.layers.is_empty() {
